@@ -1,0 +1,144 @@
+// One member's allowances for the month, and where each megabyte that they needed came from.
+import ./units { Day, Mb }
+
+pub type Source = rollover | old_plan | new_plan
+
+// Data that can be drawn from the start of the day `granted` to the end of the day `expires`.
+pub data Allowance { source: Source, mb: Mb, granted: Day, expires: Day }
+
+pub type Purpose = usage
+
+// A reason to draw data on `day`. The data has to stay valid through the day `until`.
+pub data Need { purpose: Purpose, day: Day, until: Day } where day <= until
+
+// `allowance` is a position in the ledger's allowances, or none for data that's billed as excess.
+pub data Entry { need: Need, mb: Mb, allowance: Size? }
+
+pub type Ledger {
+  pub readonly allowances: List<Allowance> = [],
+  pub readonly left: List<Mb> = [],  // What remains of each allowance.
+  pub readonly entries: List<Entry> = [],
+}
+  claim @left.size == @allowances.size
+
+  // Data is never drawn before it was granted or after it expired.
+  claim every entry in @entries {
+    if entry.allowance is some(at) {
+      at < @allowances.size
+        and @allowances[at].granted <= entry.need.day
+        and entry.need.until <= @allowances[at].expires
+    }
+  }
+
+  // No allowance gives out more than it holds, and none loses data without an entry.
+  claim every at, allowance in @allowances {
+    @entries.sum(entry => if entry.allowance == at { entry.mb } else { 0 }) + @left[at]
+      == allowance.mb
+  }
+
+// All that has been drawn or billed for a need.
+pub spec fn Ledger.covered(self, need: Need) -> Int {
+  @entries.sum(entry => if entry.need == need { entry.mb } else { 0 })
+}
+
+// The part of that which was billed.
+pub spec fn Ledger.billed(self, need: Need) -> Int {
+  @entries.sum(entry => if entry.need == need and entry.allowance is none { entry.mb } else { 0 })
+}
+
+pub spec fn Ledger.has_data_for(self, need: Need) -> Bool {
+  any at, allowance in @allowances {
+    @left[at] > 0 and allowance.granted <= need.day and need.until <= allowance.expires
+  }
+}
+
+pub fn Ledger.new() -> Ledger { Ledger {} }
+
+pub fn Ledger.grant(edit self, allowance: Allowance) {
+  claim @allowances == old @allowances + [allowance] and @entries == old @entries
+
+  @allowances.push(allowance)
+  @left.push(allowance.mb)
+}
+
+// Among allowances that expire on the same day, data that can't be kept for next month goes first.
+table Source.rank(self) -> Int {
+  :rollover => 0
+  :old_plan => 1
+  :new_plan => 2
+}
+
+// Returns the position of the allowance to draw on next, which is the one that expires soonest.
+fn Ledger.next_for(self, need: Need) -> Size? {
+  claim (result is not none) == @has_data_for(need)
+  claim if result is some(at) {
+    at < @allowances.size
+      and @left[at] > 0
+      and @allowances[at].granted <= need.day
+      and need.until <= @allowances[at].expires
+  }
+
+  var best: Size? = none
+  for at, allowance in @allowances {
+    if @left[at] == 0 or need.day < allowance.granted or allowance.expires < need.until { continue }
+    if best is some(rival) and not allowance.goes_before(@allowances[rival]) { continue }
+    best = at
+  }
+
+  best
+}
+
+fn Allowance.goes_before(self, other: Allowance) -> Bool {
+  (@expires, @source.rank(), @granted) < (other.expires, other.source.rank(), other.granted)
+}
+
+// Draws as much of `mb` as the allowances can give, and returns how much that was.
+pub fn Ledger.draw(edit self, need: Need, mb: Mb) -> Mb {
+  claim result <= mb and @allowances == old @allowances
+  claim if result < mb { not @has_data_for(need) }
+  claim every other: Need {
+    @covered(other) == (old self).covered(other) + if other == need { result } else { 0 }
+  }
+
+  claim every other: Need { @billed(other) == (old self).billed(other) }
+
+  var drawn: Mb = 0
+  while drawn < mb {
+    at = @next_for(need) else break
+    part = min(mb - drawn, @left[at])
+    @left[at] -= part
+    @entries.push(Entry { need, mb: part, allowance: at })
+    drawn += part
+  }
+
+  drawn
+}
+
+// Bills data as excess.
+pub fn Ledger.bill(edit self, need: Need, mb: Mb) {
+  // Nobody is billed while they have data that they could use.
+  proved require mb == 0 or not @has_data_for(need)
+  claim @allowances == old @allowances
+  claim every other: Need {
+    added = if other == need { mb } else { 0 }
+    @covered(other) == (old self).covered(other) + added
+      and @billed(other) == (old self).billed(other) + added
+  }
+
+  if mb > 0 { @entries.push(Entry { need, mb, allowance: none }) }
+}
+
+// Draws `mb`, and bills whatever the allowances can't give.
+pub fn Ledger.cover(edit self, need: Need, mb: Mb) {
+  claim @allowances == old @allowances
+  claim every other: Need {
+    @covered(other) == (old self).covered(other) + if other == need { mb } else { 0 }
+  }
+
+  claim every other: Need { other == need or @billed(other) == (old self).billed(other) }
+
+  drawn = @draw(need, mb)
+  @bill(need, mb - drawn)
+}
+
+pub fn usage_on(day: Day) -> Need { Need { purpose: :usage, day, until: day } }
