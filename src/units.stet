@@ -5,3 +5,6 @@ pub type Mb = Int where 0 <= it <= 1_000_000_000
 
 // A day of the billing month, which needn't be a calendar month. Its first day is 1.
 pub type Day = Int where 1 <= it <= 31
+
+pub type Money = Decimal(2)
+pub type Price = Money where it >= 0
