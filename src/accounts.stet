@@ -6,6 +6,7 @@ pub data Account {
   days: Day,  // The length of the billing month.
   today: Day,
   members: Map<Text, Member>,  // By name.
+  gifts: List<Gift> = [],      // Those on the same day are made in this order.
 }
 
 pub data Member {
@@ -17,6 +18,9 @@ pub data Member {
 // Data that's left from earlier months. Without `expires`, it lasts through this one.
 pub data Rollover { mb: Mb, expires: Day? = none }
 
+// Without `expires`, a gift lasts through the month. Only data that lasts as long can back it.
+pub data Gift { day: Day, from: Text, to: Text, mb: Mb, expires: Day? = none }
+
 // `day` is the first day on the new plan, and may be in the past.
 pub data Change { member: Text, plan: Plan, day: Day }
 
@@ -25,6 +29,14 @@ pub type Refusal =
   | outside_month(what: Text, day: Day, days: Day)
   | wrong_usage_count(member: Text, count: Size, today: Day)
   | unknown_member(Text)
+  | after_today(what: Text, day: Day)
+  | gift_to_self(Gift)
+  | gift_expires_early(Gift)
+  | gift_never_backed(gift: Gift, available_mb: Mb)
+
+pub Gift is Shown {
+  fn text(self) -> Text { "{@from}'s gift of {@mb} MB to {@to} on day {@day}" }
+}
 
 pub Refusal is Shown {
   fn text(self) -> Text {
@@ -33,6 +45,11 @@ pub Refusal is Shown {
       :wrong_usage_count(member, count, today) =>
         "{member}'s usage needs a figure for each day through day {today}, but has {count}"
       :unknown_member(name) => "{name} isn't a member of the family"
+      :after_today(what, day) => "{what} is dated day {day}, which is after today"
+      :gift_to_self(gift) => "{gift} needs two different members"
+      :gift_expires_early(gift) => "{gift} expires before it's made"
+      :gift_never_backed(gift, available_mb) =>
+        "{gift} was impossible on the old plan too: only {available_mb} MB would last as long as it"
     }
   }
 }
@@ -49,6 +66,21 @@ pub fn Account.check(self) {
       @check_in_month("the expiry of {name}'s rollover", rollover.expires else @days)
     }
   }
+
+  for gift in @gifts { @check_gift(gift) }
+}
+
+fn Account.check_gift(self, gift: Gift) {
+  @check_member(gift.from)
+  @check_member(gift.to)
+  if gift.from == gift.to { fail Refusal.gift_to_self(gift) }
+  if gift.day > @today {
+    fail Refusal.after_today("{gift.from}'s gift to {gift.to}", gift.day)
+  }
+
+  expires = gift.expires else @days
+  @check_in_month("the expiry of {gift}", expires)
+  if expires < gift.day { fail Refusal.gift_expires_early(gift) }
 }
 
 pub fn Account.check_change(self, change: Change) {

@@ -28,3 +28,17 @@ test "a change needs a member and a day of the month" {
   expect account.check_change(downgrade(31)) fails :outside_month("the switch", 31, 30)
   expect account.check_change(Change { ..downgrade(1), member: "Di" }) fails :unknown_member("Di")
 }
+
+test "a gift needs two members, and dates that fit" {
+  gift = Gift { day: 20, from: "Ann", to: "Ben", mb: 5, expires: 20 }
+  (changed, message) = each(
+    (gift, "accepted"),
+    (Gift { ..gift, from: "Di" }, "Di isn't a member of the family"),
+    (Gift { ..gift, to: "Di" }, "Di isn't a member of the family"),
+    (Gift { ..gift, to: "Ann" }, "Ann's gift of 5 MB to Ann on day 20 needs two different members"),
+    (Gift { ..gift, day: 21 }, "Ann's gift to Ben is dated day 21, which is after today"),
+    (Gift { ..gift, expires: 19 }, "{gift} expires before it's made"),
+    (Gift { ..gift, expires: 31 }, "the expiry of {gift} is day 31, but the month ends on day 30"),
+  )
+  expect refusal_of(Account { ..family(using([])), gifts: [changed] }) == message
+}

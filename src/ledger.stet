@@ -1,12 +1,13 @@
 // One member's allowances for the month, and where each megabyte that they needed came from.
 import ./units { Day, Mb }
 
-pub type Source = rollover | old_plan | new_plan
+// A gift is named by its position in the account's list.
+pub type Source = rollover | gift(Size) | old_plan | new_plan
 
 // Data that can be drawn from the start of the day `granted` to the end of the day `expires`.
 pub data Allowance { source: Source, mb: Mb, granted: Day, expires: Day }
 
-pub type Purpose = usage
+pub type Purpose = usage | gift(Size)
 
 // A reason to draw data on `day`. The data has to stay valid through the day `until`.
 pub data Need { purpose: Purpose, day: Day, until: Day } where day <= until
@@ -62,10 +63,12 @@ pub fn Ledger.grant(edit self, allowance: Allowance) {
 }
 
 // Among allowances that expire on the same day, data that can't be kept for next month goes first.
+// Gifts have to rank before the plans: then a switch can't change how much of a gift is spent.
 table Source.rank(self) -> Int {
   :rollover => 0
-  :old_plan => 1
-  :new_plan => 2
+  :gift(_)  => 1
+  :old_plan => 2
+  :new_plan => 3
 }
 
 // Returns the position of the allowance to draw on next, which is the one that expires soonest.

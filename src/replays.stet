@@ -1,19 +1,62 @@
 // Runs a family's month from its first day, as if the revised allowances had been granted all
 // along.
-import ./accounts { Account, Change }
-import ./ledger { Allowance, Ledger, usage_on }
+import ./accounts { Account, Change, Refusal }
+import ./ledger { Allowance, Ledger, Need, usage_on }
 import ./units { Day, Mb }
 
-pub data Replay { ledgers: Map<Text, Ledger> }
+pub data Replay {
+  ledgers: Map<Text, Ledger>,
+  backings: List<Backing>,  // One for each of the account's gifts.
+}
 
-// Assigns the usage of every recorded day. The account and the change must have been checked.
-pub fn replay(account: Account, change: Change?) -> Replay {
+// How a gift's megabytes divide.
+pub data Backing {
+  backed_mb: Mb = 0,     // Drawn from the giver's allowances.
+  billed_mb: Mb = 0,     // Not backed but already spent, so the giver pays for it as excess.
+  withdrawn_mb: Mb = 0,  // Neither backed nor spent, so the recipient loses it.
+}
+
+// Returns how much of each gift its recipient has used or passed on, with no change of plan.
+pub fn spent_of_gifts(account: Account) -> List<Mb> {
+  whole_gifts = account.gifts.map(gift => gift.mb)
+  month = replay(account, none, spent: whole_gifts)
+  for number, backing in month.backings {
+    // Carrying on would show a charge that comes from a wrong record, and not from the switch.
+    if backing.billed_mb > 0 {
+      fail Refusal.gift_never_backed(account.gifts[number], backing.backed_mb)
+    }
+  }
+
+  var spent = List<Mb>.filled(account.gifts.size, 0)
+  for _, ledger in month.ledgers {
+    for at, allowance in ledger.allowances {
+      if allowance.source is :gift(number) { spent[number] = allowance.mb - ledger.left[at] }
+    }
+  }
+
+  spent
+}
+
+// Assigns the gifts and usage of every recorded day. `spent` says how much of each gift its
+// recipient keeps whatever happens. The account and the change must have been checked.
+pub fn replay(account: Account, change: Change?, spent: [Mb]) -> Replay {
   // Every megabyte used comes from exactly one allowance or is billed as excess.
   claim result.covers_usage(account, account.today)
+
+  // What was spent of a gift stays the recipient's, and any shortfall falls on the giver.
+  claim result.settles_gifts(account, spent, account.today + 1, 0)
 
   var month = open_month(account, change)
   for day in 1..account.today + 1 {
     invariant month.covers_usage(account, day - 1)
+    invariant month.settles_gifts(account, spent, day, 0)
+
+    for number, gift in account.gifts {
+      invariant month.covers_usage(account, day - 1)
+      invariant month.settles_gifts(account, spent, day, number)
+
+      if gift.day == day { month.give(account, number, spent) }
+    }
 
     month.use_data(account, day)
   }
@@ -21,25 +64,14 @@ pub fn replay(account: Account, change: Change?) -> Replay {
   month
 }
 
-pub spec fn Replay.covers_usage(self, account: Account, last_day: Int) -> Bool {
-  every name, member in account.members {
-    @ledgers.get(name) is some(ledger) and covers(ledger, member.usage, last_day)
-  }
-}
-
-// The entries for each day add up to its usage through `last_day`, and to nothing after that.
-spec fn covers(ledger: Ledger, usage: [Mb], last_day: Int) -> Bool {
-  last_day <= usage.size and every day: Day {
-    ledger.covered(usage_on(day)) == if day <= last_day { usage[day - 1] } else { 0 }
-  }
-}
-
 fn open_month(account: Account, change: Change?) -> Replay {
   claim result.covers_usage(account, 0)
+  claim result.backings.size == account.gifts.size
+  claim every _, ledger in result.ledgers { ledger.entries.is_empty() }
 
   var ledgers = Map<Text, Ledger>()
   for name, _ in account.members { ledgers[name] = opening_ledger(account, name, change) }
-  Replay { ledgers }
+  Replay { ledgers, backings: List.filled(account.gifts.size, Backing {}) }
 }
 
 fn opening_ledger(account: Account, name: Str, change: Change?) -> Ledger {
@@ -55,14 +87,45 @@ fn opening_ledger(account: Account, name: Str, change: Change?) -> Ledger {
   ledger
 }
 
+fn Replay.give(edit self, account: Account, number: Size, spent: [Mb]) {
+  require number < account.gifts.size and number < spent.size
+  require spent[number] <= account.gifts[number].mb
+  proved require @covers_usage(account, account.gifts[number].day - 1)
+  proved require @settles_gifts(account, spent, account.gifts[number].day, number)
+  claim @covers_usage(account, account.gifts[number].day - 1)
+  claim @settles_gifts(account, spent, account.gifts[number].day, number + 1)
+
+  gift = account.gifts[number]
+  expires = gift.expires else account.days
+  need = Need { purpose: :gift(number), day: gift.day, until: expires }
+
+  edit giver = @ledger(gift.from)
+  backed_mb = giver.draw(need, gift.mb)
+  kept_mb = max(backed_mb, spent[number])
+  billed_mb = kept_mb - backed_mb
+  giver.bill(need, billed_mb)
+
+  @ledger(gift.to)
+    .grant(Allowance { source: :gift(number), mb: kept_mb, granted: gift.day, expires })
+  @backings[number] = Backing { backed_mb, billed_mb, withdrawn_mb: gift.mb - kept_mb }
+}
+
 fn Replay.use_data(edit self, account: Account, day: Day) {
   proved require @covers_usage(account, day - 1)
   claim @covers_usage(account, day)
+  claim @backings == old @backings
+  claim every name: Text {
+    differs_only_in_usage(@ledgers.get(name), (old @ledgers).get(name))
+  }
 
   for name, member in account.members {
     invariant every other, each in account.members {
       @ledgers.get(other) is some(ledger)
         and covers(ledger, each.usage, if _rest.has(other) { day - 1 } else { day })
+    }
+
+    invariant every other: Text {
+      differs_only_in_usage(@ledgers.get(other), (old @ledgers).get(other))
     }
 
     @ledger(name).cover(usage_on(day), member.usage[day - 1])
@@ -71,4 +134,75 @@ fn Replay.use_data(edit self, account: Account, day: Day) {
 
 pub fn Replay.ledger(self, name: Str) -> edit Ledger {
   @ledgers.get(name) else panic("every member has a ledger")
+}
+
+// The rest of this file defines the terms that the claims use.
+
+pub spec fn Replay.covers_usage(self, account: Account, last_day: Int) -> Bool {
+  every name, member in account.members {
+    @ledgers.get(name) is some(ledger) and covers(ledger, member.usage, last_day)
+  }
+}
+
+// The entries for each day add up to its usage through `last_day`, and to nothing after that.
+spec fn covers(ledger: Ledger, usage: [Mb], last_day: Int) -> Bool {
+  last_day <= usage.size and every day: Day {
+    ledger.covered(usage_on(day)) == if day <= last_day { usage[day - 1] } else { 0 }
+  }
+}
+
+// The gifts before `day` are settled, and so are that day's before position `next`. The rest
+// haven't touched their givers' ledgers.
+pub spec fn Replay.settles_gifts(self, account: Account, spent: [Mb], day: Int, next: Int) -> Bool {
+  @backings.size == account.gifts.size and every number, gift in account.gifts {
+    if gift.day < day or (gift.day == day and number < next) {
+      @is_settled(account, number, spent)
+    } else {
+      @has_cost(account, number, Backing {})
+    }
+  }
+}
+
+spec fn Replay.is_settled(self, account: Account, number: Size, spent: [Mb]) -> Bool {
+  if number >= account.gifts.size or number >= @backings.size or number >= spent.size {
+    return false
+  }
+
+  gift = account.gifts[number]
+  backing = @backings[number]
+  kept = backing.backed_mb + backing.billed_mb
+  kept + backing.withdrawn_mb == gift.mb
+    and kept >= spent[number]
+    and (backing.billed_mb == 0 or kept == spent[number])
+    and @has_cost(account, number, backing)
+    and @ledgers.get(gift.to) is some(recipient)
+    and any allowance in recipient.allowances {
+      allowance.source == :gift(number)
+        and allowance.mb == kept
+        and allowance.granted == gift.day
+        and allowance.expires == (gift.expires else account.days)
+    }
+}
+
+// The giver's ledger has these amounts for the gift. Nothing is said of a gift that
+// `Account.check` would refuse for its giver or its expiry.
+spec fn Replay.has_cost(self, account: Account, number: Size, backing: Backing) -> Bool {
+  if number >= account.gifts.size { return false }
+  gift = account.gifts[number]
+  until = gift.expires else account.days
+  giver = @ledgers.get(gift.from) else return true
+  if until < gift.day { return true }
+  need = Need { purpose: :gift(number), day: gift.day, until }
+  giver.covered(need) == backing.backed_mb + backing.billed_mb
+    and giver.billed(need) == backing.billed_mb
+}
+
+// The allowances are the same, and so are the entries for anything but usage.
+spec fn differs_only_in_usage(after: Ledger?, before: Ledger?) -> Bool {
+  now = after else return before is none
+  was = before else return false
+  now.allowances == was.allowances and every need: Need {
+    need.purpose is :usage
+      or (now.covered(need) == was.covered(need) and now.billed(need) == was.billed(need))
+  }
 }

@@ -1,5 +1,9 @@
-import ./accounts { Member, Rollover }
+import ./accounts { Gift, Member, Rollover }
 import ./samples { downgrade, family, using }
+
+fn revised(account: Account, change: Change?) -> Replay {
+  replay(account, change, spent_of_gifts(account))
+}
 
 // A line for each of a member's entries.
 fn Replay.story(self, name: Str) -> List<Text> {
@@ -12,9 +16,9 @@ fn Replay.story(self, name: Str) -> List<Text> {
 
 test "data that's already used becomes excess, and the new plan can't pay for it" {
   account = family(using([(5, 2_000), (16, 100)]))
-  expect replay(account, none).story("Ann")
+  expect revised(account, none).story("Ann")
     == ["day 5: 2000 of old_plan for usage", "day 16: 100 of old_plan for usage"]
-  expect replay(account, downgrade(16)).story("Ann") == [
+  expect revised(account, downgrade(16)).story("Ann") == [
     "day 5: 1500 of old_plan for usage",
     "day 5: 500 of excess for usage",
     "day 16: 100 of new_plan for usage",
@@ -22,14 +26,14 @@ test "data that's already used becomes excess, and the new plan can't pay for it
 }
 
 test "what's left of the old allowance can be used after the switch" {
-  expect replay(family(using([(20, 1_600)])), downgrade(16)).story("Ann")
+  expect revised(family(using([(20, 1_600)])), downgrade(16)).story("Ann")
     == ["day 20: 1500 of old_plan for usage", "day 20: 100 of new_plan for usage"]
 }
 
 test "rollover goes first, isn't shrunk, and is lost when it expires" {
   rollover = [Rollover { mb: 300 }, Rollover { mb: 500, expires: 3 }]
   account = family(Member { ..using([(3, 100), (4, 400)]), rollover })
-  expect replay(account, downgrade(16)).story("Ann") == [
+  expect revised(account, downgrade(16)).story("Ann") == [
     "day 3: 100 of rollover for usage",
     "day 4: 300 of rollover for usage",
     "day 4: 100 of old_plan for usage",
@@ -37,6 +41,53 @@ test "rollover goes first, isn't shrunk, and is lost when it expires" {
 }
 
 test "the other members keep their plans" {
-  expect replay(family(using([]), using([(1, 3_000)])), downgrade(2)).story("Ben")
+  expect revised(family(using([]), using([(1, 3_000)])), downgrade(2)).story("Ben")
     == ["day 1: 3000 of old_plan for usage"]
+}
+
+// Ann uses 1,200 MB, and then gives 1,000 MB to Ben. A switch on day 16 leaves her 1,500 MB.
+fn after_gift(ben: Member, more_gifts: List<Gift> = []) -> Replay {
+  gifts = more_gifts + [Gift { day: 10, from: "Ann", to: "Ben", mb: 1_000 }]
+  revised(Account { ..family(using([(5, 1_200)]), ben), gifts }, downgrade(16))
+}
+
+test "a spent gift stays with its recipient, and the giver pays the shortfall" {
+  month = after_gift(using([(12, 1_100)]))
+  expect month.backings == [Backing { backed_mb: 300, billed_mb: 700 }]
+  expect month.story("Ben")
+    == ["day 12: 1000 of gift(0) for usage", "day 12: 100 of old_plan for usage"]
+  expect month.story("Ann")[1..]
+    == ["day 10: 300 of old_plan for gift(0)", "day 10: 700 of excess for gift(0)"]
+}
+
+test "the part of a gift that's neither backed nor spent is withdrawn" {
+  expect after_gift(using([(10, 500)])).backings
+    == [Backing { backed_mb: 300, billed_mb: 200, withdrawn_mb: 500 }]
+  expect after_gift(using([(10, 100)])).backings == [Backing { backed_mb: 300, withdrawn_mb: 700 }]
+}
+
+test "usage from before a gift doesn't spend it" {
+  expect after_gift(using([(9, 1_000)])).backings == [Backing { backed_mb: 300, withdrawn_mb: 700 }]
+}
+
+test "passing a gift on spends it, whatever the order of the list" {
+  month = after_gift(using([]), [Gift { day: 11, from: "Ben", to: "Cy", mb: 400 }])
+  expect month.backings
+    == [Backing { backed_mb: 400 }, Backing { backed_mb: 300, billed_mb: 100, withdrawn_mb: 600 }]
+}
+
+test "a gift can't make rollover last longer" {
+  ann = Member { ..using([]), rollover: [Rollover { mb: 100, expires: 10 }] }
+  gifts = [
+    Gift { day: 2, from: "Ann", to: "Ben", mb: 50, expires: 11 },
+    Gift { day: 2, from: "Ann", to: "Ben", mb: 50, expires: 10 },
+  ]
+  expect revised(Account { ..family(ann), gifts }, none).story("Ann")
+    == ["day 2: 50 of old_plan for gift(0)", "day 2: 50 of rollover for gift(1)"]
+}
+
+test "a gift that the old plan couldn't have backed is refused" {
+  gift = Gift { day: 2, from: "Ann", to: "Ben", mb: 1_000 }
+  account = Account { ..family(using([(1, 2_001)])), gifts: [gift] }
+  expect spent_of_gifts(account) fails :gift_never_backed(_, 999)
 }
