@@ -1,4 +1,5 @@
 // What the carrier has recorded of a family's month, and the change that they're asking about.
+import ./loans { Loan }
 import ./plans { Plan, Schedule, Switch }
 import ./units { Day, Mb }
 
@@ -13,6 +14,8 @@ pub data Member {
   plan: Plan,
   usage: List<Mb>,  // One figure for each day, from the first through today.
   rollover: List<Rollover> = [],
+  loans: List<Loan> = [],
+  owed_mb: Mb = 0,  // What was borrowed from this month during the last one.
 }
 
 // Data that's left from earlier months. Without `expires`, it lasts through this one.
@@ -30,6 +33,7 @@ pub type Refusal =
   | wrong_usage_count(member: Text, count: Size, today: Day)
   | unknown_member(Text)
   | after_today(what: Text, day: Day)
+  | borrowed_too_much(member: Text, plan_mb: Mb)
   | gift_to_self(Gift)
   | gift_expires_early(Gift)
   | gift_never_backed(gift: Gift, available_mb: Mb)
@@ -46,6 +50,8 @@ pub Refusal is Shown {
         "{member}'s usage needs a figure for each day through day {today}, but has {count}"
       :unknown_member(name) => "{name} isn't a member of the family"
       :after_today(what, day) => "{what} is dated day {day}, which is after today"
+      :borrowed_too_much(member, plan_mb) =>
+        "{member}'s loans come to more than the {plan_mb} MB of next month's allowance"
       :gift_to_self(gift) => "{gift} needs two different members"
       :gift_expires_early(gift) => "{gift} expires before it's made"
       :gift_never_backed(gift, available_mb) =>
@@ -57,17 +63,26 @@ pub Refusal is Shown {
 // Fails with a Refusal if the account's parts don't fit together.
 pub fn Account.check(self) {
   @check_in_month("today", @today)
-  for name, member in @members {
-    if member.usage.size != @today {
-      fail Refusal.wrong_usage_count(name, member.usage.size, @today)
-    }
+  for name, member in @members { @check_records(name, member) }
+  for gift in @gifts { @check_gift(gift) }
+}
 
-    for rollover in member.rollover {
-      @check_in_month("the expiry of {name}'s rollover", rollover.expires else @days)
-    }
+fn Account.check_records(self, name: Str, member: Member) {
+  if member.usage.size != @today {
+    fail Refusal.wrong_usage_count(name, member.usage.size, @today)
   }
 
-  for gift in @gifts { @check_gift(gift) }
+  for rollover in member.rollover {
+    @check_in_month("the expiry of {name}'s rollover", rollover.expires else @days)
+  }
+
+  for loan in member.loans {
+    if loan.day > @today { fail Refusal.after_today("{name}'s loan", loan.day) }
+  }
+
+  if member.loans.sum(loan => loan.mb) > member.plan.mb {
+    fail Refusal.borrowed_too_much(name, member.plan.mb)
+  }
 }
 
 fn Account.check_gift(self, gift: Gift) {

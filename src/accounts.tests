@@ -42,3 +42,16 @@ test "a gift needs two members, and dates that fit" {
   )
   expect refusal_of(Account { ..family(using([])), gifts: [changed] }) == message
 }
+
+test "loans have to be in the past, and fit in next month's allowance" {
+  (last, message) = each(
+    (Loan { day: 20, mb: 1_000 }, "accepted"),
+    (Loan { day: 21, mb: 1_000 }, "Ann's loan is dated day 21, which is after today"),
+    (
+      Loan { day: 20, mb: 1_001 },
+      "Ann's loans come to more than the 3000 MB of next month's allowance",
+    ),
+  )
+  expect refusal_of(family(Member { ..using([]), loans: [Loan { day: 1, mb: 2_000 }, last] }))
+    == message
+}

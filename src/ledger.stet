@@ -2,12 +2,12 @@
 import ./units { Day, Mb }
 
 // A gift is named by its position in the account's list.
-pub type Source = rollover | gift(Size) | old_plan | new_plan
+pub type Source = rollover | gift(Size) | old_plan | new_plan | loan
 
 // Data that can be drawn from the start of the day `granted` to the end of the day `expires`.
 pub data Allowance { source: Source, mb: Mb, granted: Day, expires: Day }
 
-pub type Purpose = usage | gift(Size)
+pub type Purpose = usage | gift(Size) | repayment
 
 // A reason to draw data on `day`. The data has to stay valid through the day `until`.
 pub data Need { purpose: Purpose, day: Day, until: Day } where day <= until
@@ -62,13 +62,15 @@ pub fn Ledger.grant(edit self, allowance: Allowance) {
   @left.push(allowance.mb)
 }
 
-// Among allowances that expire on the same day, data that can't be kept for next month goes first.
+// Among allowances that expire on the same day, data that can't be kept for next month goes first,
+// and a loan goes last, since only what's drawn of it is owed.
 // Gifts have to rank before the plans: then a switch can't change how much of a gift is spent.
 table Source.rank(self) -> Int {
   :rollover => 0
   :gift(_)  => 1
   :old_plan => 2
   :new_plan => 3
+  :loan     => 4
 }
 
 // Returns the position of the allowance to draw on next, which is the one that expires soonest.
@@ -145,3 +147,6 @@ pub fn Ledger.cover(edit self, need: Need, mb: Mb) {
 }
 
 pub fn usage_on(day: Day) -> Need { Need { purpose: :usage, day, until: day } }
+
+// Last month's loans are repaid as the month opens, in data that would have lasted all month.
+pub fn repayment(days: Day) -> Need { Need { purpose: :repayment, day: 1, until: days } }

@@ -46,3 +46,9 @@ pub fn Schedule.allowances(self) -> List<Allowance> {
     Allowance { source: :new_plan, mb: new_mb, granted: switch.day, expires: @days },
   ]
 }
+
+pub fn Schedule.plan_on(self, day: Day) -> Plan {
+  if @switch is some(switch) and switch.day <= day { switch.plan } else { @plan }
+}
+
+pub fn Schedule.next_month(self) -> Plan { @plan_on(@days) }

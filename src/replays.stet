@@ -1,7 +1,8 @@
 // Runs a family's month from its first day, as if the revised allowances had been granted all
 // along.
 import ./accounts { Account, Change, Refusal }
-import ./ledger { Allowance, Ledger, Need, usage_on }
+import ./ledger { Allowance, Ledger, Need, repayment, usage_on }
+import ./loans
 import ./units { Day, Mb }
 
 pub data Replay {
@@ -67,23 +68,32 @@ pub fn replay(account: Account, change: Change?, spent: [Mb]) -> Replay {
 fn open_month(account: Account, change: Change?) -> Replay {
   claim result.covers_usage(account, 0)
   claim result.backings.size == account.gifts.size
-  claim every _, ledger in result.ledgers { ledger.entries.is_empty() }
+  claim every _, ledger in result.ledgers { is_unused(ledger) }
 
   var ledgers = Map<Text, Ledger>()
   for name, _ in account.members { ledgers[name] = opening_ledger(account, name, change) }
   Replay { ledgers, backings: List.filled(account.gifts.size, Backing {}) }
 }
 
+// Grants all of a member's own allowances, each with its dates, and repays last month's loans.
 fn opening_ledger(account: Account, name: Str, change: Change?) -> Ledger {
-  claim result.entries.is_empty()
+  claim is_unused(result)
+  claim result.covered(repayment(account.days)) == account.member(name).owed_mb
 
+  member = account.member(name)
+  schedule = account.schedule(name, change)
   var ledger = Ledger()
-  for rollover in account.member(name).rollover {
+  for rollover in member.rollover {
     expires = rollover.expires else account.days
     ledger.grant(Allowance { source: :rollover, mb: rollover.mb, granted: 1, expires })
   }
 
-  for allowance in account.schedule(name, change).allowances() { ledger.grant(allowance) }
+  for allowance in schedule.allowances() { ledger.grant(allowance) }
+  for loan in loans.within(member.loans, schedule.next_month().mb) {
+    ledger.grant(Allowance { source: :loan, mb: loan.mb, granted: loan.day, expires: account.days })
+  }
+
+  ledger.cover(repayment(account.days), member.owed_mb)
   ledger
 }
 
@@ -195,6 +205,13 @@ spec fn Replay.has_cost(self, account: Account, number: Size, backing: Backing) 
   need = Need { purpose: :gift(number), day: gift.day, until }
   giver.covered(need) == backing.backed_mb + backing.billed_mb
     and giver.billed(need) == backing.billed_mb
+}
+
+// Nothing has been used or given away yet.
+spec fn is_unused(ledger: Ledger) -> Bool {
+  every need: Need {
+    need.purpose is :repayment or (ledger.covered(need) == 0 and ledger.billed(need) == 0)
+  }
 }
 
 // The allowances are the same, and so are the entries for anything but usage.

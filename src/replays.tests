@@ -1,4 +1,5 @@
 import ./accounts { Gift, Member, Rollover }
+import ./loans { Loan }
 import ./samples { downgrade, family, using }
 
 fn revised(account: Account, change: Change?) -> Replay {
@@ -90,4 +91,29 @@ test "a gift that the old plan couldn't have backed is refused" {
   gift = Gift { day: 2, from: "Ann", to: "Ben", mb: 1_000 }
   account = Account { ..family(using([(1, 2_001)])), gifts: [gift] }
   expect spent_of_gifts(account) fails :gift_never_backed(_, 999)
+}
+
+test "a loan is drawn last, and not before its day" {
+  ann = Member { ..using([(3, 1_600), (16, 400)]), loans: [Loan { day: 4, mb: 500 }] }
+  expect revised(family(ann), downgrade(16)).story("Ann") == [
+    "day 3: 1500 of old_plan for usage",
+    "day 3: 100 of excess for usage",
+    "day 16: 300 of new_plan for usage",
+    "day 16: 100 of loan for usage",
+  ]
+}
+
+test "a loan shrinks to what the new plan grants next month" {
+  ann = Member { ..using([(3, 2_500)]), loans: [Loan { day: 1, mb: 1_000 }] }
+  expect revised(family(ann), downgrade(16)).story("Ann")[1..]
+    == ["day 3: 600 of loan for usage", "day 3: 400 of excess for usage"]
+}
+
+test "last month's loan is repaid first, and billed if the allowance has become too small" {
+  ann = Member { ..using([(1, 10)]), owed_mb: 250 }
+  expect revised(family(ann), downgrade(3)).story("Ann") == [
+    "day 1: 200 of old_plan for repayment",
+    "day 1: 50 of excess for repayment",
+    "day 1: 10 of excess for usage",
+  ]
 }
