@@ -27,7 +27,7 @@ pub data Gift { day: Day, from: Text, to: Text, mb: Mb, expires: Day? = none }
 // `day` is the first day on the new plan, and may be in the past.
 pub data Change { member: Text, plan: Plan, day: Day }
 
-// Why an account or a change can't be true.
+// Why a change can't be quoted.
 pub type Refusal =
   | outside_month(what: Text, day: Day, days: Day)
   | wrong_usage_count(member: Text, count: Size, today: Day)
@@ -37,6 +37,7 @@ pub type Refusal =
   | gift_to_self(Gift)
   | gift_expires_early(Gift)
   | gift_never_backed(gift: Gift, available_mb: Mb)
+  | bill_too_large
 
 pub Gift is Shown {
   fn text(self) -> Text { "{@from}'s gift of {@mb} MB to {@to} on day {@day}" }
@@ -56,6 +57,7 @@ pub Refusal is Shown {
       :gift_expires_early(gift) => "{gift} expires before it's made"
       :gift_never_backed(gift, available_mb) =>
         "{gift} was impossible on the old plan too: only {available_mb} MB would last as long as it"
+      :bill_too_large => "the bill is too large to work out"
     }
   }
 }
