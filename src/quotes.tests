@@ -1,0 +1,44 @@
+import ./accounts { Member }
+import ./plans { Plan }
+import ./samples { downgrade, family, large, using }
+
+test "a quote shows the new charge, and only the gifts that lack backing" {
+  early = Gift { day: 2, from: "Ann", to: "Cy", mb: 200 }
+  late = Gift { day: 10, from: "Ann", to: "Ben", mb: 1_000 }
+  account = Account {
+    ..family(using([(5, 1_000), (11, 100)]), using([(12, 500)])),
+    gifts: [early, late],
+  }
+
+  answer = quote(account, downgrade(16))
+  expect answer.unbacked_gifts == [
+    UnbackedGift {
+      gift: late,
+      backing: Backing { backed_mb: 300, billed_mb: 200, withdrawn_mb: 500 },
+    },
+  ]
+  expect answer.so_far.members.map((_, impact) => impact.new_excess_charge) == [3, 0, 0]
+  expect answer.so_far.cost_before == 90 and answer.so_far.cost_after == 85.50
+}
+
+test "excess that was due anyway isn't new" {
+  ann = quote(family(using([(5, 3_500)])), downgrade(16)).so_far.members["Ann"]
+  expect ann.before.excess_charge == 5 and ann.new_excess_charge == 15
+}
+
+test "a backdated upgrade can lower the charge" {
+  upgrade = Change { member: "Ann", plan: Plan { ..large, mb: 6_000 }, day: 16 }
+  expect quote(family(using([(18, 3_500)])), upgrade).so_far.members["Ann"].new_excess_charge == -5
+}
+
+test "the account and the change are both checked" {
+  expect quote(Account { ..family(using([])), today: 3 }, downgrade(16)) fails :wrong_usage_count(
+    _, _, _,
+  )
+  expect quote(family(using([])), downgrade(31)) fails :outside_month(_, _, _)
+}
+
+test "a family's bill that's too large to hold is refused" {
+  dear = Member { ..using([]), plan: Plan { ..large, fee: Money.units(Int.max_value()) } }
+  expect quote(family(dear), downgrade(16)) fails :bill_too_large
+}
