@@ -15,7 +15,8 @@ pub data Member {
   usage: List<Mb>,  // One figure for each day, from the first through today.
   rollover: List<Rollover> = [],
   loans: List<Loan> = [],
-  owed_mb: Mb = 0,  // What was borrowed from this month during the last one.
+  owed_mb: Mb = 0,                // What was borrowed from this month during the last one.
+  expected_daily_mb: Mb? = none,  // For the days after today.
 }
 
 // Data that's left from earlier months. Without `expires`, it lasts through this one.
@@ -125,4 +126,16 @@ pub fn Account.schedule(self, name: Str, change: Change?) -> Schedule {
   } else {
     unchanged
   }
+}
+
+// Without a figure of their own, a member is expected to keep to their average, rounded up.
+pub fn Member.daily_forecast(self) -> Mb {
+  @expected_daily_mb else @usage.sum().ceil_div(@usage.size)
+}
+
+// The account as it's expected to be on the month's last day, with no more gifts or loans.
+pub fn Account.at_month_end(self) -> Account {
+  var members = @members
+  for _, edit member in members { member.usage.grow_to(@days, member.daily_forecast()) }
+  Account { ..self, today: @days, members }
 }

@@ -55,3 +55,11 @@ test "loans have to be in the past, and fit in next month's allowance" {
   expect refusal_of(family(Member { ..using([]), loans: [Loan { day: 1, mb: 2_000 }, last] }))
     == message
 }
+
+test "the rest of the month is filled with the average, or with the member's own figure" {
+  ann = using([(1, 201)])
+  forecast = family(ann, Member { ..ann, expected_daily_mb: 0 }).at_month_end()
+  expect refusal_of(forecast) == "accepted"
+  expect forecast.members["Ann"].usage == ann.usage + List<Mb>.filled(10, 11)
+  expect forecast.members["Ben"].usage == ann.usage + List<Mb>.filled(10, 0)
+}

@@ -2,11 +2,14 @@
 import ./accounts { Account, Change, Gift, Refusal }
 import ./replays { Backing, Replay, replay, spent_of_gifts }
 import ./statements { Statement, statement }
-import ./units { Mb, Money, Price }
+import ./units { Day, Mb, Money, Price }
 
 pub data Quote {
-  so_far: Comparison,  // For the recorded days alone.
+  so_far: Comparison,     // For the recorded days alone.
+  month_end: Comparison,  // With the expected usage for the rest of the month.
   unbacked_gifts: List<UnbackedGift>,
+  remaining_days: List<SwitchDay>,  // From today through the month's last day.
+  cheapest: SwitchDay,
   revised: Replay,  // Where each recorded megabyte comes from after the change.
 }
 
@@ -24,6 +27,9 @@ pub data Impact {
 
 pub data UnbackedGift { gift: Gift, backing: Backing }
 
+// What the family is expected to pay for the month if the new plan starts on `day`.
+pub data SwitchDay { day: Day, cost: Price }
+
 // Fails with a Refusal if the account or the change doesn't make sense.
 pub fn quote(account: Account, change: Change) -> Quote {
   claim if succeeds { result.revised.covers_usage(account, account.today) }
@@ -31,15 +37,53 @@ pub fn quote(account: Account, change: Change) -> Quote {
     result.revised.settles_gifts(account, spent_of_gifts(account), account.today + 1, 0)
   }
 
+  // Every remaining day is priced, none is cheaper than the one named, and no earlier one ties.
+  claim if succeeds {
+    result.remaining_days.size == account.days - account.today + 1
+      and every at, option in result.remaining_days { option.day == account.today + at }
+  }
+
+  claim if succeeds {
+    result.remaining_days.has(result.cheapest) and every option in result.remaining_days {
+      (result.cheapest.cost, result.cheapest.day) <= (option.cost, option.day)
+    }
+  }
+
   account.check()
   account.check_change(change)
+
+  // Only recorded usage spends a gift, so the forecast shares this figure.
   spent = spent_of_gifts(account)
+  forecast = account.at_month_end()
+  remaining_days = price_days(forecast, change, spent, from: account.today)
   revised = replay(account, change, spent)
   Quote {
     so_far: compare(account, change, spent),
+    month_end: compare(forecast, change, spent),
     unbacked_gifts: unbacked_gifts(account.gifts, revised.backings),
+    remaining_days,
+    cheapest: remaining_days.min_by(option => option.cost) else panic("today is in the month"),
     revised,
   }
+}
+
+// The cost can rise and fall more than once in a month, so this tries every day.
+fn price_days(forecast: Account, change: Change, spent: [Mb], from: Day) -> List<SwitchDay> {
+  require from <= forecast.days
+  claim if succeeds {
+    result.size == forecast.days - from + 1
+      and every at, option in result { option.day == from + at }
+  }
+
+  var options = List<SwitchDay>()
+  for day in from..forecast.days + 1 {
+    options.push(SwitchDay {
+      day,
+      cost: cost(statements_for(forecast, Change { ..change, day }, spent)),
+    })
+  }
+
+  options
 }
 
 fn unbacked_gifts(gifts: [Gift], backings: [Backing]) -> List<UnbackedGift> {

@@ -42,3 +42,28 @@ test "a family's bill that's too large to hold is refused" {
   dear = Member { ..using([]), plan: Plan { ..large, fee: Money.units(Int.max_value()) } }
   expect quote(family(dear), downgrade(16)) fails :bill_too_large
 }
+
+test "a heavy user does best to wait until the old allowance covers what they've used" {
+  ann = Member { ..using([(5, 2_400)]), expected_daily_mb: 0 }
+  answer = quote(family(ann), downgrade(20))
+  expect answer.cheapest == SwitchDay { day: 25, cost: 87 }
+  expect answer.remaining_days[0] == SwitchDay { day: 20, cost: answer.month_end.cost_after }
+  expect answer.month_end.cost_after == 89.50
+}
+
+test "a light user does best to switch today, even if a past day was asked about" {
+  expect quote(family(using([])), downgrade(1)).cheapest == SwitchDay { day: 20, cost: 84.50 }
+}
+
+test "of days that cost the same, the earliest is named" {
+  expect quote(family(using([])), Change { member: "Ann", plan: large, day: 25 }).cheapest.day == 20
+}
+
+test "expected usage doesn't spend a gift, and can cost its recipient" {
+  gifts = [Gift { day: 10, from: "Ann", to: "Ben", mb: 1_000 }]
+  ann = Member { ..using([(5, 1_500)]), expected_daily_mb: 0 }
+  ben = Member { ..using([]), expected_daily_mb: 350 }
+  answer = quote(Account { ..family(ann, ben), gifts }, downgrade(16))
+  expect answer.so_far.members.map((_, impact) => impact.new_excess_charge) == [0, 0, 0]
+  expect answer.month_end.members.map((_, impact) => impact.new_excess_charge) == [0, 5, 0]
+}
