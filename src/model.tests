@@ -1,0 +1,287 @@
+// Random families, checked against a slow model and against the harms in NOTES.md. The model
+// handles one megabyte at a time, and calls nothing of the library's.
+import random
+import ./accounts { Account, Change, Gift, Member, Rollover }
+import ./loans { Loan }
+import ./plans { Plan }
+import ./quotes { Impact, quote }
+import ./replays { Backing }
+import ./statements { Statement }
+import ./units { Money }
+
+// In the order of use, among megabytes that expire together.
+type Kind = rollover | gift | plan | loan
+
+data Megabyte { owner: Text, kind: Kind, granted: Int, expires: Int, gift: Int? = none }
+
+data Model {
+  account: Account,
+  change: Change?,
+  granted: List<Megabyte> = [],
+  unused: List<Megabyte> = [],
+  excess: List<(Text, Int)> = [],  // The payer and the day of each megabyte.
+  backings: Map<Int, Backing> = Map(),
+}
+
+fn Model.plan(self, name: Str, day: Int) -> Plan {
+  if @change is some(change) and change.member == name and day >= change.day { return change.plan }
+  @account.members[name].plan
+}
+
+fn Model.add(edit self, count: Int, megabyte: Megabyte) {
+  for _ in 0..count {
+    @granted.push(megabyte)
+    @unused.push(megabyte)
+  }
+}
+
+fn Model.take_one(edit self, name: Str, day: Int, until: Int) -> Bool {
+  @unused.sort_by(mb => (mb.expires, Int(mb.kind), mb.granted))
+  at = @unused.find_where(mb => mb.owner == name and mb.granted <= day and until <= mb.expires)
+    else return false
+  _ = @unused.remove(at)
+  true
+}
+
+fn Model.use(edit self, name: Str, count: Int, day: Int, until: Int) {
+  for _ in 0..count {
+    if not @take_one(name, day, until) { @excess.push((name, day)) }
+  }
+}
+
+fn Model.open(edit self, name: Str, member: Member) {
+  days = @account.days
+  base = Megabyte { owner: name, kind: :plan, granted: 1, expires: days }
+  for rollover in member.rollover {
+    @add(rollover.mb, Megabyte { ..base, kind: :rollover, expires: rollover.expires else days })
+  }
+
+  if @change is some(change) and change.member == name {
+    first_day = change.day
+    new_mb = (change.plan.mb * (days - first_day + 1)).ceil_div(days)
+    @add(member.plan.mb * (first_day - 1) / days, base)
+    @add(new_mb, Megabyte { ..base, granted: first_day })
+  } else {
+    @add(member.plan.mb, base)
+  }
+
+  borrowed = member.loans.flat_map(loan => List.filled(loan.mb, Int(loan.day))).sorted()
+  for day in borrowed.first_items(@plan(name, days).mb) {
+    @add(1, Megabyte { ..base, kind: :loan, granted: day })
+  }
+
+  @use(name, member.owed_mb, 1, until: days)
+}
+
+fn Model.give(edit self, number: Int, gift: Gift, spent: Int) {
+  expires = gift.expires else @account.days
+  var backing = Backing {}
+  for nth in 0..gift.mb {
+    if @take_one(gift.from, gift.day, expires) {
+      backing.backed_mb += 1
+    } else if nth < spent {
+      backing.billed_mb += 1
+      @excess.push((gift.from, gift.day))
+    } else {
+      backing.withdrawn_mb += 1
+      continue
+    }
+
+    @add(1, Megabyte { owner: gift.to, kind: :gift, granted: gift.day, expires, gift: number })
+  }
+
+  @backings[number] = backing
+}
+
+fn run(account: Account, change: Change?, spent: [Int], last_day: Int) -> Model {
+  var model = Model { account, change }
+  for name, member in account.members { model.open(name, member) }
+  for day in 1..=last_day {
+    for number, gift in account.gifts {
+      if gift.day == day { model.give(number, gift, spent[number]) }
+    }
+
+    for name, member in account.members {
+      average = member.usage.sum().ceil_div(account.today)
+      model.use(
+        name,
+        member.usage.get(day - 1) else member.expected_daily_mb else average,
+        day,
+        until: day,
+      )
+    }
+  }
+
+  model
+}
+
+fn as_recorded(account: Account) -> Model {
+  run(account, none, account.gifts.map(_ => 0), account.today)
+}
+
+fn Model.statement(self, name: Str) -> Statement {
+  days = @account.days
+  excess = @excess.filter(((payer, _)) => payer == name)
+  fees = List.filled_by(days, at => @plan(name, at + 1).fee.units).sum()
+  charges = excess.sum(((_, day)) => @plan(name, day).excess_per_gb.units)
+  borrowed_mb = @granted.count(mb => mb.owner == name and mb.kind is :loan)
+  Statement {
+    plan_mb: @granted.count(mb => mb.owner == name and mb.kind is :plan),
+    borrowed_mb,
+    excess_mb: excess.size,
+    rollover_mb: @unused.count(mb => mb.owner == name and mb.kind is :plan),
+    owed_mb: borrowed_mb - @unused.count(mb => mb.owner == name and mb.kind is :loan),
+    fee: Money.units(fees).div(days, :half_up),
+    excess_charge: Money.units(charges).div(1_000, :half_up),
+  }
+}
+
+fn Model.cost(self) -> Money {
+  @account.members.keys().sum(name => @statement(name).fee + @statement(name).excess_charge)
+}
+
+const names: List<Text> = ["Ann", "Ben", "Cy"]
+
+fn random_plan(edit rng: random.Rng) -> Plan {
+  Plan {
+    mb: rng.below(25),
+    fee: Money.units(rng.below(300)),
+    excess_per_gb: Money.units(rng.below(40_000)),
+  }
+}
+
+fn random_member(edit rng: random.Rng, days: Int, today: Int) -> Member {
+  plan = random_plan(edit rng)
+  Member {
+    plan,
+    usage: List.filled_by(today, _ => rng.below(6)),
+    rollover: List.filled_by(rng.below(3), _ => Rollover {
+      mb: rng.below(5),
+      expires: 1 + rng.below(days),
+    }),
+    loans: List.filled_by(rng.below(3), _ => Loan {
+      day: 1 + rng.below(today),
+      mb: rng.below(plan.mb / 2 + 1),
+    }),
+    owed_mb: if rng.below(3) == 0 { rng.below(5) } else { 0 },
+    expected_daily_mb: if rng.below(2) == 0 { rng.below(6) } else { none },
+  }
+}
+
+// Gifts come in any order, and may be passed on or given back. One that the model finds
+// impossible on the old plan has to be refused, and is then left out.
+fn random_case(seed: Int) -> (Account, Change) {
+  var rng = random.new(seed)
+  days = 1 + rng.below(7)
+  today = 1 + rng.below(days)
+  change = Change {
+    member: names[rng.below(3)],
+    plan: random_plan(edit rng),
+    day: 1 + rng.below(days),
+  }
+
+  var account = Account { days, today, members: Map() }
+  for name in names { account.members[name] = random_member(edit rng, days, today) }
+
+  for _ in 0..rng.below(7) {
+    day = 1 + rng.below(today)
+    giver = rng.below(3)
+    account.gifts.push(Gift {
+      day,
+      from: names[giver],
+      to: names[(giver + 1 + rng.below(2)) % 3],
+      mb: rng.below(10),
+      expires: if rng.below(2) == 0 { day + rng.below(days - day + 1) } else { none },
+    })
+
+    if as_recorded(account).backings.any((_, backing) => backing.withdrawn_mb > 0) {
+      expect quote(account, change) fails :gift_never_backed(_, _)
+      _ = account.gifts.pop()
+    }
+  }
+
+  (account, change)
+}
+
+fn expect_same(impacts: Map<Text, Impact>, before: Model, after: Model) {
+  for name in names {
+    expect impacts[name].before == before.statement(name)
+    expect impacts[name].after == after.statement(name)
+  }
+}
+
+test "a quote agrees with the model" {
+  seed = each(0..1_000)
+  (account, change) = random_case(seed)
+  answer = quote(account, change)
+
+  recorded = as_recorded(account)
+  spent = List.filled_by(
+    account.gifts.size,
+    at => account.gifts[at].mb - recorded.unused.count(mb => mb.gift == at),
+  )
+  revised = run(account, change, spent, account.today)
+  expect_same(answer.so_far.members, recorded, revised)
+  expect answer.revised.backings == List.filled_by(account.gifts.size, at => revised.backings[at])
+  expect answer.unbacked_gifts.size
+    == revised.backings.count((_, backing) => backing.billed_mb + backing.withdrawn_mb > 0)
+
+  expect_same(
+    answer.month_end.members,
+    run(account, none, spent, account.days),
+    run(account, change, spent, account.days),
+  )
+  for option in answer.remaining_days {
+    expect option.cost
+      == run(account, Change { ..change, day: option.day }, spent, account.days).cost()
+  }
+}
+
+test "nobody else pays for a change, and nobody is billed for usage while they have data" {
+  (account, change) = random_case(each(1_000..2_000))
+  answer = quote(account, change)
+  for name, impact in answer.so_far.members {
+    if name != change.member { expect impact.after == impact.before }
+  }
+
+  for _, ledger in answer.revised.ledgers {
+    for entry in ledger.entries.filter(
+      each => each.allowance is none and each.need.purpose is :usage
+    ) {
+      for at, allowance in ledger.allowances {
+        if allowance.granted <= entry.need.day <= allowance.expires { expect ledger.left[at] == 0 }
+      }
+    }
+  }
+}
+
+test "the family's data adds up: what came in or was billed is either used or left" {
+  (account, change) = random_case(each(2_000..3_000))
+  answer = quote(account, change)
+  var supplied = 0, accounted_for = 0
+  for name, member in account.members {
+    after = answer.so_far.members[name].after
+    supplied += member.rollover.sum(each => each.mb)
+      + after.plan_mb
+      + after.borrowed_mb
+      + after.excess_mb
+    accounted_for += member.owed_mb + member.usage.sum() + answer.revised.ledgers[name].left.sum()
+  }
+
+  expect supplied == accounted_for
+}
+
+test "the random families reach the cases that matter" {
+  var billed = 0, withdrawn = 0, loans_cut = 0, waits = 0
+  for seed in 0..1_000 {
+    (account, change) = random_case(seed)
+    answer = quote(account, change)
+    impact = answer.so_far.members[change.member]
+    billed += answer.unbacked_gifts.count(each => each.backing.billed_mb > 0)
+    withdrawn += answer.unbacked_gifts.count(each => each.backing.withdrawn_mb > 0)
+    if impact.after.borrowed_mb < impact.before.borrowed_mb { loans_cut += 1 }
+    if account.today < answer.cheapest.day < account.days { waits += 1 }
+  }
+
+  expect [billed, withdrawn, loans_cut, waits].all(count => count >= 30)
+}
