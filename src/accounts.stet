@@ -1,4 +1,5 @@
 // What the carrier has recorded of a family's month, and the change that they're asking about.
+import json { Json }
 import ./loans { Loan }
 import ./plans { Plan, Schedule, Switch }
 import ./units { Day, Mb }
@@ -23,7 +24,7 @@ pub data Member {
 pub data Rollover { mb: Mb, expires: Day? = none }
 
 // Without `expires`, a gift lasts through the month. Only data that lasts as long can back it.
-pub data Gift { day: Day, from: Text, to: Text, mb: Mb, expires: Day? = none }
+pub data Gift is Json { day: Day, from: Text, to: Text, mb: Mb, expires: Day? = none }
 
 // `day` is the first day on the new plan, and may be in the past.
 pub data Change { member: Text, plan: Plan, day: Day }

@@ -1,4 +1,5 @@
 // One member's allowances for the month, and where each megabyte that they needed came from.
+import json { Json }
 import ./units { Day, Mb }
 
 // A gift is named by its position in the account's list.
@@ -32,10 +33,13 @@ pub type Ledger {
   }
 
   // No allowance gives out more than it holds, and none loses data without an entry.
+  // allow(slow-guard): ledgers are written as JSON, and never read from it
   claim every at, allowance in @allowances {
     @entries.sum(entry => if entry.allowance == at { entry.mb } else { 0 }) + @left[at]
       == allowance.mb
   }
+
+pub Ledger is Json
 
 // All that has been drawn or billed for a need.
 pub spec fn Ledger.covered(self, need: Need) -> Int {

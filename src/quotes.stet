@@ -1,10 +1,11 @@
 // The library's entry point. `quote` says what a plan change would do, and changes nothing.
+import json { Json }
 import ./accounts { Account, Change, Gift, Refusal }
 import ./replays { Backing, Replay, replay, spent_of_gifts }
 import ./statements { Statement, statement }
 import ./units { Day, Mb, Money, Price }
 
-pub data Quote {
+pub data Quote is Json {
   so_far: Comparison,     // For the recorded days alone.
   month_end: Comparison,  // With the expected usage for the rest of the month.
   unbacked_gifts: List<UnbackedGift>,
