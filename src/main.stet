@@ -5,12 +5,15 @@ import json { Json }
 import system
 import ./accounts { Account, Change }
 import ./quotes { quote }
+import ./report
 import ./units { Day }
 
 // Shows what a mid-month plan change would do to a family's data.
 data Options {
   file: cli.File?,  // the account and the change, as JSON (default: standard input)
   day: Day?,        // try this day for the switch, in place of the file's
+  ledger: Bool,     // also list where each megabyte comes from
+  json: Bool,       // print the whole quote as JSON, ledgers included
 }
 
 Options is cli.Cli { file as "FILE" }
@@ -34,7 +37,15 @@ fn answer(input: [u8], options: Options) -> Text {
   }
 
   change = Change { ..request.change, day: options.day else request.change.day }
-  json.pretty(json.encode(quote(request.account, change))) + "\n"
+  quoted = quote(request.account, change)
+  if options.json { return json.pretty(json.encode(quoted)) + "\n" }
+
+  summary = report.summary(request.account, change, quoted)
+  if options.ledger {
+    summary + "\n" + report.assignments(request.account, quoted)
+  } else {
+    summary
+  }
 }
 
 fn report_error(exit_code: u8, message: Str) -> u8 {

@@ -2,15 +2,24 @@
 import server/scenarios { CommandResult, run_command }
 
 const example: Str = embed "../examples/family.json"
+const example_report: Str = embed "../examples/family.txt"
 
 fn with_tool(scene: fn()) {
   scenarios.run(main, autostart: false, files: [("family.json", example)], scene)
 }
 
+test "the report is printed, with the ledger if it's asked for" with scenarios {
+  with_tool(() => {
+    expect run_command("family.json --ledger") == CommandResult { stdout: example_report }
+    (summary, _) = example_report.cut_text("\nWhere the data comes from")
+    expect run_command("family.json") == CommandResult { stdout: summary }
+  })
+}
+
 test "the quote is printed as JSON, for a file or for standard input" with scenarios {
   with_tool(() => {
-    printed = run_command("family.json")
-    expect printed == run_command("", input: example)
+    printed = run_command("family.json --json")
+    expect printed == run_command("--json", input: example)
     doc = json.parse(printed.stdout)
     expect doc.at("unbacked_gifts").item(0).at("backing").at("billed_mb").int() == 150
     expect doc.at("cheapest").at("day").int() == 17
@@ -54,5 +63,5 @@ test "damaged input is quoted or refused, and never panics" (position: u16, new_
   var input = copy example.bytes
   index = Int(position) % input.size
   if new_byte is some(byte) { input[index] = byte } else { input.truncate(index) }
-  _ = answer(input, Options { file: none, day: none }) catch _ { return }
+  _ = answer(input, Options { file: none, day: none, ledger: true, json: false }) catch _ { return }
 }
