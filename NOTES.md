@@ -18,3 +18,18 @@ SPEC.md doesn't settle these. Each says what the program does today.
 5. I'm never billed for excess while I have data that I could use.
 6. A switch leaves me each plan's share of data for the days that it covers.
 7. No remaining day is cheaper than the one that the clerk is shown.
+
+## Other rules
+- A quote covers one change, by one member. Everyone has been on their present plan since the month began.
+- The old plan's share is rounded down. The new plan's is rounded up, and granted on the day of the switch.
+- The data that expires soonest is drawn first. On a tie the order is rollover, gifts, the old plan, the new plan and loans, and then the oldest first.
+- Within a day, allowances and loans arrive first, then gifts are made in the order listed, and then usage is drawn.
+- A gift is backed on the day that it's made, from any of the giver's data that lasts as long, including loans and other gifts.
+- A gift is spent as far as its recipient has used it or passed it on by today. Expected usage doesn't spend it, so withdrawing the rest can raise the recipient's expected bill.
+- Only the plans' unused data rolls over, and only what was drawn of a loan is owed.
+- Last month's loans are repaid before anything else on day 1, from data that lasts the whole month. What can't be repaid is billed as excess.
+- Excess costs the price of the plan that's in force on its day, pro rata, with 1,000 MB to the gigabyte. A gift's shortfall is dated on the day of the gift.
+- Fees are shared by the day. A member's fee and excess charge are each rounded once to the cent, with a half going up.
+- Today's usage counts as the whole day's, and today is a remaining day. Later days are expected to match the member's average, rounded up, unless `expected_daily_mb` is given.
+- An account is refused if a gift or a loan is dated after today, or was impossible even on the old plan, or if a member gives to themselves.
+- No single amount of data may be over 1,000,000,000 MB.
