@@ -49,6 +49,7 @@ pub fn replay(account: Account, change: Change?, spent: [Mb]) -> Replay {
 
   var month = open_month(account, change)
   for day in 1..account.today + 1 {
+    // Each day begins with the usage and the gifts of the earlier days assigned, and no others.
     invariant month.covers_usage(account, day - 1)
     invariant month.settles_gifts(account, spent, day, 0)
 
