@@ -44,6 +44,13 @@ test "bad input exits with 1, and says what's wrong" with scenarios {
     ),
     (`"Ben": {`, `"Ann": {`, "account.members.Ann: appears twice"),
     (`"fee": 45`, `"fee": -45`, "account.members.Ann.plan.fee: must be at least 0"),
+    (
+      `"mb": 2500`,
+      `"mb": 20000`,
+      "Ann's gift of 20000 MB to Ben on day 9 was impossible on the old plan too: "
+        + "only 11650 MB would last as long as it",
+    ),
+    (`"fee": 45`, `"fee": 92233720368547758`, "the bill is too large to work out"),
   )
   with_tool(() => {
     expect run_command("", input: example.replace(good, bad))

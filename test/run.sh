@@ -34,3 +34,9 @@ expect_line "Switch on day 1, as asked 3001002970.00"
 code=0
 echo '{}' | "$PROGRAM" 2> error || code=$?
 [ "$code" = 1 ] || { echo "bad input exited with $code"; exit 1; }
+
+if [ -w /dev/full ]; then
+  code=0
+  "$PROGRAM" family.json > /dev/full 2> error || code=$?
+  [ "$code" = 3 ] || { echo "output that couldn't be written exited with $code"; exit 1; }
+fi
