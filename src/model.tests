@@ -2,12 +2,13 @@
 // handles one megabyte at a time, and calls nothing of the library's.
 import random
 import ./accounts { Account, Change, Gift, Member, Rollover }
+import ./ledger { Ledger }
 import ./loans { Loan }
 import ./plans { Plan }
-import ./quotes { Impact, quote }
-import ./replays { Backing }
+import ./quotes { Comparison, UnbackedGift, quote }
+import ./replays { Backing, replay }
 import ./statements { Statement }
-import ./units { Money }
+import ./units { Day, Money }
 
 // In the order of use, among megabytes that expire together.
 type Kind = rollover | gift | plan | loan
@@ -140,7 +141,21 @@ fn Model.cost(self) -> Money {
   @account.members.keys().sum(name => @statement(name).fee + @statement(name).excess_charge)
 }
 
-const names: List<Text> = ["Ann", "Ben", "Cy"]
+// These aren't in alphabetical order, so that nothing can rely on that.
+const all_names: List<Text> = ["Cy", "Ann", "Gus", "Ben", "Flo", "Di", "Hal", "Eve"]
+
+// The limits of a random family.
+data Shape {
+  members: Int where 1 <= it <= 8 = 3,
+  max_days: Day = 7,
+  max_gifts: Int where 0 <= it <= 24 = 6,
+}
+
+// Gives families of every size in turn.
+fn any_size(seed: Int) -> Shape {
+  members = 1 + seed % all_names.size
+  Shape { members, max_gifts: 3 * members }
+}
 
 fn random_plan(edit rng: random.Rng) -> Plan {
   Plan {
@@ -157,7 +172,7 @@ fn random_member(edit rng: random.Rng, days: Int, today: Int) -> Member {
     usage: List.filled_by(today, _ => rng.below(6)),
     rollover: List.filled_by(rng.below(3), _ => Rollover {
       mb: rng.below(5),
-      expires: 1 + rng.below(days),
+      expires: if rng.below(4) == 0 { none } else { 1 + rng.below(days) },
     }),
     loans: List.filled_by(rng.below(3), _ => Loan {
       day: 1 + rng.below(today),
@@ -170,12 +185,13 @@ fn random_member(edit rng: random.Rng, days: Int, today: Int) -> Member {
 
 // Gifts come in any order, and may be passed on or given back. One that the model finds
 // impossible on the old plan has to be refused, and is then left out.
-fn random_case(seed: Int) -> (Account, Change) {
+fn random_case(seed: Int, shape: Shape) -> (Account, Change) {
   var rng = random.new(seed)
-  days = 1 + rng.below(7)
+  names = all_names[..shape.members]
+  days = 1 + rng.below(shape.max_days)
   today = 1 + rng.below(days)
   change = Change {
-    member: names[rng.below(3)],
+    member: names[rng.below(names.size)],
     plan: random_plan(edit rng),
     day: 1 + rng.below(days),
   }
@@ -183,13 +199,15 @@ fn random_case(seed: Int) -> (Account, Change) {
   var account = Account { days, today, members: Map() }
   for name in names { account.members[name] = random_member(edit rng, days, today) }
 
-  for _ in 0..rng.below(7) {
+  if names.size == 1 { return (account, change) }
+
+  for _ in 0..rng.below(shape.max_gifts + 1) {
     day = 1 + rng.below(today)
-    giver = rng.below(3)
+    giver = rng.below(names.size)
     account.gifts.push(Gift {
       day,
       from: names[giver],
-      to: names[(giver + 1 + rng.below(2)) % 3],
+      to: names[(giver + 1 + rng.below(names.size - 1)) % names.size],
       mb: rng.below(10),
       expires: if rng.below(2) == 0 { day + rng.below(days - day + 1) } else { none },
     })
@@ -203,16 +221,38 @@ fn random_case(seed: Int) -> (Account, Change) {
   (account, change)
 }
 
-fn expect_same(impacts: Map<Text, Impact>, before: Model, after: Model) {
-  for name in names {
-    expect impacts[name].before == before.statement(name)
-    expect impacts[name].after == after.statement(name)
+fn expect_same(comparison: Comparison, before: Model, after: Model) {
+  expect comparison.members.keys() == before.account.members.keys()
+  expect comparison.cost_before == before.cost() and comparison.cost_after == after.cost()
+  for name, impact in comparison.members {
+    expect impact.before == before.statement(name)
+    expect impact.after == after.statement(name)
+    expect impact.new_excess_charge
+      == after.statement(name).excess_charge - before.statement(name).excess_charge
   }
 }
 
-test "a quote agrees with the model" {
-  seed = each(0..1_000)
-  (account, change) = random_case(seed)
+// What's left in a ledger, in the model's terms.
+fn unused_in(ledger: Ledger, owner: Str) -> List<Megabyte> {
+  var unused = List<Megabyte>()
+  for at, allowance in ledger.allowances {
+    base = Megabyte { owner, kind: :plan, granted: allowance.granted, expires: allowance.expires }
+    unused.grow_by(ledger.left[at], match allowance.source {
+      :rollover => Megabyte { ..base, kind: :rollover }
+      :gift(number) => Megabyte { ..base, kind: :gift, gift: number }
+      :old_plan | :new_plan => base
+      :loan => Megabyte { ..base, kind: :loan }
+    })
+  }
+
+  unused
+}
+
+fn in_order(megabytes: [Megabyte]) -> List<Megabyte> {
+  megabytes.sorted_by(mb => (mb.expires, Int(mb.kind), mb.granted, mb.gift else -1))
+}
+
+fn expect_agreement(account: Account, change: Change) {
   answer = quote(account, change)
 
   recorded = as_recorded(account)
@@ -221,13 +261,23 @@ test "a quote agrees with the model" {
     at => account.gifts[at].mb - recorded.unused.count(mb => mb.gift == at),
   )
   revised = run(account, change, spent, account.today)
-  expect_same(answer.so_far.members, recorded, revised)
-  expect answer.revised.backings == List.filled_by(account.gifts.size, at => revised.backings[at])
-  expect answer.unbacked_gifts.size
-    == revised.backings.count((_, backing) => backing.billed_mb + backing.withdrawn_mb > 0)
+  expect_same(answer.so_far, recorded, revised)
+  for name, ledger in answer.revised.ledgers {
+    expect in_order(unused_in(ledger, name))
+      == in_order(revised.unused.filter(mb => mb.owner == name))
+  }
+
+  gifts = List.filled_by(account.gifts.size, at => UnbackedGift {
+    gift: account.gifts[at],
+    backing: revised.backings[at],
+  })
+
+  expect answer.revised.backings == gifts.map(each => each.backing)
+  expect answer.unbacked_gifts
+    == gifts.filter(each => each.backing.billed_mb + each.backing.withdrawn_mb > 0)
 
   expect_same(
-    answer.month_end.members,
+    answer.month_end,
     run(account, none, spent, account.days),
     run(account, change, spent, account.days),
   )
@@ -237,12 +287,31 @@ test "a quote agrees with the model" {
   }
 }
 
+test "a quote agrees with the model" {
+  (account, change) = random_case(each(0..1_000), Shape {})
+  expect_agreement(account, change)
+}
+
+test "a quote agrees with the model, for a family of any size and a month of any length" (
+  seed: Int,
+  shape: Shape,
+) {
+  (account, change) = random_case(seed, shape)
+  expect_agreement(account, change)
+}
+
 test "nobody else pays for a change, and nobody is billed for usage while they have data" {
-  (account, change) = random_case(each(1_000..2_000))
+  seed = each(1_000..2_000)
+  (account, change) = random_case(seed, any_size(seed))
   answer = quote(account, change)
+  unchanged = replay(account, none, account.gifts.map(gift => gift.mb))
   for name, impact in answer.so_far.members {
-    if name != change.member { expect impact.after == impact.before }
+    if name == change.member { continue }
+    expect impact.after == impact.before
+    expect answer.revised.ledgers[name].entries == unchanged.ledgers[name].entries
   }
+
+  expect answer.unbacked_gifts.all(each => each.gift.from == change.member)
 
   for _, ledger in answer.revised.ledgers {
     for entry in ledger.entries.filter(
@@ -256,7 +325,8 @@ test "nobody else pays for a change, and nobody is billed for usage while they h
 }
 
 test "the family's data adds up: what came in or was billed is either used or left" {
-  (account, change) = random_case(each(2_000..3_000))
+  seed = each(2_000..3_000)
+  (account, change) = random_case(seed, any_size(seed))
   answer = quote(account, change)
   var supplied = 0, accounted_for = 0
   for name, member in account.members {
@@ -272,9 +342,10 @@ test "the family's data adds up: what came in or was billed is either used or le
 }
 
 test "the random families reach the cases that matter" {
+  is_any_size = each(false, true)
   var billed = 0, withdrawn = 0, loans_cut = 0, waits = 0
   for seed in 0..1_000 {
-    (account, change) = random_case(seed)
+    (account, change) = random_case(seed, if is_any_size { any_size(seed) } else { Shape {} })
     answer = quote(account, change)
     impact = answer.so_far.members[change.member]
     billed += answer.unbacked_gifts.count(each => each.backing.billed_mb > 0)
