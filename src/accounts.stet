@@ -66,12 +66,16 @@ pub Refusal is Shown {
 
 // Fails with a Refusal if the account's parts don't fit together.
 pub fn Account.check(self) {
+  claim succeeds == @is_valid()
+
   @check_in_month("today", @today)
   for name, member in @members { @check_records(name, member) }
   for gift in @gifts { @check_gift(gift) }
 }
 
 fn Account.check_records(self, name: Str, member: Member) {
+  claim succeeds == @has_valid_records(member)
+
   if member.usage.size != @today {
     fail Refusal.wrong_usage_count(name, member.usage.size, @today)
   }
@@ -90,6 +94,8 @@ fn Account.check_records(self, name: Str, member: Member) {
 }
 
 fn Account.check_gift(self, gift: Gift) {
+  claim succeeds == @is_valid_gift(gift)
+
   @check_member(gift.from)
   @check_member(gift.to)
   if gift.from == gift.to { fail Refusal.gift_to_self(gift) }
@@ -103,6 +109,8 @@ fn Account.check_gift(self, gift: Gift) {
 }
 
 pub fn Account.check_change(self, change: Change) {
+  claim succeeds == (@members.has(change.member) and change.day <= @days)
+
   @check_member(change.member)
   @check_in_month("the switch", change.day)
 }
@@ -121,6 +129,14 @@ pub fn Account.member(self, name: Str) -> read Member {
 
 // The plans that a member is on if the change is made.
 pub fn Account.schedule(self, name: Str, change: Change?) -> Schedule {
+  // Only the member who asked switches, to the plan and on the day that they asked for.
+  claim result.days == @days and @members.get(name) is some(member) and result.plan == member.plan
+  claim if change is some(asked) and asked.member == name {
+    result.switch is some(switch) and switch.plan == asked.plan and switch.day == asked.day
+  } else {
+    result.switch is none
+  }
+
   unchanged = Schedule { days: @days, plan: @member(name).plan }
   if change is some(asked) and asked.member == name {
     Schedule { ..unchanged, switch: Switch { plan: asked.plan, day: asked.day } }
@@ -131,12 +147,58 @@ pub fn Account.schedule(self, name: Str, change: Change?) -> Schedule {
 
 // Without a figure of their own, a member is expected to keep to their average, rounded up.
 pub fn Member.daily_forecast(self) -> Mb {
+  claim @expects_daily(result)
+
   @expected_daily_mb else @usage.sum().ceil_div(@usage.size)
 }
 
 // The account as it's expected to be on the month's last day, with no more gifts or loans.
 pub fn Account.at_month_end(self) -> Account {
+  proved require @is_valid()
+  claim result.is_valid()
+  claim result.days == @days and result.today == @days and result.gifts == @gifts
+  claim result.members.keys() == @members.keys()
+  claim every name, member in @members {
+    result.members.get(name) is some(later) and later.is_forecast_of(member)
+  }
+
   var members = @members
   for _, edit member in members { member.usage.grow_to(@days, member.daily_forecast()) }
   Account { ..self, today: @days, members }
+}
+
+// The rest of this file defines the terms that the claims use.
+
+pub spec fn Account.is_valid(self) -> Bool {
+  @today <= @days
+    and (every _, member in @members { @has_valid_records(member) })
+    and (every gift in @gifts { @is_valid_gift(gift) })
+}
+
+pub spec fn Account.has_valid_records(self, member: Member) -> Bool {
+  member.usage.size == @today
+    and (every rollover in member.rollover { (rollover.expires else @days) <= @days })
+    and (every loan in member.loans { loan.day <= @today })
+    and member.loans.sum(loan => loan.mb) <= member.plan.mb
+}
+
+pub spec fn Account.is_valid_gift(self, gift: Gift) -> Bool {
+  @members.has(gift.from)
+    and @members.has(gift.to)
+    and gift.from != gift.to
+    and gift.day <= @today
+    and gift.day <= (gift.expires else @days) <= @days
+}
+
+// `mb` is the member's own figure, or else the least that's no lower than their average.
+pub spec fn Member.expects_daily(self, mb: Int) -> Bool {
+  if @expected_daily_mb is some(given) { return mb == given }
+  (mb - 1) * @usage.size < @usage.sum() <= mb * @usage.size
+}
+
+// The records are the same, and each day that's been added has the expected usage.
+pub spec fn Member.is_forecast_of(self, recorded: Member) -> Bool {
+  self == Member { ..recorded, usage: @usage }
+    and recorded.usage.is_prefix_of(@usage)
+    and every at in recorded.usage.size..@usage.size { recorded.expects_daily(@usage[at]) }
 }
