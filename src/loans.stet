@@ -5,11 +5,13 @@ pub data Loan { day: Day, mb: Mb }
 
 // Returns the loans in order of their days, with the latest cut until next month can repay them.
 pub fn within(loans: [Loan], next_month_mb: Mb) -> List<Loan> {
+  claim result == cut_to(loans.sorted_by(loan => loan.day), next_month_mb)
   claim result.sum(loan => loan.mb) == min(loans.sum(loan => loan.mb), next_month_mb)
 
   in_order = loans.sorted_by(loan => loan.day)
   var honored = List<Loan>(), room = next_month_mb
   for at, loan in in_order {
+    invariant honored == cut_to(in_order[..at], next_month_mb)
     invariant honored.sum(each => each.mb) == next_month_mb - room
     invariant room == max(next_month_mb - in_order[..at].sum(each => each.mb), 0)
 
@@ -19,6 +21,14 @@ pub fn within(loans: [Loan], next_month_mb: Mb) -> List<Loan> {
   }
 
   honored
+}
+
+// Each loan keeps its day, and as much of its size as the loans before it leave room for.
+pub spec fn cut_to(loans: [Loan], limit: Mb) -> [Loan] {
+  last = loans.last() else return []
+  earlier = loans[..loans.size - 1]
+  room = max(limit - earlier.sum(loan => loan.mb), 0)
+  cut_to(earlier, limit) + [Loan { day: last.day, mb: min(last.mb, room) }]
 }
 
 test "the latest loans are cut first" {

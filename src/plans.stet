@@ -17,6 +17,7 @@ pub data Schedule { days: Day, plan: Plan, switch: Switch? = none }
 
 // Returns the old plan's allowance, and then the new plan's if there's a switch.
 pub fn Schedule.allowances(self) -> List<Allowance> {
+  claim result == @shares()
   claim result.size == if @switch is none { 1 } else { 2 }
   claim result[0].source == :old_plan and result[0].granted == 1
   claim every allowance in result { allowance.expires == @days }
@@ -48,7 +49,32 @@ pub fn Schedule.allowances(self) -> List<Allowance> {
 }
 
 pub fn Schedule.plan_on(self, day: Day) -> Plan {
+  claim result == @in_force(day)
+
   if @switch is some(switch) and switch.day <= day { switch.plan } else { @plan }
 }
 
-pub fn Schedule.next_month(self) -> Plan { @plan_on(@days) }
+pub fn Schedule.next_month(self) -> Plan {
+  claim result == (@switch?.plan else @plan)
+
+  @plan_on(@days)
+}
+
+// The rest of this file defines the terms that the claims use.
+
+// The old plan's share is rounded down. The new plan's is rounded up, and granted on its first day.
+pub spec fn Schedule.shares(self) -> [Allowance] {
+  switch =
+    @switch else return [Allowance { source: :old_plan, mb: @plan.mb, granted: 1, expires: @days }]
+  old_mb = (@plan.mb * (switch.day - 1)).floor_div(@days)
+  new_mb = (switch.plan.mb * (@days - switch.day + 1)).ceil_div(@days)
+  [
+    Allowance { source: :old_plan, mb: old_mb, granted: 1, expires: @days },
+    Allowance { source: :new_plan, mb: new_mb, granted: switch.day, expires: @days },
+  ]
+}
+
+pub spec fn Schedule.in_force(self, day: Int) -> Plan {
+  switch = @switch else return @plan
+  if day < switch.day { @plan } else { switch.plan }
+}
