@@ -1,5 +1,6 @@
 // One member's allowances for the month, and where each megabyte that they needed came from.
 import json { Json }
+import ./books { Book }
 import ./units { Day, Mb }
 
 // A gift is named by its position in the account's list.
@@ -41,6 +42,10 @@ pub type Ledger {
 
 pub Ledger is Json
 
+pub spec fn Ledger.book(self) -> Book {
+  Book { allowances: @allowances, left: @left, entries: @entries }
+}
+
 // All that has been drawn or billed for a need.
 pub spec fn Ledger.covered(self, need: Need) -> Int {
   @entries.sum(entry => if entry.need == need { entry.mb } else { 0 })
@@ -61,6 +66,7 @@ pub fn Ledger.new() -> Ledger { Ledger {} }
 
 pub fn Ledger.grant(edit self, allowance: Allowance) {
   claim @allowances == old @allowances + [allowance] and @entries == old @entries
+  claim @book() == (old self).book().with_grant(allowance)
 
   @allowances.push(allowance)
   @left.push(allowance.mb)
@@ -79,6 +85,7 @@ table Source.rank(self) -> Int {
 
 // Returns the position of the allowance to draw on next, which is the one that expires soonest.
 fn Ledger.next_for(self, need: Need) -> Size? {
+  claim result == @book().first_among(need, @allowances.size)
   claim (result is not none) == @has_data_for(need)
   claim if result is some(at) {
     at < @allowances.size
@@ -89,6 +96,8 @@ fn Ledger.next_for(self, need: Need) -> Size? {
 
   var best: Size? = none
   for at, allowance in @allowances {
+    invariant best == @book().first_among(need, at)
+
     if @left[at] == 0 or need.day < allowance.granted or allowance.expires < need.until { continue }
     if best is some(rival) and not allowance.goes_before(@allowances[rival]) { continue }
     best = at
@@ -103,6 +112,8 @@ fn Allowance.goes_before(self, other: Allowance) -> Bool {
 
 // Draws as much of `mb` as the allowances can give, and returns how much that was.
 pub fn Ledger.draw(edit self, need: Need, mb: Mb) -> Mb {
+  spec expected = (old self).book().draw(need, mb)
+  claim @book() == expected.book and result == mb - expected.short_mb
   claim result <= mb and @allowances == old @allowances
   claim if result < mb { not @has_data_for(need) }
   claim every other: Need {
@@ -113,6 +124,8 @@ pub fn Ledger.draw(edit self, need: Need, mb: Mb) -> Mb {
 
   var drawn: Mb = 0
   while drawn < mb {
+    invariant @book().draw(need, mb - drawn) == expected
+
     at = @next_for(need) else break
     part = min(mb - drawn, @left[at])
     @left[at] -= part
@@ -127,6 +140,7 @@ pub fn Ledger.draw(edit self, need: Need, mb: Mb) -> Mb {
 pub fn Ledger.bill(edit self, need: Need, mb: Mb) {
   // Nobody is billed while they have data that they could use.
   proved require mb == 0 or not @has_data_for(need)
+  claim @book() == (old self).book().with_bill(need, mb)
   claim @allowances == old @allowances
   claim every other: Need {
     added = if other == need { mb } else { 0 }
@@ -139,6 +153,7 @@ pub fn Ledger.bill(edit self, need: Need, mb: Mb) {
 
 // Draws `mb`, and bills whatever the allowances can't give.
 pub fn Ledger.cover(edit self, need: Need, mb: Mb) {
+  claim @book() == (old self).book().with_cover(need, mb)
   claim @allowances == old @allowances
   claim every other: Need {
     @covered(other) == (old self).covered(other) + if other == need { mb } else { 0 }
