@@ -129,13 +129,7 @@ pub fn Account.member(self, name: Str) -> read Member {
 
 // The plans that a member is on if the change is made.
 pub fn Account.schedule(self, name: Str, change: Change?) -> Schedule {
-  // Only the member who asked switches, to the plan and on the day that they asked for.
-  claim result.days == @days and @members.get(name) is some(member) and result.plan == member.plan
-  claim if change is some(asked) and asked.member == name {
-    result.switch is some(switch) and switch.plan == asked.plan and switch.day == asked.day
-  } else {
-    result.switch is none
-  }
+  claim result == @plans_of(name, change)
 
   unchanged = Schedule { days: @days, plan: @member(name).plan }
   if change is some(asked) and asked.member == name {
@@ -188,6 +182,17 @@ pub spec fn Account.is_valid_gift(self, gift: Gift) -> Bool {
     and gift.from != gift.to
     and gift.day <= @today
     and gift.day <= (gift.expires else @days) <= @days
+}
+
+// Only the member who asked switches, to the plan and on the day that they asked for.
+pub spec fn Account.plans_of(self, name: Str, change: Change?) -> Schedule {
+  require @members.has(name)
+  require if change is some(asked) and asked.member == name { asked.day <= @days }
+
+  plan = @members[name].plan
+  asked = change else return Schedule { days: @days, plan }
+  if asked.member != name { return Schedule { days: @days, plan } }
+  Schedule { days: @days, plan, switch: Switch { plan: asked.plan, day: asked.day } }
 }
 
 // `mb` is the member's own figure, or else the least that's no lower than their average.

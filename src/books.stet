@@ -6,6 +6,10 @@ import ./units { Mb }
 pub spec data Book { allowances: [Allowance] = [], left: [Mb] = [], entries: [Entry] = [] }
   where left.size == allowances.size
 
+pub spec fn Book.unused(allowances: [Allowance]) -> Book {
+  Book { allowances, left: allowances.map(each => each.mb) }
+}
+
 pub spec fn Book.with_grant(self, allowance: Allowance) -> Book {
   Book { allowances: @allowances + [allowance], left: @left + [allowance.mb], entries: @entries }
 }

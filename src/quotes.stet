@@ -2,6 +2,7 @@
 import json { Json }
 import ./accounts { Account, Change, Gift, Refusal }
 import ./replays { Backing, Replay, replay, spent_of_gifts }
+import ./runs { can_replay }
 import ./statements { Statement, statement }
 import ./units { Day, Mb, Money, Price }
 
@@ -71,6 +72,7 @@ pub fn quote(account: Account, change: Change) -> Quote {
 // The cost can rise and fall more than once in a month, so this tries every day.
 fn price_days(forecast: Account, change: Change, spent: [Mb], from: Day) -> List<SwitchDay> {
   require from <= forecast.days
+  proved require can_replay(forecast, none, spent)
   claim if succeeds {
     result.size == forecast.days - from + 1
       and every at, option in result { option.day == from + at }
@@ -98,6 +100,8 @@ fn unbacked_gifts(gifts: [Gift], backings: [Backing]) -> List<UnbackedGift> {
 }
 
 fn compare(account: Account, change: Change, spent: [Mb]) -> Comparison {
+  proved require can_replay(account, change, spent)
+
   unchanged = statements_for(account, none, spent)
   changed = statements_for(account, change, spent)
   var members = Map<Text, Impact>()
@@ -114,6 +118,8 @@ fn compare(account: Account, change: Change, spent: [Mb]) -> Comparison {
 }
 
 fn statements_for(account: Account, change: Change?, spent: [Mb]) -> Map<Text, Statement> {
+  proved require can_replay(account, change, spent)
+
   var by_name = Map<Text, Statement>()
   for name, ledger in replay(account, change, spent).ledgers {
     by_name[name] = statement(ledger, account.schedule(name, change))

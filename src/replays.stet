@@ -1,8 +1,11 @@
 // Runs a family's month from its first day, as if the revised allowances had been granted all
 // along.
 import ./accounts { Account, Change, Refusal }
+import ./books { Book }
 import ./ledger { Allowance, Ledger, Need, repayment, usage_on }
 import ./loans
+import ./proofs/grants
+import ./runs { Run, can_open, can_replay, from_loans, from_rollover, opening_book, own_allowances }
 import ./units { Day, Mb }
 
 pub data Replay {
@@ -19,6 +22,9 @@ pub data Backing {
 
 // Returns how much of each gift its recipient has used or passed on, with no change of plan.
 pub fn spent_of_gifts(account: Account) -> List<Mb> {
+  proved require account.is_valid()
+  claim if succeeds { can_replay(account, none, result) }
+
   whole_gifts = account.gifts.map(gift => gift.mb)
   month = replay(account, none, spent: whole_gifts)
   for number, backing in month.backings {
@@ -28,9 +34,24 @@ pub fn spent_of_gifts(account: Account) -> List<Mb> {
     }
   }
 
+  spec run = Run { account, change: none, spent: whole_gifts }
+  prove every name, ledger in month.ledgers {
+    every allowance in ledger.allowances {
+      if allowance.source is :gift(number) {
+        number < account.gifts.size and allowance.mb == account.gifts[number].mb
+      }
+    }
+  } by {
+    grants.has_only_recorded_allowances(run, name, account.today + 1, 0)
+  }
+
   var spent = List<Mb>.filled(account.gifts.size, 0)
   for _, ledger in month.ledgers {
+    invariant can_replay(account, none, spent)
+
     for at, allowance in ledger.allowances {
+      invariant can_replay(account, none, spent)
+
       if allowance.source is :gift(number) { spent[number] = allowance.mb - ledger.left[at] }
     }
   }
@@ -39,8 +60,13 @@ pub fn spent_of_gifts(account: Account) -> List<Mb> {
 }
 
 // Assigns the gifts and usage of every recorded day. `spent` says how much of each gift its
-// recipient keeps whatever happens. The account and the change must have been checked.
+// recipient keeps whatever happens.
 pub fn replay(account: Account, change: Change?, spent: [Mb]) -> Replay {
+  proved require can_replay(account, change, spent)
+  spec run = Run { account, change, spent }
+
+  claim result.follows(run, account.today + 1, 0)
+
   // Every megabyte used comes from exactly one allowance or is billed as excess.
   claim result.covers_usage(account, account.today)
 
@@ -52,10 +78,12 @@ pub fn replay(account: Account, change: Change?, spent: [Mb]) -> Replay {
     // Each day begins with the usage and the gifts of the earlier days assigned, and no others.
     invariant month.covers_usage(account, day - 1)
     invariant month.settles_gifts(account, spent, day, 0)
+    invariant month.follows(run, day, 0)
 
     for number, gift in account.gifts {
       invariant month.covers_usage(account, day - 1)
       invariant month.settles_gifts(account, spent, day, number)
+      invariant month.follows(run, day, number)
 
       if gift.day == day { month.give(account, number, spent) }
     }
@@ -67,6 +95,13 @@ pub fn replay(account: Account, change: Change?, spent: [Mb]) -> Replay {
 }
 
 fn open_month(account: Account, change: Change?) -> Replay {
+  proved require can_open(account, change)
+  claim result.ledgers.keys() == account.members.keys()
+  claim every name, _ in account.members {
+    result.ledgers.get(name) is some(ledger)
+      and ledger.book() == opening_book(account, name, change)
+  }
+
   claim result.covers_usage(account, 0)
   claim result.backings.size == account.gifts.size
   claim every _, ledger in result.ledgers { is_unused(ledger) }
@@ -78,22 +113,38 @@ fn open_month(account: Account, change: Change?) -> Replay {
 
 // Grants all of a member's own allowances, each with its dates, and repays last month's loans.
 fn opening_ledger(account: Account, name: Str, change: Change?) -> Ledger {
+  proved require can_open(account, change) and account.members.has(name)
+  claim result.book() == opening_book(account, name, change)
   claim is_unused(result)
   claim result.covered(repayment(account.days)) == account.member(name).owed_mb
 
   member = account.member(name)
   schedule = account.schedule(name, change)
   var ledger = Ledger()
-  for rollover in member.rollover {
+  for at, rollover in member.rollover {
+    invariant ledger.book() == Book.unused(from_rollover(member.rollover[..at], account.days))
+
     expires = rollover.expires else account.days
     ledger.grant(Allowance { source: :rollover, mb: rollover.mb, granted: 1, expires })
   }
 
-  for allowance in schedule.allowances() { ledger.grant(allowance) }
-  for loan in loans.within(member.loans, schedule.next_month().mb) {
+  shares = schedule.allowances()
+  spec with_rollover = ledger.allowances
+  for at, allowance in shares {
+    invariant ledger.book() == Book.unused(with_rollover + shares[..at])
+
+    ledger.grant(allowance)
+  }
+
+  honored = loans.within(member.loans, schedule.next_month().mb)
+  spec with_plans = ledger.allowances
+  for at, loan in honored {
+    invariant ledger.book() == Book.unused(with_plans + from_loans(honored[..at], account.days))
+
     ledger.grant(Allowance { source: :loan, mb: loan.mb, granted: loan.day, expires: account.days })
   }
 
+  prove ledger.book() == Book.unused(own_allowances(account, name, change))
   ledger.cover(repayment(account.days), member.owed_mb)
   ledger
 }
@@ -105,6 +156,13 @@ fn Replay.give(edit self, account: Account, number: Size, spent: [Mb]) {
   proved require @settles_gifts(account, spent, account.gifts[number].day, number)
   claim @covers_usage(account, account.gifts[number].day - 1)
   claim @settles_gifts(account, spent, account.gifts[number].day, number + 1)
+  claim @ledgers.keys() == (old @ledgers).keys()
+  claim every change: Change? {
+    if can_replay(account, change, spent)
+        and (old self).follows(Run { account, change, spent }, account.gifts[number].day, number) {
+      @follows(Run { account, change, spent }, account.gifts[number].day, number + 1)
+    }
+  }
 
   gift = account.gifts[number]
   expires = gift.expires else account.days
@@ -125,6 +183,13 @@ fn Replay.use_data(edit self, account: Account, day: Day) {
   proved require @covers_usage(account, day - 1)
   claim @covers_usage(account, day)
   claim @backings == old @backings
+  claim @ledgers.keys() == (old @ledgers).keys()
+  claim every name, member in account.members {
+    @ledgers.get(name) is some(now)
+      and (old @ledgers).get(name) is some(was)
+      and now.book() == was.book().with_cover(usage_on(day), member.usage[day - 1])
+  }
+
   claim every name: Text {
     differs_only_in_usage(@ledgers.get(name), (old @ledgers).get(name))
   }
@@ -139,6 +204,18 @@ fn Replay.use_data(edit self, account: Account, day: Day) {
       differs_only_in_usage(@ledgers.get(other), (old @ledgers).get(other))
     }
 
+    invariant @ledgers.keys() == (old @ledgers).keys()
+    invariant every other, each in account.members {
+      @ledgers.get(other) is some(now)
+        and (old @ledgers).get(other) is some(was)
+        and now.book()
+          == if _rest.has(other) {
+            was.book()
+          } else {
+            was.book().with_cover(usage_on(day), each.usage[day - 1])
+          }
+    }
+
     @ledger(name).cover(usage_on(day), member.usage[day - 1])
   }
 }
@@ -148,6 +225,22 @@ pub fn Replay.ledger(self, name: Str) -> edit Ledger {
 }
 
 // The rest of this file defines the terms that the claims use.
+
+// At this point of the run, the members have the ledgers that it gives them, and nobody else has
+// one.
+pub spec fn Replay.follows(self, run: Run, day: Int, next: Int) -> Bool {
+  run.has_point(day, next)
+    and @ledgers.keys() == run.account.members.keys()
+    and @backings.size == run.account.gifts.size
+    and (every name, _ in run.account.members {
+      @ledgers.get(name) is some(ledger) and ledger.book() == run.book(name, day, next)
+    })
+    and every number, gift in run.account.gifts {
+      if run.is_made(number, day, next) {
+        @backings[number].backed_mb == gift.mb - run.gift_draw(number).short_mb
+      }
+    }
+}
 
 pub spec fn Replay.covers_usage(self, account: Account, last_day: Int) -> Bool {
   every name, member in account.members {

@@ -1,0 +1,122 @@
+// For claims only: what each member's ledger has to hold at each point of a replay. Nothing here
+// is built. The point `(day, next)` comes after all earlier days, and after that day's gifts before
+// position `next` in the account's list.
+import ./accounts { Account, Change, Rollover }
+import ./books { Book, Draw }
+import ./ledger { Allowance, Need }
+import ./loans { Loan, cut_to }
+import ./units { Day, Mb }
+
+// The inputs of one replay.
+pub spec data Run { account: Account, change: Change?, spent: [Mb] }
+  where can_replay(account, change, spent)
+
+pub spec fn can_open(account: Account, change: Change?) -> Bool {
+  account.is_valid() and if change is some(asked) { asked.day <= account.days }
+}
+
+pub spec fn can_replay(account: Account, change: Change?, spent: [Mb]) -> Bool {
+  can_open(account, change)
+    and spent.size == account.gifts.size
+    and every number, gift in account.gifts { spent[number] <= gift.mb }
+}
+
+// A member's rollover, their share of each plan, and the loans that next month's plan can repay.
+pub spec fn own_allowances(account: Account, name: Str, change: Change?) -> [Allowance] {
+  require can_open(account, change) and account.members.has(name)
+
+  member = account.members[name]
+  days = account.days
+  schedule = account.plans_of(name, change)
+  loans = cut_to(member.loans.sorted_by(loan => loan.day), schedule.in_force(days).mb)
+  from_rollover(member.rollover, days) + schedule.shares() + from_loans(loans, days)
+}
+
+pub spec fn from_rollover(rollover: [Rollover], days: Day) -> [Allowance] {
+  rollover.map(each => Allowance {
+    source: :rollover,
+    mb: each.mb,
+    granted: 1,
+    expires: each.expires else days,
+  })
+}
+
+pub spec fn from_loans(loans: [Loan], days: Day) -> [Allowance] {
+  loans.map(loan => Allowance { source: :loan, mb: loan.mb, granted: loan.day, expires: days })
+}
+
+pub spec fn opening_book(account: Account, name: Str, change: Change?) -> Book {
+  require can_open(account, change) and account.members.has(name)
+
+  allowances = own_allowances(account, name, change)
+  repayment = Need { purpose: :repayment, day: 1, until: account.days }
+  Book.unused(allowances).with_cover(repayment, account.members[name].owed_mb)
+}
+
+pub spec fn Run.has_point(self, day: Int, next: Int) -> Bool {
+  1 <= day <= @account.today + 1 and 0 <= next <= @account.gifts.size
+}
+
+pub spec fn Run.is_made(self, number: Int, day: Int, next: Int) -> Bool {
+  @account.gifts.get(number) is some(gift)
+    and (gift.day < day or (gift.day == day and number < next))
+}
+
+pub spec fn Run.book(self, name: Str, day: Int, next: Int) -> Book {
+  require @account.members.has(name) and @has_point(day, next)
+  decreases (day, next, 0)
+
+  if next == 0 {
+    if day == 1 { return opening_book(@account, name, @change) }
+    usage = Need { purpose: :usage, day: day - 1, until: day - 1 }
+    return @book(name, day - 1, @account.gifts.size)
+      .with_cover(usage, @account.members[name].usage[day - 2])
+  }
+
+  number = next - 1
+  gift = @account.gifts[number]
+  before = @book(name, day, number)
+  if gift.day != day { return before }
+
+  if name == gift.to { return before.with_grant(@gift_allowance(number)) }
+  if name != gift.from { return before }
+  drawn = @gift_draw(number)
+  drawn.book.with_bill(@gift_need(number), max(@spent[number] - (gift.mb - drawn.short_mb), 0))
+}
+
+// The recipient keeps what was backed or what was spent, whichever is more.
+pub spec fn Run.gift_allowance(self, number: Int) -> Allowance {
+  require 0 <= number < @account.gifts.size
+  decreases (@account.gifts[number].day, number, 2)
+
+  gift = @account.gifts[number]
+  Allowance {
+    source: :gift(number),
+    mb: max(gift.mb - @gift_draw(number).short_mb, @spent[number]),
+    granted: gift.day,
+    expires: gift.expires else @account.days,
+  }
+}
+
+// What the giver's allowances can give for a gift, when its turn comes.
+pub spec fn Run.gift_draw(self, number: Int) -> Draw {
+  require 0 <= number < @account.gifts.size
+  decreases (@account.gifts[number].day, number, 1)
+  claim result.short_mb <= @account.gifts[number].mb
+
+  gift = @account.gifts[number]
+  @book(gift.from, gift.day, number).draw(@gift_need(number), gift.mb)
+}
+
+pub spec fn Run.gift_need(self, number: Int) -> Need {
+  require 0 <= number < @account.gifts.size
+
+  gift = @account.gifts[number]
+  Need { purpose: :gift(number), day: gift.day, until: gift.expires else @account.days }
+}
+
+pub spec fn Run.final_book(self, name: Str) -> Book {
+  require @account.members.has(name)
+
+  @book(name, @account.today + 1, 0)
+}
