@@ -1,5 +1,6 @@
 // What the carrier has recorded of a family's month, and the change that they're asking about.
 import json { Json }
+import ./ledger { Need }
 import ./loans { Loan }
 import ./plans { Plan, Schedule, Switch }
 import ./units { Day, Mb }
@@ -193,6 +194,18 @@ pub spec fn Account.plans_of(self, name: Str, change: Change?) -> Schedule {
   asked = change else return Schedule { days: @days, plan }
   if asked.member != name { return Schedule { days: @days, plan } }
   Schedule { days: @days, plan, switch: Switch { plan: asked.plan, day: asked.day } }
+}
+
+// The need is for a recorded day's usage, a gift that this member made, or last month's loans.
+pub spec fn Account.records(self, name: Str, need: Need) -> Bool {
+  match need.purpose {
+    :usage => need.until == need.day <= @today
+    :gift(number) => @gifts.get(number) is some(gift)
+      and gift.from == name
+      and need.day == gift.day
+      and need.until == (gift.expires else @days)
+    :repayment => need.day == 1 and need.until == @days
+  }
 }
 
 // `mb` is the member's own figure, or else the least that's no lower than their average.

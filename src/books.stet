@@ -36,11 +36,11 @@ pub spec fn Book.draw(self, need: Need, mb: Mb) -> Draw {
 pub spec fn Book.with_entry(self, need: Need, at: Int, mb: Mb) -> Book {
   require 0 <= at < @left.size and mb <= @left[at]
 
-  // Every position in a real ledger is a Size.
+  // Every position in a real ledger is a Size, so only a Book that no ledger equals gets the 0.
   Book {
     allowances: @allowances,
     left: @left.with_item_at(at, @left[at] - mb),
-    entries: @entries + [Entry { need, mb, allowance: Size.of(at) }],
+    entries: @entries + [Entry { need, mb, allowance: Size.of(at) else 0 }],
   }
 }
 
@@ -95,5 +95,27 @@ spec fn turn(source: Source) -> Int {
     :old_plan => 3
     :new_plan => 4
     :loan => 5
+  }
+}
+
+pub spec fn Book.repaid_mb(self) -> Int {
+  @entries.sum(entry => if entry.need.purpose is :repayment { entry.mb } else { 0 })
+}
+
+// Whatever was billed, no data is left that could have paid for it.
+pub spec fn Book.bills_only_without_data(self) -> Bool {
+  every entry in @entries {
+    entry.allowance is not none or every at, allowance in @allowances {
+      not @can_give(at, entry.need) or arrives_later_that_day(allowance, entry.need)
+    }
+  }
+}
+
+// A day's gifts are made in the order listed, after a repayment and before that day's usage.
+spec fn arrives_later_that_day(allowance: Allowance, need: Need) -> Bool {
+  allowance.source is :gift(received) and allowance.granted == need.day and match need.purpose {
+    :repayment => true
+    :gift(given) => given < received
+    :usage => false
   }
 }

@@ -39,6 +39,10 @@ pub fn quote(account: Account, change: Change) -> Quote {
     result.revised.settles_gifts(account, spent_of_gifts(account), account.today + 1, 0)
   }
 
+  // Nobody has an allowance, or pays for anything, that the account doesn't record.
+  claim if succeeds { result.revised.grants_only_records(account, change) }
+  claim if succeeds { result.revised.bills_only_records(account) }
+
   // Every remaining day is priced, none is cheaper than the one named, and no earlier one ties.
   claim if succeeds {
     result.remaining_days.size == account.days - account.today + 1

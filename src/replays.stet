@@ -5,6 +5,7 @@ import ./books { Book }
 import ./ledger { Allowance, Ledger, Need, repayment, usage_on }
 import ./loans
 import ./proofs/grants
+import ./proofs/needs
 import ./runs { Run, can_open, can_replay, from_loans, from_rollover, opening_book, own_allowances }
 import ./units { Day, Mb }
 
@@ -72,6 +73,20 @@ pub fn replay(account: Account, change: Change?, spent: [Mb]) -> Replay {
 
   // What was spent of a gift stays the recipient's, and any shortfall falls on the giver.
   claim result.settles_gifts(account, spent, account.today + 1, 0)
+
+  claim result.grants_only_records(account, change) by {
+    prove every name, ledger in result.ledgers {
+      grants_only_records(ledger, account, name, change)
+    } by {
+      grants.has_only_recorded_allowances(run, name, account.today + 1, 0)
+    }
+  }
+
+  claim result.bills_only_records(account) by {
+    prove every name, ledger in result.ledgers { bills_only_records(ledger, account, name) } by {
+      needs.has_only_recorded_needs(run, name, account.today + 1, 0)
+    }
+  }
 
   var month = open_month(account, change)
   for day in 1..account.today + 1 {
@@ -240,6 +255,35 @@ pub spec fn Replay.follows(self, run: Run, day: Int, next: Int) -> Bool {
         @backings[number].backed_mb == gift.mb - run.gift_draw(number).short_mb
       }
     }
+}
+
+pub spec fn Replay.grants_only_records(self, account: Account, change: Change?) -> Bool {
+  every name, ledger in @ledgers { grants_only_records(ledger, account, name, change) }
+}
+
+// The member has their own allowances, and then nothing but gifts to them, with none twice.
+spec fn grants_only_records(ledger: Ledger, account: Account, name: Str, change: Change?) -> Bool {
+  if not can_open(account, change) or not account.members.has(name) { return false }
+  own = own_allowances(account, name, change)
+  own.is_prefix_of(ledger.allowances) and every at in own.size..ledger.allowances.size {
+    ledger.allowances[at].source is :gift(number)
+      and account.gifts.get(number) is some(gift)
+      and gift.to == name
+      and every earlier in 0..at { ledger.allowances[earlier].source != :gift(number) }
+  }
+}
+
+pub spec fn Replay.bills_only_records(self, account: Account) -> Bool {
+  every name, ledger in @ledgers { bills_only_records(ledger, account, name) }
+}
+
+// The member repays what they owe, pays for nothing that isn't recorded, and is billed only for
+// what no data of theirs could cover.
+spec fn bills_only_records(ledger: Ledger, account: Account, name: Str) -> Bool {
+  account.members.get(name) is some(member)
+    and ledger.book().repaid_mb() == member.owed_mb
+    and ledger.book().bills_only_without_data()
+    and every entry in ledger.entries { account.records(name, entry.need) }
 }
 
 pub spec fn Replay.covers_usage(self, account: Account, last_day: Int) -> Bool {

@@ -62,6 +62,14 @@ pub spec fn Run.is_made(self, number: Int, day: Int, next: Int) -> Bool {
     and (gift.day < day or (gift.day == day and number < next))
 }
 
+pub spec fn Run.is_past(self, need: Need, day: Int, next: Int) -> Bool {
+  match need.purpose {
+    :usage => need.day < day
+    :gift(number) => @is_made(number, day, next)
+    :repayment => true
+  }
+}
+
 pub spec fn Run.book(self, name: Str, day: Int, next: Int) -> Book {
   require @account.members.has(name) and @has_point(day, next)
   decreases (day, next, 0)
