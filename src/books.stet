@@ -98,6 +98,15 @@ spec fn turn(source: Source) -> Int {
   }
 }
 
+// All that the entries take from allowances of this source.
+pub spec fn Book.drawn_from(self, source: Source) -> Int {
+  @entries.sum(entry => if entry.allowance is some(at) and @allowances.get(at)?.source == source {
+    entry.mb
+  } else {
+    0
+  })
+}
+
 pub spec fn Book.repaid_mb(self) -> Int {
   @entries.sum(entry => if entry.need.purpose is :repayment { entry.mb } else { 0 })
 }

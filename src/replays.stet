@@ -24,7 +24,9 @@ pub data Backing {
 // Returns how much of each gift its recipient has used or passed on, with no change of plan.
 pub fn spent_of_gifts(account: Account) -> List<Mb> {
   proved require account.is_valid()
-  claim if succeeds { can_replay(account, none, result) }
+  spec run = Run.as_recorded(account)
+  claim if run.backs_every_gift() { succeeds } else { fails :gift_never_backed(_, _) }
+  claim if succeeds { run.spends(result) and can_replay(account, none, result) }
 
   whole_gifts = account.gifts.map(gift => gift.mb)
   month = replay(account, none, spent: whole_gifts)
@@ -35,23 +37,37 @@ pub fn spent_of_gifts(account: Account) -> List<Mb> {
     }
   }
 
-  spec run = Run { account, change: none, spent: whole_gifts }
+  // Each gift is one allowance, in its recipient's ledger, so what's gone from that was spent.
+  spec drawn = range_list(0, account.gifts.size)
+    .map(number => run.final_book(account.gifts[number].to).drawn_from(:gift(number)))
   prove every name, ledger in month.ledgers {
-    every allowance in ledger.allowances {
+    every at, allowance in ledger.allowances {
       if allowance.source is :gift(number) {
-        number < account.gifts.size and allowance.mb == account.gifts[number].mb
+        number < account.gifts.size
+          and allowance.mb == account.gifts[number].mb
+          and account.gifts[number].to == name
+          and allowance.mb - ledger.left[at] == drawn[number]
       }
     }
   } by {
     grants.has_only_recorded_allowances(run, name, account.today + 1, 0)
+    grants.what_is_gone_was_drawn(ledger)
   }
 
   var spent = List<Mb>.filled(account.gifts.size, 0)
-  for _, ledger in month.ledgers {
+  for name, ledger in month.ledgers {
     invariant can_replay(account, none, spent)
+    invariant every number, gift in account.gifts {
+      _rest.has(gift.to) or spent[number] == drawn[number]
+    }
 
+    spec earlier = spent
     for at, allowance in ledger.allowances {
       invariant can_replay(account, none, spent)
+      invariant every number, mb in spent { mb == earlier[number] or mb == drawn[number] }
+      invariant every each in ledger.allowances[..at] {
+        if each.source is :gift(number) { spent[number] == drawn[number] }
+      }
 
       if allowance.source is :gift(number) { spent[number] = allowance.mb - ledger.left[at] }
     }

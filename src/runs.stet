@@ -21,6 +21,13 @@ pub spec fn can_replay(account: Account, change: Change?, spent: [Mb]) -> Bool {
     and every number, gift in account.gifts { spent[number] <= gift.mb }
 }
 
+// The month as it really went: nobody switches, and every gift arrives whole.
+pub spec fn Run.as_recorded(account: Account) -> Run {
+  require account.is_valid()
+
+  Run { account, change: none, spent: account.gifts.map(gift => gift.mb) }
+}
+
 // A member's rollover, their share of each plan, and the loans that next month's plan can repay.
 pub spec fn own_allowances(account: Account, name: Str, change: Change?) -> [Allowance] {
   require can_open(account, change) and account.members.has(name)
@@ -127,4 +134,15 @@ pub spec fn Run.final_book(self, name: Str) -> Book {
   require @account.members.has(name)
 
   @book(name, @account.today + 1, 0)
+}
+
+pub spec fn Run.backs_every_gift(self) -> Bool {
+  every number in 0..@account.gifts.size { @gift_draw(number).short_mb == 0 }
+}
+
+// For each gift, `spent` has just what its recipient's usage and gifts have drawn from it.
+pub spec fn Run.spends(self, spent: [Mb]) -> Bool {
+  spent.size == @account.gifts.size and every number, gift in @account.gifts {
+    spent[number] == @final_book(gift.to).drawn_from(:gift(number))
+  }
 }
