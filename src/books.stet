@@ -98,6 +98,14 @@ spec fn turn(source: Source) -> Int {
   }
 }
 
+pub spec fn Book.granted_mb(self, source: Source) -> Int {
+  @allowances.sum(allowance => if allowance.source == source { allowance.mb } else { 0 })
+}
+
+pub spec fn Book.left_mb(self, source: Source) -> Int {
+  range_list(0, @left.size).sum(at => if @allowances[at].source == source { @left[at] } else { 0 })
+}
+
 // All that the entries take from allowances of this source.
 pub spec fn Book.drawn_from(self, source: Source) -> Int {
   @entries.sum(entry => if entry.allowance is some(at) and @allowances.get(at)?.source == source {
