@@ -2,7 +2,7 @@
 import json { Json }
 import ./accounts { Account, Change, Gift, Refusal }
 import ./replays { Backing, Replay, replay, spent_of_gifts }
-import ./runs { can_replay }
+import ./runs { Run, can_replay }
 import ./statements { Statement, statement }
 import ./units { Day, Mb, Money, Price }
 
@@ -43,6 +43,33 @@ pub fn quote(account: Account, change: Change) -> Quote {
   claim if succeeds { result.revised.grants_only_records(account, change) }
   claim if succeeds { result.revised.bills_only_records(account) }
 
+  // What the clerk reads comes from the ledgers that the rules above are about.
+  claim if succeeds {
+    result.revised.follows(
+      Run { account, change, spent: spent_of_gifts(account) },
+      account.today + 1,
+      0,
+    )
+  }
+
+  claim if succeeds {
+    result.unbacked_gifts == lacking_backing(account.gifts, result.revised.backings)
+  }
+
+  claim if succeeds {
+    result.so_far.describes(account, change, spent_of_gifts(account))
+  }
+
+  claim if succeeds {
+    result.month_end.describes(account.at_month_end(), change, spent_of_gifts(account))
+  }
+
+  claim if succeeds {
+    every option in result.remaining_days {
+      option.describes(account.at_month_end(), change, spent_of_gifts(account))
+    }
+  }
+
   // Every remaining day is priced, none is cheaper than the one named, and no earlier one ties.
   claim if succeeds {
     result.remaining_days.size == account.days - account.today + 1
@@ -55,6 +82,11 @@ pub fn quote(account: Account, change: Change) -> Quote {
     }
   }
 
+  // Taking the advice never costs more than switching on a remaining day that was asked for.
+  claim if succeeds and change.day >= account.today {
+    result.cheapest.cost <= result.month_end.cost_after
+  }
+
   account.check()
   account.check_change(change)
 
@@ -62,6 +94,11 @@ pub fn quote(account: Account, change: Change) -> Quote {
   spent = spent_of_gifts(account)
   forecast = account.at_month_end()
   remaining_days = price_days(forecast, change, spent, from: account.today)
+  prove if change.day >= account.today {
+    asked = remaining_days[change.day - account.today]
+    asked.cost.units == Run { account: forecast, change, spent }.family_cents()
+  }
+
   revised = replay(account, change, spent)
   Quote {
     so_far: compare(account, change, spent),
@@ -82,6 +119,10 @@ fn price_days(forecast: Account, change: Change, spent: [Mb], from: Day) -> List
       and every at, option in result { option.day == from + at }
   }
 
+  claim if succeeds {
+    every option in result { option.describes(forecast, change, spent) }
+  }
+
   var options = List<SwitchDay>()
   for day in from..forecast.days + 1 {
     options.push(SwitchDay {
@@ -94,8 +135,13 @@ fn price_days(forecast: Account, change: Change, spent: [Mb], from: Day) -> List
 }
 
 fn unbacked_gifts(gifts: [Gift], backings: [Backing]) -> List<UnbackedGift> {
+  require backings.size == gifts.size
+  claim result == lacking_backing(gifts, backings)
+
   var unbacked = List<UnbackedGift>()
   for number, gift in gifts {
+    invariant unbacked == lacking_backing(gifts[..number], backings)
+
     backing = backings[number]
     if backing.backed_mb < gift.mb { unbacked.push(UnbackedGift { gift, backing }) }
   }
@@ -105,6 +151,7 @@ fn unbacked_gifts(gifts: [Gift], backings: [Backing]) -> List<UnbackedGift> {
 
 fn compare(account: Account, change: Change, spent: [Mb]) -> Comparison {
   proved require can_replay(account, change, spent)
+  claim if succeeds { result.describes(account, change, spent) }
 
   unchanged = statements_for(account, none, spent)
   changed = statements_for(account, change, spent)
@@ -123,6 +170,13 @@ fn compare(account: Account, change: Change, spent: [Mb]) -> Comparison {
 
 fn statements_for(account: Account, change: Change?, spent: [Mb]) -> Map<Text, Statement> {
   proved require can_replay(account, change, spent)
+  spec run = Run { account, change, spent }
+  claim if succeeds { result.keys() == account.members.keys() }
+  claim if succeeds {
+    every name, each in result { run.has_statement(name, each) }
+  }
+
+  claim if succeeds { total_cents(result) == run.family_cents() }
 
   var by_name = Map<Text, Statement>()
   for name, ledger in replay(account, change, spent).ledgers {
@@ -133,7 +187,51 @@ fn statements_for(account: Account, change: Change?, spent: [Mb]) -> Map<Text, S
 }
 
 fn cost(by_name: Map<Text, Statement>) -> Price {
+  claim if total_cents(by_name) <= Int.max_value() {
+    succeeds and result.units == total_cents(by_name)
+  } else {
+    fails :bill_too_large
+  }
+
   var cents: i128 = 0
   for _, member in by_name { cents += i128(member.fee.units) + member.excess_charge.units }
   Money.units(Int.of(cents) else fail Refusal.bill_too_large)
+}
+
+// The rest of this file defines the terms that the claims use.
+
+// Every member is shown, with their own figures from the month without the change and with it.
+pub spec fn Comparison.describes(self, account: Account, change: Change, spent: [Mb]) -> Bool {
+  if not can_replay(account, change, spent) { return false }
+  before = Run { account, change: none, spent }
+  after = Run { account, change, spent }
+  @members.keys() == account.members.keys()
+    and @cost_before.units == before.family_cents()
+    and @cost_after.units == after.family_cents()
+    and every name, impact in @members {
+      before.has_statement(name, impact.before)
+        and after.has_statement(name, impact.after)
+        and impact.new_excess_charge.units
+          == impact.after.excess_charge.units - impact.before.excess_charge.units
+    }
+}
+
+// The cost is the family's bill if the same member takes the same plan on this day.
+pub spec fn SwitchDay.describes(self, forecast: Account, change: Change, spent: [Mb]) -> Bool {
+  moved = Change { member: change.member, plan: change.plan, day: @day }
+  can_replay(forecast, moved, spent)
+    and @cost.units == Run { account: forecast, change: moved, spent }.family_cents()
+}
+
+// The gifts that aren't wholly backed, in the account's order, each with its own backing.
+pub spec fn lacking_backing(gifts: [Gift], backings: [Backing]) -> [UnbackedGift] {
+  require gifts.size <= backings.size
+
+  range_list(0, gifts.size)
+    .map(number => UnbackedGift { gift: gifts[number], backing: backings[number] })
+    .filter(each => each.backing.backed_mb < each.gift.mb)
+}
+
+spec fn total_cents(by_name: Map<Text, Statement>) -> Int {
+  by_name.values().sum(each => each.fee.units + each.excess_charge.units)
 }

@@ -5,6 +5,7 @@ import ./accounts { Account, Change, Rollover }
 import ./books { Book, Draw }
 import ./ledger { Allowance, Need }
 import ./loans { Loan, cut_to }
+import ./statements { Statement, bill_cents }
 import ./units { Day, Mb }
 
 // The inputs of one replay.
@@ -145,4 +146,21 @@ pub spec fn Run.spends(self, spent: [Mb]) -> Bool {
   spent.size == @account.gifts.size and every number, gift in @account.gifts {
     spent[number] == @final_book(gift.to).drawn_from(:gift(number))
   }
+}
+
+pub spec fn Run.has_statement(self, name: Str, statement: Statement) -> Bool {
+  @account.members.has(name)
+    and statement.describes(@final_book(name), @account.plans_of(name, @change))
+}
+
+pub spec fn Run.member_cents(self, name: Str) -> Int {
+  claim result >= 0
+
+  if not @account.members.has(name) { return 0 }
+  bill_cents(@final_book(name), @account.plans_of(name, @change))
+}
+
+// The whole family's fees and excess charges.
+pub spec fn Run.family_cents(self) -> Int {
+  @account.members.keys().sum(name => @member_cents(name))
 }
