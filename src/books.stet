@@ -115,6 +115,15 @@ pub spec fn Book.drawn_from(self, source: Source) -> Int {
   })
 }
 
+// No more is gone from any gift than `spent` says.
+pub spec fn Book.spends_at_most(self, spent: [Mb]) -> Bool {
+  every at, allowance in @allowances {
+    if allowance.source is :gift(number) {
+      spent.get(number) is some(mb) and allowance.mb - @left[at] <= mb
+    }
+  }
+}
+
 pub spec fn Book.repaid_mb(self) -> Int {
   @entries.sum(entry => if entry.need.purpose is :repayment { entry.mb } else { 0 })
 }

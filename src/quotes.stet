@@ -1,6 +1,7 @@
 // The library's entry point. `quote` says what a plan change would do, and changes nothing.
 import json { Json }
 import ./accounts { Account, Change, Gift, Refusal }
+import ./proofs/others
 import ./replays { Backing, Replay, replay, spent_of_gifts }
 import ./runs { Run, can_replay }
 import ./statements { Statement, statement }
@@ -42,6 +43,17 @@ pub fn quote(account: Account, change: Change) -> Quote {
   // Nobody has an allowance, or pays for anything, that the account doesn't record.
   claim if succeeds { result.revised.grants_only_records(account, change) }
   claim if succeeds { result.revised.bills_only_records(account) }
+
+  // Somebody else's change costs me nothing for the recorded days, and my gifts keep their backing.
+  claim if succeeds {
+    every name, impact in result.so_far.members {
+      name == change.member or (impact.after == impact.before and impact.new_excess_charge == 0)
+    }
+  }
+
+  claim if succeeds {
+    every each in result.unbacked_gifts { each.gift.from == change.member }
+  }
 
   // What the clerk reads comes from the ledgers that the rules above are about.
   claim if succeeds {
@@ -100,8 +112,23 @@ pub fn quote(account: Account, change: Change) -> Quote {
   }
 
   revised = replay(account, change, spent)
+  spec run = Run { account, change, spent }
+  prove every number, gift in account.gifts {
+    if gift.from != change.member { revised.backings[number].backed_mb == gift.mb }
+  } by {
+    others.is_unaffected(run, gift.from, account.today + 1, 0)
+  }
+
+  so_far = compare(account, change, spent)
+  prove every name, impact in so_far.members {
+    if name != change.member { impact.after == impact.before }
+  } by {
+    others.has_recorded_statement(run, name, impact.after)
+    others.has_recorded_statement(Run { account, change: none, spent }, name, impact.before)
+  }
+
   Quote {
-    so_far: compare(account, change, spent),
+    so_far,
     month_end: compare(forecast, change, spent),
     unbacked_gifts: unbacked_gifts(account.gifts, revised.backings),
     remaining_days,

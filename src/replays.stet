@@ -27,6 +27,9 @@ pub fn spent_of_gifts(account: Account) -> List<Mb> {
   spec run = Run.as_recorded(account)
   claim if run.backs_every_gift() { succeeds } else { fails :gift_never_backed(_, _) }
   claim if succeeds { run.spends(result) and can_replay(account, none, result) }
+  claim if succeeds {
+    every name, _ in account.members { run.final_book(name).spends_at_most(result) }
+  }
 
   whole_gifts = account.gifts.map(gift => gift.mb)
   month = replay(account, none, spent: whole_gifts)
