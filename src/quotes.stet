@@ -35,6 +35,15 @@ pub data SwitchDay { day: Day, cost: Price }
 
 // Fails with a Refusal if the account or the change doesn't make sense.
 pub fn quote(account: Account, change: Change) -> Quote {
+  // Records that contradict each other are refused. Any others are quoted, if the bills can be
+  // held.
+  claim if succeeds { makes_sense(account, change) }
+  claim if makes_sense(account, change) and fails {
+    fails :bill_too_large
+      and not (bills_fit(account, change, spent_of_gifts(account))
+        and bills_fit(account.at_month_end(), change, spent_of_gifts(account)))
+  }
+
   claim if succeeds { result.revised.covers_usage(account, account.today) }
   claim if succeeds {
     result.revised.settles_gifts(account, spent_of_gifts(account), account.today + 1, 0)
@@ -150,6 +159,10 @@ fn price_days(forecast: Account, change: Change, spent: [Mb], from: Day) -> List
     every option in result { option.describes(forecast, change, spent) }
   }
 
+  claim if fails {
+    fails :bill_too_large and not bills_fit(forecast, change, spent)
+  }
+
   var options = List<SwitchDay>()
   for day in from..forecast.days + 1 {
     options.push(SwitchDay {
@@ -179,6 +192,9 @@ fn unbacked_gifts(gifts: [Gift], backings: [Backing]) -> List<UnbackedGift> {
 fn compare(account: Account, change: Change, spent: [Mb]) -> Comparison {
   proved require can_replay(account, change, spent)
   claim if succeeds { result.describes(account, change, spent) }
+  claim if fails {
+    fails :bill_too_large and not bills_fit(account, change, spent)
+  }
 
   unchanged = statements_for(account, none, spent)
   changed = statements_for(account, change, spent)
@@ -204,6 +220,9 @@ fn statements_for(account: Account, change: Change?, spent: [Mb]) -> Map<Text, S
   }
 
   claim if succeeds { total_cents(result) == run.family_cents() }
+  claim if fails {
+    fails :bill_too_large and run.family_cents() > Int.max_value()
+  }
 
   var by_name = Map<Text, Statement>()
   for name, ledger in replay(account, change, spent).ledgers {
@@ -226,6 +245,24 @@ fn cost(by_name: Map<Text, Statement>) -> Price {
 }
 
 // The rest of this file defines the terms that the claims use.
+
+pub spec fn makes_sense(account: Account, change: Change) -> Bool {
+  account.is_valid()
+    and account.members.has(change.member)
+    and change.day <= account.days
+    and Run.as_recorded(account).backs_every_gift()
+}
+
+// The family's bill fits in a Price with no switch, and with the switch on any day.
+pub spec fn bills_fit(account: Account, change: Change, spent: [Mb]) -> Bool {
+  bill_fits(account, none, spent)
+    and every day in 1..account.days + 1 { bill_fits(account, Change { ..change, day }, spent) }
+}
+
+spec fn bill_fits(account: Account, change: Change?, spent: [Mb]) -> Bool {
+  not can_replay(account, change, spent)
+    or Run { account, change, spent }.family_cents() <= Int.max_value()
+}
 
 // Every member is shown, with their own figures from the month without the change and with it.
 pub spec fn Comparison.describes(self, account: Account, change: Change, spent: [Mb]) -> Bool {
