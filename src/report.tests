@@ -1,7 +1,9 @@
 import ./accounts { Gift, Member, Rollover }
 import ./loans { Loan }
-import ./quotes { quote }
+import ./quotes { Impact, SwitchDay, quote }
+import ./replays { Replay }
 import ./samples { downgrade, family, using }
+import ./units { Money }
 
 fn full_report(account: Account, change: Change) -> Text {
   quoted = quote(account, change)
@@ -92,4 +94,84 @@ test "the name of a giver or a recipient can't send control characters either" {
 
   text = full_report(account, downgrade(16))
   expect not text.contains("\u{1b}") and not text.contains("[2J\n")
+}
+
+// A figure's last digit says which field it came from, and the others say which statement.
+fn numbered_statement(base: Int) -> Statement {
+  Statement {
+    plan_mb: base + 1,
+    borrowed_mb: base + 2,
+    excess_mb: base + 3,
+    rollover_mb: base + 4,
+    owed_mb: base + 5,
+    fee: Money.units(base + 6),
+    excess_charge: Money.units(base + 7),
+  }
+}
+
+fn numbered_impact(base: Int) -> Impact {
+  Impact {
+    before: numbered_statement(base + 20),
+    after: numbered_statement(base + 10),
+    new_excess_charge: Money.units(-base),
+  }
+}
+
+fn numbered_comparison(base: Int) -> Comparison {
+  Comparison {
+    members: Map.of_pairs([
+      ("Ben", numbered_impact(base + 100)),
+      ("Ann", numbered_impact(base + 200)),
+    ]),
+    cost_before: Money.units(base + 1),
+    cost_after: Money.units(base + 2),
+  }
+}
+
+// In a real quote, many figures are equal, and one could be printed for another unnoticed.
+test "every figure in the report comes from its own field of the quote" {
+  cheapest = SwitchDay { day: 21, cost: 30.01 }
+  quoted = Quote {
+    so_far: numbered_comparison(1_000),
+    month_end: numbered_comparison(2_000),
+    unbacked_gifts: [],
+    remaining_days: [
+      SwitchDay { day: 20, cost: 30.02 },
+      cheapest,
+      SwitchDay { day: 22, cost: 30.03 },
+    ],
+    cheapest,
+    revised: Replay { ledgers: Map(), backings: [] },
+  }
+
+  expect summary(family(using([])), downgrade(16), quoted) == """
+    Ann switches plans on day 16 of 30.
+    This month's allowance goes from 1,221 MB to 1,211 MB.
+    Borrowed data is cut from 1,222 MB to 1,212 MB, which is all that the new plan grants next month.
+
+    Excess so far, through day 20
+      Member  Without switch  With switch  New charge
+      Ben           1,123 MB     1,113 MB      -11.00
+      Ann           1,223 MB     1,213 MB      -12.00
+
+    Gifts that lack backing
+      None
+
+    Excess expected by day 30
+      Member  Without switch  With switch  New charge
+      Ben           2,123 MB     2,113 MB      -21.00
+      Ann           2,223 MB     2,213 MB      -22.00
+
+    Expected to carry into next month
+      Member                      Without switch                         With switch
+      Ben     2,124 MB rolls over, 2,125 MB owed  2,114 MB rolls over, 2,115 MB owed
+      Ann     2,224 MB rolls over, 2,225 MB owed  2,214 MB rolls over, 2,215 MB owed
+
+    The family's expected bill
+      Choice                                         Bill
+      No switch                                     20.01
+      Switch on day 16, as asked                    20.02
+      Switch on day 21, the cheapest remaining day  30.01
+
+    """
 }
