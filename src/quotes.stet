@@ -44,6 +44,7 @@ pub fn quote(account: Account, change: Change) -> Quote {
         and bills_fit(account.at_month_end(), change, spent_of_gifts(account)))
   }
 
+  // Every megabyte is drawn once or billed. A spent gift stays, and its giver pays any shortfall.
   claim if succeeds { result.revised.covers_usage(account, account.today) }
   claim if succeeds {
     result.revised.settles_gifts(account, spent_of_gifts(account), account.today + 1, 0)
@@ -200,6 +201,14 @@ fn compare(account: Account, change: Change, spent: [Mb]) -> Comparison {
   changed = statements_for(account, change, spent)
   var members = Map<Text, Impact>()
   for name, before in unchanged {
+    // The members are added in the account's order, each with their own two statements.
+    invariant members.keys() == unchanged.keys()[..unchanged.size - _rest.size()]
+    invariant every done, impact in members {
+      unchanged.get(done) == impact.before
+        and changed.get(done) == impact.after
+        and impact.shows_new_charge()
+    }
+
     after = changed[name]
     members[name] = Impact {
       before,
@@ -275,9 +284,12 @@ pub spec fn Comparison.describes(self, account: Account, change: Change, spent: 
     and every name, impact in @members {
       before.has_statement(name, impact.before)
         and after.has_statement(name, impact.after)
-        and impact.new_excess_charge.units
-          == impact.after.excess_charge.units - impact.before.excess_charge.units
+        and impact.shows_new_charge()
     }
+}
+
+spec fn Impact.shows_new_charge(self) -> Bool {
+  @new_excess_charge.units == @after.excess_charge.units - @before.excess_charge.units
 }
 
 // The cost is the family's bill if the same member takes the same plan on this day.

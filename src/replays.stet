@@ -85,6 +85,7 @@ pub fn replay(account: Account, change: Change?, spent: [Mb]) -> Replay {
   proved require can_replay(account, change, spent)
   spec run = Run { account, change, spent }
 
+  // Each ledger holds just what runs.stet says that it should.
   claim result.follows(run, account.today + 1, 0)
 
   // Every megabyte used comes from exactly one allowance or is billed as excess.
@@ -93,6 +94,7 @@ pub fn replay(account: Account, change: Change?, spent: [Mb]) -> Replay {
   // What was spent of a gift stays the recipient's, and any shortfall falls on the giver.
   claim result.settles_gifts(account, spent, account.today + 1, 0)
 
+  // Nobody has an allowance, or pays for anything, that the account doesn't record.
   claim result.grants_only_records(account, change) by {
     prove every name, ledger in result.ledgers {
       grants_only_records(ledger, account, name, change)

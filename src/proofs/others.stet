@@ -29,15 +29,9 @@ pub proof fn is_unaffected(run: Run, name: Str, day: Int, next: Int) {
     before = recorded.book(name, day, number)
     if gift.day == day and gift.from == name {
       need = run.gift_need(number)
-      prove need == recorded.gift_need(number)
-      prove recorded.book(name, day, next) == before.draw(need, gift.mb).book
       draw_only_spends(before, need, gift.mb, run.spent)
       is_unaffected(run, name, day, number)
       draws_the_same(run.book(name, day, number), before, need, gift.mb, run.spent)
-    } else if gift.day == day and gift.to == name {
-      prove recorded.book(name, day, next) == before.with_grant(recorded.gift_allowance(number))
-      prove before.spends_at_most(run.spent)
-      is_unaffected(run, name, day, number)
     } else {
       is_unaffected(run, name, day, number)
     }
@@ -45,13 +39,9 @@ pub proof fn is_unaffected(run: Run, name: Str, day: Int, next: Int) {
     before = recorded.book(name, day - 1, account.gifts.size)
     need = Need { purpose: :usage, day: day - 1, until: day - 1 }
     mb = account.members[name].usage[day - 2]
-    prove recorded.book(name, day, next) == before.with_cover(need, mb)
     draw_only_spends(before, need, mb, run.spent)
     is_unaffected(run, name, day - 1, account.gifts.size)
     draws_the_same(run.book(name, day - 1, account.gifts.size), before, need, mb, run.spent)
-  } else {
-    prove own_allowances(account, name, run.change) == own_allowances(account, name, none)
-    grants.has_only_recorded_allowances(run, name, 1, 0)
   }
 }
 
@@ -95,7 +85,6 @@ proof fn draws_the_same(trimmed: Book, whole: Book, need: Need, mb: Mb, spent: [
 
     // This part is spent, so it wasn't trimmed.
     prove min(mb, trimmed.left[at]) == part
-    prove trimmed.can_give(at, need)
     prove trimmed.first_among(need, size) == at
     draws_the_same(
       trimmed.with_entry(need, at, part),
@@ -104,8 +93,6 @@ proof fn draws_the_same(trimmed: Book, whole: Book, need: Need, mb: Mb, spent: [
       mb - part,
       spent,
     )
-  } else {
-    prove trimmed.first_among(need, size) is none
   }
 }
 
@@ -115,6 +102,7 @@ proof fn has_same_totals(trimmed: Book, whole: Book, spent: [Mb], source: Source
   claim trimmed.left_mb(source) == whole.left_mb(source)
 }
 
+// So any statement of theirs is the recorded month's too.
 pub proof fn has_recorded_statement(run: Run, name: Str, statement: Statement) {
   require run.has_statement(name, statement)
   require if run.change is some(change) { change.member != name }
