@@ -33,3 +33,4 @@ SPEC.md doesn't settle these. Each says what the program does today.
 - Today's usage counts as the whole day's, and today is a remaining day. Later days are expected to match the member's average, rounded up, unless `expected_daily_mb` is given.
 - An account is refused if a gift or a loan is dated after today, or was impossible even on the old plan, or if a member gives to themselves.
 - No single amount of data may be over 1,000,000,000 MB.
+- A quote is refused if a bill that it works out is too large to hold, which is over 92,233,720,368,547,758.07.

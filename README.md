@@ -61,15 +61,31 @@ test "Ann should wait until day 21" {
 
 ## What's proved, and what's tested
 
-These are proved for every quote that's returned:
+These are proved for every quote that's returned, for a family of any size. The claims are at the top of `quote`, and on the functions and types that it uses.
 
-- Every megabyte of recorded usage comes from exactly one allowance or is billed as excess, and no allowance gives out more than it holds.
-- Nothing is drawn from an allowance before it's granted or after it expires, and a gift is backed only by data that lasts as long as the gift does.
-- A recipient keeps at least what was spent of a gift. The part of that which lacks backing is billed to the giver, and no more. Working out how much was spent is only tested.
-- Excess is billed only when the member has no data that could cover it at that point.
-- Each plan's share of the month is right to within a megabyte, and loans add up to what was borrowed or to next month's allowance, whichever is less. Putting those and the rollover into the right member's ledger is only tested.
-- Every remaining day has a cost, and the day that's named is the earliest of the cheapest. The costs themselves are only tested.
+**The data,** in the recorded month and in each forecast:
 
-The rest is tested. On a thousand random families, the backing of gifts, the statements, the forecast and each day's cost are compared with a model that handles one megabyte at a time. Other random families check that nobody else pays for a member's change on the recorded days, and that the family's data adds up. Refusals, the report and the command have example tests.
+- Every megabyte of usage comes from exactly one allowance or is billed as excess, and no allowance gives out more than it holds.
+- A member's allowances are their recorded rollover, their share of each plan, their loans as far as next month's plan can repay them, and the gifts made to them. Each has the size and dates that NOTES.md gives it, and there are no others.
+- Nothing is drawn from an allowance before it's granted or after it expires, and a gift is backed only by data that lasts as long as the gift does. Allowances are drawn in the order that NOTES.md gives.
+- A member pays only for their own usage, their own gifts and what they owe from last month. They're billed only when they have no data that could cover it at that point. A gift that arrives later on the same day doesn't count.
+- What was spent of a gift is just what its recipient drew from it in the recorded month with no switch. The recipient keeps at least that. The part of it that lacks backing is billed to the giver, and no more.
+
+**The other members:** for the recorded days, their statements are the same with the change as without it, and their gifts keep their backing. That isn't so for the days to come, since the unspent part of a gift to them may be withdrawn.
+
+**The figures in the `Quote`:**
+
+- Each member's data, excess, fee and charge, with the change and without it, are those of their own ledger and plans. The new charge is the difference, and the family's cost is the sum.
+- The gifts that are listed as lacking backing are all of those that do, and no others.
+- The forecast keeps the records, and fills each later day with the member's own figure or their average, rounded up.
+- Every remaining day has the family's expected cost for a switch on that day, and the day that's named is the earliest of the cheapest.
+
+**Refusals:** records that contradict each other are always refused. Any others are refused only if the family's bill is too large to hold, with no switch or with the switch on some day of the month.
+
+### Where the proofs stop
+
+- **They start at the `Account` and end at the `Quote`.** Reading JSON, the options, the printed report, the `--ledger` listing, the JSON output, the exit codes and the wording of a refusal are only tested, by examples.
+- **They cover the calls that return.** It isn't proved that `quote` never panics, or that it ends. The indexes, sums and lookups that the compiler can't prove safe are checked at run time. Tests try damaged input, and a family with the largest amounts of data.
+- **They rely on definitions** of what a ledger should hold, in src/books.stet and src/runs.stet, and at the ends of the other modules. Those could misstate a rule. So tests also compare quotes with a separate model that handles one megabyte at a time, on over a thousand random families of one to eight, in months of 1 to 31 days.
 
 A family of 100 with 10,000 gifts takes about 0.2 seconds. The time grows with the square of one member's gifts.
