@@ -67,3 +67,27 @@ test "expected usage doesn't spend a gift, and can cost its recipient" {
   expect answer.so_far.members.map((_, impact) => impact.new_excess_charge) == [0, 0, 0]
   expect answer.month_end.members.map((_, impact) => impact.new_excess_charge) == [0, 5, 0]
 }
+
+test "a gift that's spent by the day of the switch stays with its recipient" {
+  gifts = [Gift { day: 20, from: "Ann", to: "Ben", mb: 1_000 }]
+  ann = Member { ..using([(5, 2_000)]), expected_daily_mb: 0 }
+  ben = Member { ..using([]), expected_daily_mb: 400 }  // The gift is gone on day 23.
+  answer = quote(Account { ..family(ann, ben), gifts }, downgrade(25))
+  expect answer.month_end.members.map((_, impact) => impact.new_excess_charge) == [6, 0, 0]
+  expect answer.unbacked_gifts[0].backing == Backing { backed_mb: 400, billed_mb: 600 }
+}
+
+test "it can be cheapest to switch before more of a gift is spent" {
+  ann = Member { plan: large, usage: [800, 0, 0, 0, 0, 0], expected_daily_mb: 0 }
+  ben = Member { plan: large, usage: [0, 0, 0, 0, 0, 0], expected_daily_mb: 140 }
+  account = Account {
+    days: 30,
+    today: 6,
+    members: Map.of_pairs([("Ann", ann), ("Ben", ben)]),
+    gifts: [Gift { day: 5, from: "Ann", to: "Ben", mb: 1_200 }],
+  }
+
+  answer = quote(account, downgrade(13))
+  expect answer.cheapest == SwitchDay { day: 8, cost: 53.10 }
+  expect answer.month_end.cost_after == 56.80
+}
