@@ -8,7 +8,7 @@ import ./plans { Plan }
 import ./quotes { Comparison, UnbackedGift, quote }
 import ./replays { Backing, replay }
 import ./statements { Statement }
-import ./units { Day, Money }
+import ./units { Day, Mb, Money }
 
 // In the order of use, among megabytes that expire together.
 type Kind = rollover | gift | plan | loan
@@ -339,6 +339,34 @@ test "the family's data adds up: what came in or was billed is either used or le
   }
 
   expect supplied == accounted_for
+}
+
+// The account one day later, if everyone has used just what they were expected to.
+fn next_day(account: Account) -> Account {
+  var later = Account { ..account, today: account.today + 1 }
+  for _, edit member in later.members {
+    mb: Mb = member.expected_daily_mb else member.usage.sum().ceil_div(account.today)
+    member.usage.push(mb)
+    member.expected_daily_mb = mb
+  }
+
+  later
+}
+
+test "a family that uses just what was expected is told the same when they come back" {
+  seed = each(3_000..4_000)
+  (account, change) = random_case(seed, any_size(seed))
+  first = quote(account, change)
+  var later = account
+  while later.today < later.days {
+    later = next_day(later)
+    again = quote(later, change)
+    expect again.remaining_days == first.remaining_days[later.today - account.today..]
+    if later.today <= change.day {
+      expect again.month_end == first.month_end
+      expect again.unbacked_gifts == first.unbacked_gifts
+    }
+  }
 }
 
 test "the random families reach the cases that matter" {
