@@ -18,6 +18,7 @@ SPEC.md doesn't settle these. Each says what the program does today.
 5. I'm never billed for excess while I have data that I could use.
 6. A switch leaves me each plan's share of data for the days that it covers.
 7. No remaining day is cheaper than the one that the clerk is shown.
+8. If we use just what was expected, a day costs what we were told when it comes, and the same people pay.
 
 ## Other rules
 - A quote covers one change, by one member. Everyone has been on their present plan since the month began.
@@ -25,7 +26,7 @@ SPEC.md doesn't settle these. Each says what the program does today.
 - The data that expires soonest is drawn first. On a tie the order is rollover, gifts, the old plan, the new plan and loans, and then the oldest first.
 - Within a day, allowances and loans arrive first, then gifts are made in the order listed, and then usage is drawn.
 - A gift is backed on the day that it's made, from any of the giver's data that lasts as long, including loans and other gifts.
-- A gift is spent as far as its recipient has used it or passed it on by today. Expected usage doesn't spend it, so withdrawing the rest can raise the recipient's expected bill.
+- A gift is spent as far as its recipient has used it or passed it on by today. For a later switch, the usage that's expected through that day spends it too, and the giver's excess so far includes that shortfall. Withdrawing the rest can raise the recipient's expected bill for the days after that.
 - Only the plans' unused data rolls over, and only what was drawn of a loan is owed.
 - Last month's loans are repaid before anything else on day 1, from data that lasts the whole month. What can't be repaid is billed as excess.
 - Excess costs the price of the plan that's in force on its day, pro rata, with 1,000 MB to the gigabyte. A gift's shortfall is dated on the day of the gift.

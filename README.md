@@ -69,7 +69,7 @@ These are proved for every quote that's returned, for a family of any size. The 
 - A member's allowances are their recorded rollover, their share of each plan, their loans as far as next month's plan can repay them, and the gifts made to them. Each has the size and dates that NOTES.md gives it, and there are no others.
 - Nothing is drawn from an allowance before it's granted or after it expires, and a gift is backed only by data that lasts as long as the gift does. Allowances are drawn in the order that NOTES.md gives.
 - A member pays only for their own usage, their own gifts and what they owe from last month. They're billed only when they have no data that could cover it at that point. A gift that arrives later on the same day doesn't count.
-- What was spent of a gift is just what its recipient drew from it in the recorded month with no switch. The recipient keeps at least that. The part of it that lacks backing is billed to the giver, and no more.
+- What was spent of a gift is just what its recipient drew from it with no switch, through today or, in the forecast, through the day of a later switch. The recipient keeps at least that. The part of it that lacks backing is billed to the giver, and no more.
 
 **The other members:** for the recorded days, their statements are the same with the change as without it, and their gifts keep their backing. That isn't so for the days to come, since the unspent part of a gift to them may be withdrawn.
 
@@ -86,6 +86,7 @@ These are proved for every quote that's returned, for a family of any size. The 
 
 - **They start at the `Account` and end at the `Quote`.** Reading JSON, the options, the printed report, the `--ledger` listing, the JSON output, the exit codes and the wording of a refusal are only tested, by examples.
 - **They cover the calls that return.** It isn't proved that `quote` never panics, or that it ends. The indexes, sums and lookups that the compiler can't prove safe are checked at run time. Tests try damaged input, and a family with the largest amounts of data.
+- **They're about one quote.** That a family who use just what was expected are told the same on a later day is only tested, on a thousand random families.
 - **They rely on definitions** of what a ledger should hold, in src/books.stet and src/runs.stet, and at the ends of the other modules. Those could misstate a rule. So tests also compare quotes with a separate model that handles one megabyte at a time, on over a thousand random families of one to eight, in months of 1 to 31 days.
 
 A family of 100 with 10,000 gifts takes about 0.2 seconds. The time grows with the square of one member's gifts.

@@ -147,19 +147,26 @@ pub fn Member.daily_forecast(self) -> Mb {
   @expected_daily_mb else @usage.sum().ceil_div(@usage.size)
 }
 
-// The account as it's expected to be on the month's last day, with no more gifts or loans.
-pub fn Account.at_month_end(self) -> Account {
-  proved require @is_valid()
+// The account as it's expected to be at the end of `day`, with no more gifts or loans.
+pub fn Account.as_of(self, day: Day) -> Account {
+  proved require @is_valid() and @today <= day <= @days
   claim result.is_valid()
-  claim result.days == @days and result.today == @days and result.gifts == @gifts
+  claim result.days == @days and result.today == day and result.gifts == @gifts
   claim result.members.keys() == @members.keys()
   claim every name, member in @members {
     result.members.get(name) is some(later) and later.is_forecast_of(member)
   }
 
   var members = @members
-  for _, edit member in members { member.usage.grow_to(@days, member.daily_forecast()) }
-  Account { ..self, today: @days, members }
+  for _, edit member in members { member.usage.grow_to(day, member.daily_forecast()) }
+  Account { ..self, today: day, members }
+}
+
+pub fn Account.at_month_end(self) -> Account {
+  proved require @is_valid()
+  claim identical(result, @as_of(@days))
+
+  @as_of(@days)
 }
 
 // The rest of this file defines the terms that the claims use.

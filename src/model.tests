@@ -120,6 +120,12 @@ fn as_recorded(account: Account) -> Model {
   run(account, none, account.gifts.map(_ => 0), account.today)
 }
 
+// How much of each gift is gone at the end of `day`, if nobody has switched.
+fn spent_through(account: Account, day: Int) -> List<Int> {
+  unused = run(account, none, account.gifts.map(_ => 0), day).unused
+  List.filled_by(account.gifts.size, at => account.gifts[at].mb - unused.count(mb => mb.gift == at))
+}
+
 fn Model.statement(self, name: Str) -> Statement {
   days = @account.days
   excess = @excess.filter(((payer, _)) => payer == name)
@@ -256,10 +262,7 @@ fn expect_agreement(account: Account, change: Change) {
   answer = quote(account, change)
 
   recorded = as_recorded(account)
-  spent = List.filled_by(
-    account.gifts.size,
-    at => account.gifts[at].mb - recorded.unused.count(mb => mb.gift == at),
-  )
+  spent = spent_through(account, max(account.today, change.day))
   revised = run(account, change, spent, account.today)
   expect_same(answer.so_far, recorded, revised)
   for name, ledger in answer.revised.ledgers {
@@ -283,7 +286,12 @@ fn expect_agreement(account: Account, change: Change) {
   )
   for option in answer.remaining_days {
     expect option.cost
-      == run(account, Change { ..change, day: option.day }, spent, account.days).cost()
+      == run(
+        account,
+        Change { ..change, day: option.day },
+        spent_through(account, option.day),
+        account.days,
+      ).cost()
   }
 }
 

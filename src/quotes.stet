@@ -2,13 +2,13 @@
 import json { Json }
 import ./accounts { Account, Change, Gift, Refusal }
 import ./proofs/others
-import ./replays { Backing, Replay, replay, spent_of_gifts }
+import ./replays { Backing, Replay, replay, spent_by_switch }
 import ./runs { Run, can_replay }
 import ./statements { Statement, statement }
 import ./units { Day, Mb, Money, Price }
 
 pub data Quote is Json {
-  so_far: Comparison,     // For the recorded days alone.
+  so_far: Comparison,     // For the recorded usage and gifts.
   month_end: Comparison,  // With the expected usage for the rest of the month.
   unbacked_gifts: List<UnbackedGift>,
   remaining_days: List<SwitchDay>,  // From today through the month's last day.
@@ -40,14 +40,25 @@ pub fn quote(account: Account, change: Change) -> Quote {
   claim if succeeds { makes_sense(account, change) }
   claim if makes_sense(account, change) and fails {
     fails :bill_too_large
-      and not (bills_fit(account, change, spent_of_gifts(account))
-        and bills_fit(account.at_month_end(), change, spent_of_gifts(account)))
+      and (not bills_fit(account, change, spent_by_switch(account, change.day))
+        or any day in 1..account.days + 1 {
+          not bills_fit(
+            account.at_month_end(),
+            Change { ..change, day },
+            spent_by_switch(account, day),
+          )
+        })
   }
 
   // Every megabyte is drawn once or billed. A spent gift stays, and its giver pays any shortfall.
   claim if succeeds { result.revised.covers_usage(account, account.today) }
   claim if succeeds {
-    result.revised.settles_gifts(account, spent_of_gifts(account), account.today + 1, 0)
+    result.revised.settles_gifts(
+      account,
+      spent_by_switch(account, change.day),
+      account.today + 1,
+      0,
+    )
   }
 
   // Nobody has an allowance, or pays for anything, that the account doesn't record.
@@ -68,7 +79,7 @@ pub fn quote(account: Account, change: Change) -> Quote {
   // What the clerk reads comes from the ledgers that the rules above are about.
   claim if succeeds {
     result.revised.follows(
-      Run { account, change, spent: spent_of_gifts(account) },
+      Run { account, change, spent: spent_by_switch(account, change.day) },
       account.today + 1,
       0,
     )
@@ -79,16 +90,16 @@ pub fn quote(account: Account, change: Change) -> Quote {
   }
 
   claim if succeeds {
-    result.so_far.describes(account, change, spent_of_gifts(account))
+    result.so_far.describes(account, change, spent_by_switch(account, change.day))
   }
 
   claim if succeeds {
-    result.month_end.describes(account.at_month_end(), change, spent_of_gifts(account))
+    result.month_end.describes(account.at_month_end(), change, spent_by_switch(account, change.day))
   }
 
   claim if succeeds {
     every option in result.remaining_days {
-      option.describes(account.at_month_end(), change, spent_of_gifts(account))
+      option.describes(account.at_month_end(), change, spent_by_switch(account, option.day))
     }
   }
 
@@ -112,10 +123,9 @@ pub fn quote(account: Account, change: Change) -> Quote {
   account.check()
   account.check_change(change)
 
-  // Only recorded usage spends a gift, so the forecast shares this figure.
-  spent = spent_of_gifts(account)
+  spent = spent_by_switch(account, change.day)
   forecast = account.at_month_end()
-  remaining_days = price_days(forecast, change, spent, from: account.today)
+  remaining_days = price_days(account, change)
   prove if change.day >= account.today {
     asked = remaining_days[change.day - account.today]
     asked.cost.units == Run { account: forecast, change, spent }.family_cents()
@@ -148,24 +158,29 @@ pub fn quote(account: Account, change: Change) -> Quote {
 }
 
 // The cost can rise and fall more than once in a month, so this tries every day.
-fn price_days(forecast: Account, change: Change, spent: [Mb], from: Day) -> List<SwitchDay> {
-  require from <= forecast.days
-  proved require can_replay(forecast, none, spent)
+fn price_days(account: Account, change: Change) -> List<SwitchDay> {
+  proved require makes_sense(account, change)
   claim if succeeds {
-    result.size == forecast.days - from + 1
-      and every at, option in result { option.day == from + at }
+    result.size == account.days - account.today + 1
+      and every at, option in result { option.day == account.today + at }
   }
 
   claim if succeeds {
-    every option in result { option.describes(forecast, change, spent) }
+    every option in result {
+      option.describes(account.at_month_end(), change, spent_by_switch(account, option.day))
+    }
   }
 
   claim if fails {
-    fails :bill_too_large and not bills_fit(forecast, change, spent)
+    fails :bill_too_large and any day in account.today..account.days + 1 {
+      not bills_fit(account.at_month_end(), Change { ..change, day }, spent_by_switch(account, day))
+    }
   }
 
+  forecast = account.at_month_end()
   var options = List<SwitchDay>()
-  for day in from..forecast.days + 1 {
+  for day in account.today..account.days + 1 {
+    spent = spent_by_switch(account, day)
     options.push(SwitchDay {
       day,
       cost: cost(statements_for(forecast, Change { ..change, day }, spent)),
@@ -262,10 +277,9 @@ pub spec fn makes_sense(account: Account, change: Change) -> Bool {
     and Run.as_recorded(account).backs_every_gift()
 }
 
-// The family's bill fits in a Price with no switch, and with the switch on any day.
+// The family's bill fits in a Price with the change and without it.
 pub spec fn bills_fit(account: Account, change: Change, spent: [Mb]) -> Bool {
-  bill_fits(account, none, spent)
-    and every day in 1..account.days + 1 { bill_fits(account, Change { ..change, day }, spent) }
+  bill_fits(account, none, spent) and bill_fits(account, change, spent)
 }
 
 spec fn bill_fits(account: Account, change: Change?, spent: [Mb]) -> Bool {

@@ -59,7 +59,7 @@ test "of days that cost the same, the earliest is named" {
   expect quote(family(using([])), Change { member: "Ann", plan: large, day: 25 }).cheapest.day == 20
 }
 
-test "expected usage doesn't spend a gift, and can cost its recipient" {
+test "usage that's expected after the switch doesn't spend a gift, and can cost its recipient" {
   gifts = [Gift { day: 10, from: "Ann", to: "Ben", mb: 1_000 }]
   ann = Member { ..using([(5, 1_500)]), expected_daily_mb: 0 }
   ben = Member { ..using([]), expected_daily_mb: 350 }

@@ -4,6 +4,7 @@ import ./accounts { Account, Change, Refusal }
 import ./books { Book }
 import ./ledger { Allowance, Ledger, Need, repayment, usage_on }
 import ./loans
+import ./proofs/forecasts
 import ./proofs/grants
 import ./proofs/needs
 import ./runs { Run, can_open, can_replay, from_loans, from_rollover, opening_book, own_allowances }
@@ -21,8 +22,34 @@ pub data Backing {
   withdrawn_mb: Mb = 0,  // Neither backed nor spent, so the recipient loses it.
 }
 
+// Returns how much of each gift a switch on `day` can't take back. That's what is spent by today,
+// or for a later switch, what's expected to be spent by the end of its day.
+pub fn spent_by_switch(account: Account, day: Day) -> List<Mb> {
+  proved require account.is_valid() and day <= account.days
+  spec recorded = Run.as_recorded(account)
+  claim if recorded.backs_every_gift() { succeeds } else { fails :gift_never_backed(_, _) }
+  claim if succeeds { can_replay(account, none, result) }
+  claim if succeeds {
+    Run.as_recorded(account.as_of(max(account.today, day))).spends(result)
+  }
+
+  // Whatever is expected, what has really been spent stays.
+  claim if succeeds {
+    every name, _ in account.members { recorded.final_book(name).spends_at_most(result) }
+  }
+
+  later = account.as_of(max(account.today, day))
+  proof forecasts.backs_the_same(account, later)
+  spent = spent_of_gifts(later)
+  prove every name, _ in account.members { recorded.final_book(name).spends_at_most(spent) } by {
+    forecasts.spends_no_less(account, later, name, spent)
+  }
+
+  spent
+}
+
 // Returns how much of each gift its recipient has used or passed on, with no change of plan.
-pub fn spent_of_gifts(account: Account) -> List<Mb> {
+fn spent_of_gifts(account: Account) -> List<Mb> {
   proved require account.is_valid()
   spec run = Run.as_recorded(account)
   claim if run.backs_every_gift() { succeeds } else { fails :gift_never_backed(_, _) }

@@ -27,6 +27,10 @@ fn what_shrinks(account: Account, change: Change, quote: Quote) -> Text {
     text += "which is all that the new plan grants next month.\n"
   }
 
+  if change.day > account.today and not quote.unbacked_gifts.is_empty() {
+    text += "Gift data that's expected to be used by day {change.day} counts as spent.\n"
+  }
+
   text
 }
 

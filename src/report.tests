@@ -80,6 +80,13 @@ test "the report is about the member who switches, and the day that was asked fo
   expect text.contains("Switch on day 11, as asked")
 }
 
+test "the report says when the billing of a gift rests on expected usage" {
+  (day, is_said) = each((20, false), (21, true), (26, false))  // By day 26 the gift is backed.
+  given = [Gift { day: 10, from: "Ann", to: "Ben", mb: 2_500 }]
+  text = full_report(Account { ..family(using([])), gifts: given }, downgrade(day))
+  expect text.contains("expected to be used by day {day} counts as spent") == is_said
+}
+
 test "the name of a giver or a recipient can't send control characters either" {
   name = "B\u{1b}[2J\n"
   account = Account {

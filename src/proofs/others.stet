@@ -60,7 +60,7 @@ pub spec fn is_trimmed(trimmed: Book, whole: Book, spent: [Mb]) -> Bool {
     }
 }
 
-proof fn draw_only_spends(book: Book, need: Need, mb: Mb, spent: [Mb]) {
+pub proof fn draw_only_spends(book: Book, need: Need, mb: Mb, spent: [Mb]) {
   require book.draw(need, mb).book.spends_at_most(spent)
   decreases mb
   claim book.spends_at_most(spent)
