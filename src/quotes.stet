@@ -35,6 +35,8 @@ pub data SwitchDay { day: Day, cost: Price }
 
 // Fails with a Refusal if the account or the change doesn't make sense.
 pub fn quote(account: Account, change: Change) -> Quote {
+  claim terminates
+
   // Records that contradict each other are refused. Any others are quoted, if the bills can be
   // held.
   claim if succeeds { makes_sense(account, change) }
