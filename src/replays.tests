@@ -93,6 +93,17 @@ test "a gift that the old plan couldn't have backed is refused" {
   expect spent_of_gifts(account) fails :gift_never_backed(_, 999)
 }
 
+test "the refusal names the impossible gift, wherever it's listed" {
+  impossible = Gift { day: 2, from: "Ann", to: "Ben", mb: 1_000 }
+  var gifts: List<Gift> = [
+    Gift { day: 3, from: "Cy", to: "Ann", mb: 7 },
+    Gift { day: 1, from: "Ann", to: "Cy", mb: 9 },
+  ]
+  gifts.insert(each(0..3), impossible)
+  account = Account { ..family(using([(1, 2_001)])), gifts }
+  expect spent_of_gifts(account) fails :gift_never_backed(Gift { mb: 1_000, .. }, 990)
+}
+
 test "a loan is drawn last, and not before its day" {
   ann = Member { ..using([(3, 1_600), (16, 400)]), loans: [Loan { day: 4, mb: 500 }] }
   expect revised(family(ann), downgrade(16)).story("Ann") == [
