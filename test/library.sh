@@ -1,0 +1,44 @@
+#!/bin/sh
+# Adds the library to another project, which has to be able to ask for a quote and read a refusal.
+set -eu
+
+library=$(cd "$(dirname "$0")/.." && pwd)
+work=$(mktemp -d)
+trap 'rm -rf "$work"' EXIT
+cd "$work"
+
+stet new till tool empty
+cd till
+stet add "$library" carrier/allowance
+
+cat > src/main.stet <<'END'
+import carrier/allowance { Account, Change, Gift, Loan, Member, Plan, Rollover, quote }
+
+fn main() {
+  large = Plan { mb: 3_000, fee: 30, excess_per_gb: 10 }
+  small = Plan { mb: 600, fee: 15, excess_per_gb: 10 }
+  ann = Member {
+    plan: large,
+    usage: [1_500, 500],
+    rollover: [Rollover { mb: 100 }],
+    loans: [Loan { day: 1, mb: 200 }],
+    expected_daily_mb: 0,
+  }
+  account = Account {
+    days: 30,
+    today: 2,
+    members: Map.of_pairs([("Ann", ann), ("Ben", Member { plan: large, usage: [0, 100] })]),
+    gifts: [Gift { day: 2, from: "Ann", to: "Ben", mb: 100 }],
+  }
+
+  answer = quote(account, Change { member: "Ann", plan: small, day: 3 })
+  Console.print("day {answer.cheapest.day}, {answer.unbacked_gifts[0].backing.billed_mb} MB")
+  _ = quote(account, Change { member: "Bo", plan: small, day: 3 }) catch e { Console.print("{e}") }
+}
+END
+
+stet run src/main.stet > printed
+diff - printed <<'END'
+day 19, 100 MB
+Bo isn't a member of the family
+END
