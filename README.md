@@ -40,12 +40,10 @@ The input has an `account` and a `change`, as in [examples/family.json](examples
 
 ## The library
 
-Call `quote` in src/quotes.stet. It does no input or output, and fails with a `Refusal` if the records contradict each other. From a file in src/:
+Add it to your project with `stet add DIR carrier/allowance`, where DIR is this folder, and call `quote`. [allowance.stet](allowance.stet) lists the types. `quote` does no input or output, and fails with a `Refusal` if the records contradict each other.
 
 ```stet
-import ./accounts { Account, Change, Member }
-import ./plans { Plan }
-import ./quotes { quote }
+import carrier/allowance { Account, Change, Member, Plan, quote }
 
 test "Ann should wait until day 21" {
   large = Plan { mb: 3_000, fee: 30, excess_per_gb: 10 }
@@ -61,7 +59,7 @@ test "Ann should wait until day 21" {
 
 ## What's proved, and what's tested
 
-These are proved for every quote that's returned, for a family of any size. The claims are at the top of `quote`, and on the functions and types that it uses.
+These are proved for every quote that's returned, for a family of any size. The claims are at the top of `quote` in src/quotes.stet, and on the functions and types that it uses.
 
 **The data,** in the recorded month and in each forecast:
 

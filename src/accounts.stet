@@ -66,7 +66,7 @@ pub Refusal is Shown {
 }
 
 // Fails with a Refusal if the account's parts don't fit together.
-pub fn Account.check(self) {
+internal fn Account.check(self) {
   claim succeeds == @is_valid()
 
   @check_in_month("today", @today)
@@ -109,7 +109,7 @@ fn Account.check_gift(self, gift: Gift) {
   if expires < gift.day { fail Refusal.gift_expires_early(gift) }
 }
 
-pub fn Account.check_change(self, change: Change) {
+internal fn Account.check_change(self, change: Change) {
   claim succeeds == (@members.has(change.member) and change.day <= @days)
 
   @check_member(change.member)
@@ -124,12 +124,12 @@ fn Account.check_member(self, name: Str) {
   if not @members.has(name) { fail Refusal.unknown_member(name) }
 }
 
-pub fn Account.member(self, name: Str) -> read Member {
+internal fn Account.member(self, name: Str) -> read Member {
   @members.get(name) else panic("the account was checked")
 }
 
 // The plans that a member is on if the change is made.
-pub fn Account.schedule(self, name: Str, change: Change?) -> Schedule {
+internal fn Account.schedule(self, name: Str, change: Change?) -> Schedule {
   claim result == @plans_of(name, change)
 
   unchanged = Schedule { days: @days, plan: @member(name).plan }
@@ -141,14 +141,14 @@ pub fn Account.schedule(self, name: Str, change: Change?) -> Schedule {
 }
 
 // Without a figure of their own, a member is expected to keep to their average, rounded up.
-pub fn Member.daily_forecast(self) -> Mb {
+internal fn Member.daily_forecast(self) -> Mb {
   claim @expects_daily(result)
 
   @expected_daily_mb else @usage.sum().ceil_div(@usage.size)
 }
 
 // The account as it's expected to be at the end of `day`, with no more gifts or loans.
-pub fn Account.as_of(self, day: Day) -> Account {
+internal fn Account.as_of(self, day: Day) -> Account {
   proved require @is_valid() and @today <= day <= @days
   claim result.is_valid()
   claim result.days == @days and result.today == day and result.gifts == @gifts
@@ -162,7 +162,7 @@ pub fn Account.as_of(self, day: Day) -> Account {
   Account { ..self, today: day, members }
 }
 
-pub fn Account.at_month_end(self) -> Account {
+internal fn Account.at_month_end(self) -> Account {
   proved require @is_valid()
   claim identical(result, @as_of(@days))
 
@@ -171,20 +171,20 @@ pub fn Account.at_month_end(self) -> Account {
 
 // The rest of this file defines the terms that the claims use.
 
-pub spec fn Account.is_valid(self) -> Bool {
+internal spec fn Account.is_valid(self) -> Bool {
   @today <= @days
     and (every _, member in @members { @has_valid_records(member) })
     and (every gift in @gifts { @is_valid_gift(gift) })
 }
 
-pub spec fn Account.has_valid_records(self, member: Member) -> Bool {
+internal spec fn Account.has_valid_records(self, member: Member) -> Bool {
   member.usage.size == @today
     and (every rollover in member.rollover { (rollover.expires else @days) <= @days })
     and (every loan in member.loans { loan.day <= @today })
     and member.loans.sum(loan => loan.mb) <= member.plan.mb
 }
 
-pub spec fn Account.is_valid_gift(self, gift: Gift) -> Bool {
+internal spec fn Account.is_valid_gift(self, gift: Gift) -> Bool {
   @members.has(gift.from)
     and @members.has(gift.to)
     and gift.from != gift.to
@@ -193,7 +193,7 @@ pub spec fn Account.is_valid_gift(self, gift: Gift) -> Bool {
 }
 
 // Only the member who asked switches, to the plan and on the day that they asked for.
-pub spec fn Account.plans_of(self, name: Str, change: Change?) -> Schedule {
+internal spec fn Account.plans_of(self, name: Str, change: Change?) -> Schedule {
   require @members.has(name)
   require if change is some(asked) and asked.member == name { asked.day <= @days }
 
@@ -204,7 +204,7 @@ pub spec fn Account.plans_of(self, name: Str, change: Change?) -> Schedule {
 }
 
 // The need is for a recorded day's usage, a gift that this member made, or last month's loans.
-pub spec fn Account.records(self, name: Str, need: Need) -> Bool {
+internal spec fn Account.records(self, name: Str, need: Need) -> Bool {
   match need.purpose {
     :usage => need.until == need.day <= @today
     :gift(number) => @gifts.get(number) is some(gift)
@@ -216,13 +216,13 @@ pub spec fn Account.records(self, name: Str, need: Need) -> Bool {
 }
 
 // `mb` is the member's own figure, or else the least that's no lower than their average.
-pub spec fn Member.expects_daily(self, mb: Int) -> Bool {
+internal spec fn Member.expects_daily(self, mb: Int) -> Bool {
   if @expected_daily_mb is some(given) { return mb == given }
   (mb - 1) * @usage.size < @usage.sum() <= mb * @usage.size
 }
 
 // The records are the same, and each day that's been added has the expected usage.
-pub spec fn Member.is_forecast_of(self, recorded: Member) -> Bool {
+internal spec fn Member.is_forecast_of(self, recorded: Member) -> Bool {
   self == Member { ..recorded, usage: @usage }
     and recorded.usage.is_prefix_of(@usage)
     and every at in recorded.usage.size..@usage.size { recorded.expects_daily(@usage[at]) }

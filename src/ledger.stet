@@ -42,29 +42,29 @@ pub type Ledger {
 
 pub Ledger is Json
 
-pub spec fn Ledger.book(self) -> Book {
+internal spec fn Ledger.book(self) -> Book {
   Book { allowances: @allowances, left: @left, entries: @entries }
 }
 
 // All that has been drawn or billed for a need.
-pub spec fn Ledger.covered(self, need: Need) -> Int {
+internal spec fn Ledger.covered(self, need: Need) -> Int {
   @entries.sum(entry => if entry.need == need { entry.mb } else { 0 })
 }
 
 // The part of that which was billed.
-pub spec fn Ledger.billed(self, need: Need) -> Int {
+internal spec fn Ledger.billed(self, need: Need) -> Int {
   @entries.sum(entry => if entry.need == need and entry.allowance is none { entry.mb } else { 0 })
 }
 
-pub spec fn Ledger.has_data_for(self, need: Need) -> Bool {
+internal spec fn Ledger.has_data_for(self, need: Need) -> Bool {
   any at, allowance in @allowances {
     @left[at] > 0 and allowance.granted <= need.day and need.until <= allowance.expires
   }
 }
 
-pub fn Ledger.new() -> Ledger { Ledger {} }
+internal fn Ledger.new() -> Ledger { Ledger {} }
 
-pub fn Ledger.grant(edit self, allowance: Allowance) {
+internal fn Ledger.grant(edit self, allowance: Allowance) {
   claim @allowances == old @allowances + [allowance] and @entries == old @entries
   claim @book() == (old self).book().with_grant(allowance)
 
@@ -111,7 +111,7 @@ fn Allowance.goes_before(self, other: Allowance) -> Bool {
 }
 
 // Draws as much of `mb` as the allowances can give, and returns how much that was.
-pub fn Ledger.draw(edit self, need: Need, mb: Mb) -> Mb {
+internal fn Ledger.draw(edit self, need: Need, mb: Mb) -> Mb {
   spec expected = (old self).book().draw(need, mb)
   claim @book() == expected.book and result == mb - expected.short_mb
   claim result <= mb and @allowances == old @allowances
@@ -137,7 +137,7 @@ pub fn Ledger.draw(edit self, need: Need, mb: Mb) -> Mb {
 }
 
 // Bills data as excess.
-pub fn Ledger.bill(edit self, need: Need, mb: Mb) {
+internal fn Ledger.bill(edit self, need: Need, mb: Mb) {
   // Nobody is billed while they have data that they could use.
   proved require mb == 0 or not @has_data_for(need)
   claim @book() == (old self).book().with_bill(need, mb)
@@ -152,7 +152,7 @@ pub fn Ledger.bill(edit self, need: Need, mb: Mb) {
 }
 
 // Draws `mb`, and bills whatever the allowances can't give.
-pub fn Ledger.cover(edit self, need: Need, mb: Mb) {
+internal fn Ledger.cover(edit self, need: Need, mb: Mb) {
   claim @book() == (old self).book().with_cover(need, mb)
   claim @allowances == old @allowances
   claim every other: Need {

@@ -3,8 +3,7 @@ import cli
 import io
 import json { Json }
 import system
-import ./accounts { Account, Change }
-import ./quotes { quote }
+import ../allowance { Account, Change, quote }
 import ./report
 import ./units { Day }
 

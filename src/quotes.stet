@@ -290,7 +290,7 @@ spec fn bill_fits(account: Account, change: Change?, spent: [Mb]) -> Bool {
 }
 
 // Every member is shown, with their own figures from the month without the change and with it.
-pub spec fn Comparison.describes(self, account: Account, change: Change, spent: [Mb]) -> Bool {
+internal spec fn Comparison.describes(self, account: Account, change: Change, spent: [Mb]) -> Bool {
   if not can_replay(account, change, spent) { return false }
   before = Run { account, change: none, spent }
   after = Run { account, change, spent }
@@ -309,7 +309,7 @@ spec fn Impact.shows_new_charge(self) -> Bool {
 }
 
 // The cost is the family's bill if the same member takes the same plan on this day.
-pub spec fn SwitchDay.describes(self, forecast: Account, change: Change, spent: [Mb]) -> Bool {
+internal spec fn SwitchDay.describes(self, forecast: Account, change: Change, spent: [Mb]) -> Bool {
   moved = Change { member: change.member, plan: change.plan, day: @day }
   can_replay(forecast, moved, spent)
     and @cost.units == Run { account: forecast, change: moved, spent }.family_cents()

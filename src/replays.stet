@@ -283,7 +283,7 @@ fn Replay.use_data(edit self, account: Account, day: Day) {
   }
 }
 
-pub fn Replay.ledger(self, name: Str) -> edit Ledger {
+internal fn Replay.ledger(self, name: Str) -> edit Ledger {
   @ledgers.get(name) else panic("every member has a ledger")
 }
 
@@ -291,7 +291,7 @@ pub fn Replay.ledger(self, name: Str) -> edit Ledger {
 
 // At this point of the run, the members have the ledgers that it gives them, and nobody else has
 // one.
-pub spec fn Replay.follows(self, run: Run, day: Int, next: Int) -> Bool {
+internal spec fn Replay.follows(self, run: Run, day: Int, next: Int) -> Bool {
   run.has_point(day, next)
     and @ledgers.keys() == run.account.members.keys()
     and @backings.size == run.account.gifts.size
@@ -305,7 +305,7 @@ pub spec fn Replay.follows(self, run: Run, day: Int, next: Int) -> Bool {
     }
 }
 
-pub spec fn Replay.grants_only_records(self, account: Account, change: Change?) -> Bool {
+internal spec fn Replay.grants_only_records(self, account: Account, change: Change?) -> Bool {
   every name, ledger in @ledgers { grants_only_records(ledger, account, name, change) }
 }
 
@@ -321,7 +321,7 @@ spec fn grants_only_records(ledger: Ledger, account: Account, name: Str, change:
   }
 }
 
-pub spec fn Replay.bills_only_records(self, account: Account) -> Bool {
+internal spec fn Replay.bills_only_records(self, account: Account) -> Bool {
   every name, ledger in @ledgers { bills_only_records(ledger, account, name) }
 }
 
@@ -334,7 +334,7 @@ spec fn bills_only_records(ledger: Ledger, account: Account, name: Str) -> Bool 
     and every entry in ledger.entries { account.records(name, entry.need) }
 }
 
-pub spec fn Replay.covers_usage(self, account: Account, last_day: Int) -> Bool {
+internal spec fn Replay.covers_usage(self, account: Account, last_day: Int) -> Bool {
   every name, member in account.members {
     @ledgers.get(name) is some(ledger) and covers(ledger, member.usage, last_day)
   }
@@ -349,7 +349,13 @@ spec fn covers(ledger: Ledger, usage: [Mb], last_day: Int) -> Bool {
 
 // The gifts before `day` are settled, and so are that day's before position `next`. The rest
 // haven't touched their givers' ledgers.
-pub spec fn Replay.settles_gifts(self, account: Account, spent: [Mb], day: Int, next: Int) -> Bool {
+internal spec fn Replay.settles_gifts(
+  self,
+  account: Account,
+  spent: [Mb],
+  day: Int,
+  next: Int,
+) -> Bool {
   @backings.size == account.gifts.size and every number, gift in account.gifts {
     if gift.day < day or (gift.day == day and number < next) {
       @is_settled(account, number, spent)

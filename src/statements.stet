@@ -101,7 +101,7 @@ fn nearest_cent(cents: i128, divisor: Int) -> Price {
 
 // The rest of this file defines the terms that the claims use.
 
-pub spec fn Statement.describes(self, book: Book, schedule: Schedule) -> Bool {
+internal spec fn Statement.describes(self, book: Book, schedule: Schedule) -> Bool {
   @plan_mb == book.granted_mb(:old_plan) + book.granted_mb(:new_plan)
     and @borrowed_mb == book.granted_mb(:loan)
     and @excess_mb == book.entries.sum(entry => if entry.allowance is none { entry.mb } else { 0 })
