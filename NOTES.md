@@ -4,11 +4,15 @@
 SPEC.md doesn't settle these. Each says what the program does today.
 
 1. **What happens to the unspent part of a gift that lacks backing?** It's withdrawn from the recipient, and nobody pays for it. The giver is billed only for what was spent. The other reading of "any shortfall falls on the giver" would bill the giver for all of it.
-2. **Which loses its backing first, a gift or the giver's own usage?** Whichever came later. So an early gift keeps its backing even if it's still unspent, and the giver's later usage is billed.
+2. **Which loses its backing first, a gift or the giver's own usage?** Whichever came later. So an early gift keeps its backing even if it's still unspent, and the giver's later usage, or a later gift that was spent, is billed.
 3. **Can a change shrink data that has "already rolled over"?** The program works on one month. What rolled in from last month is never shrunk, and what would roll on to next month is. A change that's backdated into an earlier month isn't followed into this one.
 4. **Does the shrunken allowance end on the day of the switch?** No. It's paid for, so what's left of it can be used until the month ends.
 5. **What if more was borrowed than the new plan grants next month?** Loans are cut to fit, the latest first, and the usage that they covered is reassigned.
 6. **What does "cheapest" count?** The family's fees and excess charges for this month. It puts no price on rollover or on borrowed data.
+7. **When does a later switch withdraw a gift?** On the day of the switch, so the recipient can spend it until then. If the carrier withdraws it as soon as the switch is ordered, only the recorded usage should count.
+8. **Does passing a gift on, or giving it back, spend it?** Yes. So a giver can be billed for data that nobody has used. The alternative is to follow the gift, and withdraw it from whoever holds it unused.
+9. **Can a gift cover a repayment, or an earlier gift, on the day that it arrives?** No, so a member can be billed on a day when they receive enough data. The alternative is to have all of a day's gifts arrive first.
+10. **Should an upgrade, or a plan of the same size, make earlier usage excess?** It does, just as a downgrade does, since the new plan's data can't be drawn before its day. The alternative is to waive that charge.
 
 ## Rules that must always hold
 1. Every megabyte that I use comes from exactly one allowance or is billed as excess, and no allowance gives out more than it holds.

@@ -87,4 +87,4 @@ These are proved for every quote that's returned, for a family of any size. The 
 - **They're about one quote.** That a family who use just what was expected are told the same on a later day is only tested, on a thousand random families.
 - **They rely on definitions** of what a ledger should hold, in src/books.stet and src/runs.stet, and at the ends of the other modules. Those could misstate a rule. So tests also compare quotes with a separate model that handles one megabyte at a time, on over a thousand random families of one to eight, in months of 1 to 31 days.
 
-A family of 100 with 10,000 gifts takes about 0.2 seconds. The time grows with the square of one member's gifts.
+A family of 100 with 10,000 gifts takes under half a second. The time grows with the square of one member's gifts: 20,000 between two members take about 3 seconds.
