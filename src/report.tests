@@ -1,9 +1,10 @@
 import ./accounts { Gift, Member, Rollover }
 import ./loans { Loan }
+import ./plans { Plan }
 import ./quotes { Impact, SwitchDay, quote }
 import ./replays { Replay }
-import ./samples { downgrade, family, using }
-import ./units { Money }
+import ./samples { downgrade, family, large, small, using }
+import ./units { Mb, Money }
 
 fn full_report(account: Account, change: Change) -> Text {
   quoted = quote(account, change)
@@ -16,6 +17,25 @@ test "a cut loan and a repayment are explained, and so is having no unbacked gif
   expect text.contains("Borrowed data is cut from 1,000 MB to 600 MB, which is all")
   expect text.contains("last month's loan    5 MB  current plan")
   expect text.contains("Gifts that lack backing\n  None\n")
+}
+
+test "a debt of one megabyte is shown" {
+  ann = Member {
+    plan: large,
+    usage: [1_001, 0, 0, 0, 0, 0, 0, 0, 0, 0, 0],
+    loans: [Loan { day: 1, mb: 100 }],
+    expected_daily_mb: 0,
+  }
+
+  account = Account { days: 30, today: 11, members: Map.of_pairs([("Ann", ann)]) }
+  change = Change { member: "Ann", plan: Plan { ..small, excess_per_gb: 10 }, day: 11 }
+  expect full_report(account, change)
+    .contains("  Ann     1,999 MB rolls over  400 MB rolls over, 1 MB owed\n")
+}
+
+test "a debt of any size is shown, whatever rolls over" (owed_mb: Mb, rollover_mb: Mb) {
+  text = carry(Statement { ..numbered_statement(0), owed_mb, rollover_mb })
+  expect text.ends_with(", {owed_mb.with_commas()} MB owed") == (owed_mb > 0)
 }
 
 test "a name can't send control characters to the terminal" {
