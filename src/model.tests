@@ -2,11 +2,11 @@
 // handles one megabyte at a time, and calls nothing of the library's.
 import random
 import ./accounts { Account, Change, Gift, Member, Rollover }
-import ./ledger { Ledger }
+import ./ledger { Ledger, Purpose }
 import ./loans { Loan }
 import ./plans { Plan }
 import ./quotes { Comparison, UnbackedGift, quote }
-import ./replays { Backing, replay }
+import ./replays { Backing, Replay, replay }
 import ./statements { Statement }
 import ./units { Day, Mb, Money }
 
@@ -155,12 +155,18 @@ data Shape {
   members: Int where 1 <= it <= 8 = 3,
   max_days: Day = 7,
   max_gifts: Int where 0 <= it <= 24 = 6,
+  max_daily_mb: Int where 0 <= it <= 5 = 5,
 }
 
 // Gives families of every size in turn.
 fn any_size(seed: Int) -> Shape {
   members = 1 + seed % all_names.size
   Shape { members, max_gifts: 3 * members }
+}
+
+// Gives families who make many gifts and use little data, so that it's passed on unspent.
+fn generous(seed: Int) -> Shape {
+  Shape { members: 2 + seed % 3, max_gifts: 16, max_daily_mb: seed / 3 % 3 }
 }
 
 fn random_plan(edit rng: random.Rng) -> Plan {
@@ -171,11 +177,11 @@ fn random_plan(edit rng: random.Rng) -> Plan {
   }
 }
 
-fn random_member(edit rng: random.Rng, days: Int, today: Int) -> Member {
+fn random_member(edit rng: random.Rng, days: Int, today: Int, shape: Shape) -> Member {
   plan = random_plan(edit rng)
   Member {
     plan,
-    usage: List.filled_by(today, _ => rng.below(6)),
+    usage: List.filled_by(today, _ => rng.below(shape.max_daily_mb + 1)),
     rollover: List.filled_by(rng.below(3), _ => Rollover {
       mb: rng.below(5),
       expires: if rng.below(4) == 0 { none } else { 1 + rng.below(days) },
@@ -185,7 +191,7 @@ fn random_member(edit rng: random.Rng, days: Int, today: Int) -> Member {
       mb: rng.below(plan.mb / 2 + 1),
     }),
     owed_mb: if rng.below(3) == 0 { rng.below(5) } else { 0 },
-    expected_daily_mb: if rng.below(2) == 0 { rng.below(6) } else { none },
+    expected_daily_mb: if rng.below(2) == 0 { rng.below(shape.max_daily_mb + 1) } else { none },
   }
 }
 
@@ -203,7 +209,9 @@ fn random_case(seed: Int, shape: Shape) -> (Account, Change) {
   }
 
   var account = Account { days, today, members: Map() }
-  for name in names { account.members[name] = random_member(edit rng, days, today) }
+  for name in names {
+    account.members[name] = random_member(edit rng, days, today, shape)
+  }
 
   if names.size == 1 { return (account, change) }
 
@@ -375,6 +383,62 @@ test "a family that uses just what was expected is told the same when they come 
       expect again.unbacked_gifts == first.unbacked_gifts
     }
   }
+}
+
+// The account on the day of a later switch, if everyone has used just what they were expected to.
+fn when_switching(account: Account, change: Change) -> Account {
+  var later = account
+  while later.today < change.day { later = next_day(later) }
+  later
+}
+
+fn without_switch(account: Account) -> Replay {
+  replay(account, none, account.gifts.map(gift => gift.mb))
+}
+
+// Each entry that draws on a gift: the gift's number, what it's drawn for, and how much.
+fn drawn_from_gifts(month: Replay) -> List<(Size, Purpose, Mb)> {
+  month.ledgers.values().flat_map(ledger => ledger.entries.filter_map(entry => {
+    :gift(number) = ledger.allowances[try entry.allowance].source else return none
+    (number, entry.need.purpose, entry.mb)
+  }))
+}
+
+fn used_of_gifts(month: Replay) -> List<(Size, Purpose, Mb)> {
+  drawn_from_gifts(month).filter(((_, purpose, _)) => purpose is :usage)
+}
+
+// A gift, and all those that its data may have gone into.
+fn reached_by(month: Replay, first: Size) -> Set<Size> {
+  var reached = Set.of([first])
+  for _ in month.backings {
+    for (number, purpose, _) in drawn_from_gifts(month) {
+      if reached.has(number) and purpose is :gift(onward) { reached.add(onward) }
+    }
+  }
+
+  reached
+}
+
+test "no more is billed for gifts than was used of them, however often they changed hands" {
+  seed = each(4_000..5_000)
+  (account, change) = random_case(seed, generous(seed))
+  backings = quote(account, change).revised.backings
+  month = without_switch(when_switching(account, change))
+  used = used_of_gifts(month)
+  expect backings.sum(backing => backing.billed_mb) <= used.sum(((_, _, mb)) => mb)
+  for first, _ in backings {
+    reached = reached_by(month, first)
+    expect reached.keys().sum(number => backings[number].billed_mb)
+      <= used.sum(((number, _, mb)) => if reached.has(number) { mb } else { 0 })
+  }
+}
+
+test "what anyone has used of a gift still comes from that gift, wherever the gift came from" {
+  seed = each(5_000..6_000)
+  (account, change) = random_case(seed, generous(seed))
+  later = when_switching(account, change)
+  expect used_of_gifts(quote(later, change).revised) == used_of_gifts(without_switch(later))
 }
 
 test "the random families reach the cases that matter" {
