@@ -10,19 +10,19 @@ SPEC.md doesn't settle these. Each says what the program does today.
 5. **What if more was borrowed than the new plan grants next month?** Loans are cut to fit, the latest first, and the usage that they covered is reassigned.
 6. **What does "cheapest" count?** The family's fees and excess charges for this month. It puts no price on rollover or on borrowed data.
 7. **When does a later switch withdraw a gift?** On the day of the switch, so the recipient can spend it until then. If the carrier withdraws it as soon as the switch is ordered, only the recorded usage should count.
-8. **Does passing a gift on, or giving it back, spend it?** Yes. So a giver can be billed for data that nobody has used. The alternative is to follow the gift, and withdraw it from whoever holds it unused.
 9. **Can a gift cover a repayment, or an earlier gift, on the day that it arrives?** No, so a member can be billed on a day when they receive enough data. The alternative is to have all of a day's gifts arrive first.
 10. **Should an upgrade, or a plan of the same size, make earlier usage excess?** It does, just as a downgrade does, since the new plan's data can't be drawn before its day. The alternative is to waive that charge.
 
 ## Rules that must always hold
 1. Every megabyte that I use comes from exactly one allowance or is billed as excess, and no allowance gives out more than it holds.
 2. Data is never drawn before it was granted or after it expired, and giving it away doesn't make it last longer.
-3. What I've already spent of a gift stays mine, and any shortfall falls on the giver.
-4. Somebody else's plan change never costs me anything for the days that have passed.
+3. What I've already spent of a gift stays mine, wherever the gift came from, and any shortfall falls on the giver.
+4. Somebody else's plan change never changes my bill, my own data or my debt for the days that have passed, even if I passed their gift on.
 5. I'm never billed for excess while I have data that I could use.
 6. A switch leaves me each plan's share of data for the days that it covers.
 7. No remaining day is cheaper than the one that the clerk is shown.
 8. If we use just what was expected, a day costs what we were told when it comes, and the same people pay.
+9. No gift is billed for data that nobody has used, or is expected to use by the day of the switch, and no megabyte is billed twice, however often it changed hands.
 
 ## Other rules
 - A quote covers one change, by one member. Everyone has been on their present plan since the month began.
@@ -30,7 +30,11 @@ SPEC.md doesn't settle these. Each says what the program does today.
 - The data that expires soonest is drawn first. On a tie the order is rollover, gifts, the old plan, the new plan and loans, and then the oldest first.
 - Within a day, allowances and loans arrive first, then gifts are made in the order listed, and then usage is drawn.
 - A gift is backed on the day that it's made, from any of the giver's data that lasts as long, including loans and other gifts.
-- A gift is spent as far as its recipient has used it or passed it on by today. For a later switch, the usage that's expected through that day spends it too, and the giver's excess so far includes that shortfall. Withdrawing the rest can raise the recipient's expected bill for the days after that.
+- A gift is spent as far as somebody has used it by today, with no switch: its recipient, or anyone that it reached through further gifts. Passing it on or giving it back doesn't spend it. For a later switch, the usage that's expected through that day spends it too, and the giver's excess so far includes that shortfall.
+- A gift that's drawn from several allowances has a part from each, and they count as spent in the order in which they were drawn.
+- What's withdrawn from a gift comes first from what its recipient neither spent nor passed on. Then it comes from the unspent parts that they passed on, the latest gift first, and on one day the last listed first. It's withdrawn from those gifts in the same way, to the end of the chain. That can raise anyone's expected bill for the days to come.
+- Whoever passed the data on isn't billed for what's withdrawn, doesn't make it up, and loses no part that came from their own data on that account. That goes for the member who switches too, if a gift came back to them.
+- A gift that's cut in this way is listed as lacking backing, with the cut as withdrawn. Data that an earlier giver was billed for counts as backed in it.
 - Only the plans' unused data rolls over, and only what was drawn of a loan is owed.
 - Last month's loans are repaid before anything else on day 1, from data that lasts the whole month. What can't be repaid is billed as excess.
 - Excess costs the price of the plan that's in force on its day, pro rata, with 1,000 MB to the gigabyte. A gift's shortfall is dated on the day of the gift.

@@ -1,5 +1,6 @@
 // For claims only: what a ledger has to hold after each step. Nothing here is built.
 import ./ledger { Allowance, Entry, Need, Source }
+import ./spending { Part, Spent }
 import ./units { Mb }
 
 // A ledger's contents, with no limit on their size.
@@ -31,6 +32,16 @@ pub spec fn Book.draw(self, need: Need, mb: Mb) -> Draw {
   at = @first_among(need, @allowances.size) else return Draw { book: self, short_mb: mb }
   part = min(mb, @left[at])
   @with_entry(need, at, part).draw(need, mb - part)
+}
+
+// What that takes from each allowance, in order.
+pub spec fn Book.parts(self, need: Need, mb: Mb) -> [Part] {
+  decreases mb
+
+  if mb == 0 { return [] }
+  at = @first_among(need, @allowances.size) else return []
+  part = Part { source: @allowances[at].source, mb: min(mb, @left[at]) }
+  [part] + @with_entry(need, at, part.mb).parts(need, mb - part.mb)
 }
 
 pub spec fn Book.with_entry(self, need: Need, at: Int, mb: Mb) -> Book {
@@ -106,22 +117,38 @@ pub spec fn Book.left_mb(self, source: Source) -> Int {
   range_list(0, @left.size).sum(at => if @allowances[at].source == source { @left[at] } else { 0 })
 }
 
-// All that the entries take from allowances of this source.
-pub spec fn Book.drawn_from(self, source: Source) -> Int {
-  @entries.sum(entry => if entry.allowance is some(at) and @allowances.get(at)?.source == source {
+// All that usage takes from allowances of this source.
+pub spec fn Book.used_mb(self, source: Source) -> Int {
+  @entries.sum(entry => if entry.need.purpose is :usage and @source_of(entry) == source {
     entry.mb
   } else {
     0
   })
 }
 
-// No more is gone from any gift than `spent` says.
-pub spec fn Book.spends_at_most(self, spent: [Mb]) -> Bool {
-  every at, allowance in @allowances {
-    if allowance.source is :gift(number) {
-      spent.get(number) is some(mb) and allowance.mb - @left[at] <= mb
+pub spec fn Book.source_of(self, entry: Entry) -> Source? {
+  @allowances.get(try entry.allowance)?.source
+}
+
+// No more is used of any gift than `spent` says.
+pub spec fn Book.uses_at_most(self, spent: [Spent]) -> Bool {
+  every number, each in spent { @used_mb(:gift(number)) <= each.mb }
+}
+
+// The usage and the bills are the same, and so is what's left of the member's own data.
+pub spec fn Book.differs_only_in_gifts(self, other: Book) -> Bool {
+  @usage_and_bills() == other.usage_and_bills()
+    and @allowances.size == other.allowances.size
+    and every at, allowance in @allowances {
+      was = other.allowances[at]
+      allowance == Allowance { ..was, mb: allowance.mb }
+        and (was.source is :gift(_) or (allowance.mb == was.mb and @left[at] == other.left[at]))
     }
-  }
+}
+
+// All the entries but those that back a gift.
+pub spec fn Book.usage_and_bills(self) -> [Entry] {
+  @entries.filter(entry => entry.need.purpose is not :gift(_) or entry.allowance is none)
 }
 
 pub spec fn Book.repaid_mb(self) -> Int {

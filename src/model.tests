@@ -2,11 +2,12 @@
 // handles one megabyte at a time, and calls nothing of the library's.
 import random
 import ./accounts { Account, Change, Gift, Member, Rollover }
-import ./ledger { Ledger, Purpose }
+import ./ledger { Entry, Ledger, Purpose }
 import ./loans { Loan }
 import ./plans { Plan }
 import ./quotes { Comparison, UnbackedGift, quote }
 import ./replays { Backing, Replay, replay }
+import ./spending { Spent }
 import ./statements { Statement }
 import ./units { Day, Mb, Money }
 
@@ -20,9 +21,18 @@ data Model {
   change: Change?,
   granted: List<Megabyte> = [],
   unused: List<Megabyte> = [],
+  used: List<Megabyte> = [],
   excess: List<(Text, Int)> = [],  // The payer and the day of each megabyte.
   backings: Map<Int, Backing> = Map(),
+  drawn: List<Given> = [],  // In the order drawn.
+  cut: Set<Given> = Set(),
 }
+
+// The `nth` megabyte of a gift, and the earlier gift that it came from, if any.
+data Given { gift: Int, nth: Int, from: Int? }
+
+// What became of the gifts when nobody switched.
+data History { held: List<Int>, spent: List<Int>, drawn: List<Given> }
 
 fn Model.plan(self, name: Str, day: Int) -> Plan {
   if @change is some(change) and change.member == name and day >= change.day { return change.plan }
@@ -36,17 +46,20 @@ fn Model.add(edit self, count: Int, megabyte: Megabyte) {
   }
 }
 
-fn Model.take_one(edit self, name: Str, day: Int, until: Int) -> Bool {
+fn Model.take_one(edit self, name: Str, day: Int, until: Int, like: Given? = none) -> Megabyte? {
   @unused.sort_by(mb => (mb.expires, Int(mb.kind), mb.granted))
-  at = @unused.find_where(mb => mb.owner == name and mb.granted <= day and until <= mb.expires)
-    else return false
-  _ = @unused.remove(at)
-  true
+  at = try @unused.find_where(
+    mb => mb.owner == name
+      and mb.granted <= day
+      and until <= mb.expires
+      and if like is some(given) { mb.gift == given.from } else { true }
+  )
+  @unused.remove(at)
 }
 
 fn Model.use(edit self, name: Str, count: Int, day: Int, until: Int) {
   for _ in 0..count {
-    if not @take_one(name, day, until) { @excess.push((name, day)) }
+    if @take_one(name, day, until) is some(mb) { @used.push(mb) } else { @excess.push((name, day)) }
   }
 }
 
@@ -74,13 +87,17 @@ fn Model.open(edit self, name: Str, member: Member) {
   @use(name, member.owed_mb, 1, until: days)
 }
 
-fn Model.give(edit self, number: Int, gift: Gift, spent: Int) {
+// Each megabyte that was passed on comes from the same gift as with no switch, unless it's cut.
+fn Model.give(edit self, number: Int, gift: Gift, history: History?) {
   expires = gift.expires else @account.days
   var backing = Backing {}
   for nth in 0..gift.mb {
-    if @take_one(gift.from, gift.day, expires) {
+    given = history?.drawn.first_where(each => each.gift == number and each.nth == nth)
+    is_cut = given is some(each) and @cut.has(each)
+    if not is_cut and @take_one(gift.from, gift.day, expires, like: given) is some(taken) {
       backing.backed_mb += 1
-    } else if nth < spent {
+      @drawn.push(Given { gift: number, nth, from: taken.gift })
+    } else if not is_cut and history is some(past) and nth < past.spent[number] {
       backing.billed_mb += 1
       @excess.push((gift.from, gift.day))
     } else {
@@ -92,14 +109,25 @@ fn Model.give(edit self, number: Int, gift: Gift, spent: Int) {
   }
 
   @backings[number] = backing
+  if history is some(past) {
+    for _ in past.held[number]..backing.withdrawn_mb { @cut_one(number, past) }
+  }
 }
 
-fn run(account: Account, change: Change?, spent: [Int], last_day: Int) -> Model {
+// Withdraws the last megabyte of a gift that was passed on and isn't spent.
+fn Model.cut_one(edit self, number: Int, history: History) {
+  given = history.drawn.last_where(
+    each => each.from == number and each.nth >= history.spent[each.gift] and not @cut.has(each)
+  ) else panic("only what's unspent is withdrawn")
+  @cut.add(given)
+}
+
+fn run(account: Account, change: Change?, history: History?, last_day: Int) -> Model {
   var model = Model { account, change }
   for name, member in account.members { model.open(name, member) }
   for day in 1..=last_day {
     for number, gift in account.gifts {
-      if gift.day == day { model.give(number, gift, spent[number]) }
+      if gift.day == day { model.give(number, gift, history) }
     }
 
     for name, member in account.members {
@@ -116,14 +144,29 @@ fn run(account: Account, change: Change?, spent: [Int], last_day: Int) -> Model 
   model
 }
 
-fn as_recorded(account: Account) -> Model {
-  run(account, none, account.gifts.map(_ => 0), account.today)
+fn as_recorded(account: Account) -> Model { run(account, none, none, account.today) }
+
+// What has become of each gift at the end of `day`, if nobody has switched.
+fn spent_through(account: Account, day: Int) -> History {
+  model = run(account, none, none, day)
+  History {
+    held: List.filled_by(account.gifts.size, at => model.unused.count(mb => mb.gift == at)),
+    spent: List.filled_by(account.gifts.size, at => model.spent(at)),
+    drawn: model.drawn,
+  }
 }
 
-// How much of each gift is gone at the end of `day`, if nobody has switched.
-fn spent_through(account: Account, day: Int) -> List<Int> {
-  unused = run(account, none, account.gifts.map(_ => 0), day).unused
-  List.filled_by(account.gifts.size, at => account.gifts[at].mb - unused.count(mb => mb.gift == at))
+// What the recipient used, and what they passed on among the megabytes that are spent.
+fn Model.spent(self, number: Int) -> Int {
+  var spent = @used.count(mb => mb.gift == number)
+  for onward, _ in @account.gifts {
+    passed = @drawn.filter(each => each.gift == onward and each.from == number)
+    if passed.is_empty() { continue }
+    spent_onward = @spent(onward)
+    spent += passed.count(each => each.nth < spent_onward)
+  }
+
+  spent
 }
 
 fn Model.statement(self, name: Str) -> Statement {
@@ -166,7 +209,7 @@ fn any_size(seed: Int) -> Shape {
 
 // Gives families who make many gifts and use little data, so that it's passed on unspent.
 fn generous(seed: Int) -> Shape {
-  Shape { members: 2 + seed % 3, max_gifts: 16, max_daily_mb: seed / 3 % 3 }
+  Shape { members: 2 + seed % 3, max_gifts: 20, max_daily_mb: seed / 3 % 4 }
 }
 
 fn random_plan(edit rng: random.Rng) -> Plan {
@@ -308,6 +351,12 @@ test "a quote agrees with the model" {
   expect_agreement(account, change)
 }
 
+test "a quote agrees with the model, for a family who pass their gifts on" {
+  seed = each(6_000..7_000)
+  (account, change) = random_case(seed, generous(seed))
+  expect_agreement(account, change)
+}
+
 test "a quote agrees with the model, for a family of any size and a month of any length" (
   seed: Int,
   shape: Shape,
@@ -316,18 +365,35 @@ test "a quote agrees with the model, for a family of any size and a month of any
   expect_agreement(account, change)
 }
 
+// All the entries but those that take one gift's data for another.
+fn not_passed_on(ledger: Ledger) -> List<Entry> {
+  ledger.entries.filter(
+    entry => not (entry.need.purpose is :gift(_)
+      and entry.allowance is some(at)
+      and ledger.allowances[at].source is :gift(_))
+  )
+}
+
 test "nobody else pays for a change, and nobody is billed for usage while they have data" {
   seed = each(1_000..2_000)
-  (account, change) = random_case(seed, any_size(seed))
+  (account, change) = random_case(seed, each(any_size(seed), generous(seed)))
   answer = quote(account, change)
-  unchanged = replay(account, none, account.gifts.map(gift => gift.mb))
+  unchanged = without_switch(account)
   for name, impact in answer.so_far.members {
     if name == change.member { continue }
     expect impact.after == impact.before
-    expect answer.revised.ledgers[name].entries == unchanged.ledgers[name].entries
+    expect not_passed_on(answer.revised.ledgers[name]) == not_passed_on(unchanged.ledgers[name])
   }
 
-  expect answer.unbacked_gifts.all(each => each.gift.from == change.member)
+  // Another member's gift loses only data that was passed on, from a gift that's withdrawn.
+  backings = answer.revised.backings
+  for number, gift in account.gifts {
+    if gift.from == change.member { continue }
+    at_risk = drawn_from_gifts(unchanged)
+      .filter(((from, purpose, _)) => purpose == :gift(number) and backings[from].withdrawn_mb > 0)
+    expect backings[number].billed_mb == 0
+    expect backings[number].withdrawn_mb <= at_risk.sum(((_, _, mb)) => mb)
+  }
 
   for _, ledger in answer.revised.ledgers {
     for entry in ledger.entries.filter(
@@ -393,7 +459,7 @@ fn when_switching(account: Account, change: Change) -> Account {
 }
 
 fn without_switch(account: Account) -> Replay {
-  replay(account, none, account.gifts.map(gift => gift.mb))
+  replay(account, none, account.gifts.map(gift => Spent { mb: gift.mb }))
 }
 
 // Each entry that draws on a gift: the gift's number, what it's drawn for, and how much.
@@ -455,4 +521,23 @@ test "the random families reach the cases that matter" {
   }
 
   expect [billed, withdrawn, loans_cut, waits].all(count => count >= 30)
+}
+
+test "the generous families reach the chains that matter" {
+  var cut = 0, partly_cut = 0, cut_twice = 0, came_back = 0, billed_for_others = 0
+  for seed in 6_000..7_000 {
+    (account, change) = random_case(seed, generous(seed))
+    backings = quote(account, change).revised.backings
+    for (from, purpose, _) in drawn_from_gifts(without_switch(account)) {
+      :gift(onward) = purpose else continue
+      if backings[from].billed_mb > 0 { billed_for_others += 1 }
+      if backings[from].withdrawn_mb == 0 or backings[onward].withdrawn_mb == 0 { continue }
+      cut += 1
+      if backings[onward].backed_mb > 0 { partly_cut += 1 }
+      if account.gifts[from].from != change.member { cut_twice += 1 }
+      if account.gifts[onward].from == change.member { came_back += 1 }
+    }
+  }
+
+  expect [cut, partly_cut, cut_twice, came_back, billed_for_others].all(count => count >= 30)
 }

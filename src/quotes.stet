@@ -1,11 +1,11 @@
 // The library's entry point. `quote` says what a plan change would do, and changes nothing.
 import json { Json }
 import ./accounts { Account, Change, Gift, Refusal }
-import ./proofs/others
 import ./replays { Backing, Replay, replay, spent_by_switch }
 import ./runs { Run, can_replay }
+import ./spending { Spent }
 import ./statements { Statement, statement }
-import ./units { Day, Mb, Money, Price }
+import ./units { Day, Money, Price }
 
 pub data Quote is Json {
   so_far: Comparison,     // For the recorded usage and gifts.
@@ -67,7 +67,7 @@ pub fn quote(account: Account, change: Change) -> Quote {
   claim if succeeds { result.revised.grants_only_records(account, change) }
   claim if succeeds { result.revised.bills_only_records(account) }
 
-  // Somebody else's change costs me nothing for the recorded days, and my gifts keep their backing.
+  // Somebody else's change costs me nothing for the recorded days, even if I passed their gift on.
   claim if succeeds {
     every name, impact in result.so_far.members {
       name == change.member or (impact.after == impact.before and impact.new_excess_charge == 0)
@@ -75,7 +75,18 @@ pub fn quote(account: Account, change: Change) -> Quote {
   }
 
   claim if succeeds {
-    every each in result.unbacked_gifts { each.gift.from == change.member }
+    every name, ledger in result.revised.ledgers {
+      name == change.member
+        or ledger.book().differs_only_in_gifts(Run.as_recorded(account).final_book(name))
+    }
+  }
+
+  // A gift of mine loses only its share of what's withdrawn from the gifts that it was drawn from.
+  claim if succeeds {
+    every number, gift in account.gifts {
+      gift.from == change.member
+        or result.revised.is_only_cut(number, spent_by_switch(account, change.day))
+    }
   }
 
   // What the clerk reads comes from the ledgers that the rules above are about.
@@ -134,21 +145,7 @@ pub fn quote(account: Account, change: Change) -> Quote {
   }
 
   revised = replay(account, change, spent)
-  spec run = Run { account, change, spent }
-  prove every number, gift in account.gifts {
-    if gift.from != change.member { revised.backings[number].backed_mb == gift.mb }
-  } by {
-    others.is_unaffected(run, gift.from, account.today + 1, 0)
-  }
-
   so_far = compare(account, change, spent)
-  prove every name, impact in so_far.members {
-    if name != change.member { impact.after == impact.before }
-  } by {
-    others.has_recorded_statement(run, name, impact.after)
-    others.has_recorded_statement(Run { account, change: none, spent }, name, impact.before)
-  }
-
   Quote {
     so_far,
     month_end: compare(forecast, change, spent),
@@ -207,7 +204,7 @@ fn unbacked_gifts(gifts: [Gift], backings: [Backing]) -> List<UnbackedGift> {
   unbacked
 }
 
-fn compare(account: Account, change: Change, spent: [Mb]) -> Comparison {
+fn compare(account: Account, change: Change, spent: [Spent]) -> Comparison {
   proved require can_replay(account, change, spent)
   claim if succeeds { result.describes(account, change, spent) }
   claim if fails {
@@ -237,7 +234,7 @@ fn compare(account: Account, change: Change, spent: [Mb]) -> Comparison {
   Comparison { members, cost_before: cost(unchanged), cost_after: cost(changed) }
 }
 
-fn statements_for(account: Account, change: Change?, spent: [Mb]) -> Map<Text, Statement> {
+fn statements_for(account: Account, change: Change?, spent: [Spent]) -> Map<Text, Statement> {
   proved require can_replay(account, change, spent)
   spec run = Run { account, change, spent }
   claim if succeeds { result.keys() == account.members.keys() }
@@ -280,17 +277,22 @@ pub spec fn makes_sense(account: Account, change: Change) -> Bool {
 }
 
 // The family's bill fits in a Price with the change and without it.
-pub spec fn bills_fit(account: Account, change: Change, spent: [Mb]) -> Bool {
+pub spec fn bills_fit(account: Account, change: Change, spent: [Spent]) -> Bool {
   bill_fits(account, none, spent) and bill_fits(account, change, spent)
 }
 
-spec fn bill_fits(account: Account, change: Change?, spent: [Mb]) -> Bool {
+spec fn bill_fits(account: Account, change: Change?, spent: [Spent]) -> Bool {
   not can_replay(account, change, spent)
     or Run { account, change, spent }.family_cents() <= Int.max_value()
 }
 
 // Every member is shown, with their own figures from the month without the change and with it.
-internal spec fn Comparison.describes(self, account: Account, change: Change, spent: [Mb]) -> Bool {
+internal spec fn Comparison.describes(
+  self,
+  account: Account,
+  change: Change,
+  spent: [Spent],
+) -> Bool {
   if not can_replay(account, change, spent) { return false }
   before = Run { account, change: none, spent }
   after = Run { account, change, spent }
@@ -309,7 +311,12 @@ spec fn Impact.shows_new_charge(self) -> Bool {
 }
 
 // The cost is the family's bill if the same member takes the same plan on this day.
-internal spec fn SwitchDay.describes(self, forecast: Account, change: Change, spent: [Mb]) -> Bool {
+internal spec fn SwitchDay.describes(
+  self,
+  forecast: Account,
+  change: Change,
+  spent: [Spent],
+) -> Bool {
   moved = Change { member: change.member, plan: change.plan, day: @day }
   can_replay(forecast, moved, spent)
     and @cost.units == Run { account: forecast, change: moved, spent }.family_cents()

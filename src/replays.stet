@@ -4,10 +4,12 @@ import ./accounts { Account, Change, Refusal }
 import ./books { Book }
 import ./ledger { Allowance, Ledger, Need, repayment, usage_on }
 import ./loans
+import ./proofs/chains
 import ./proofs/forecasts
 import ./proofs/grants
 import ./proofs/needs
 import ./runs { Run, can_open, can_replay, from_loans, from_rollover, opening_book, own_allowances }
+import ./spending { Part, Spent, follow_gifts }
 import ./units { Day, Mb }
 
 pub data Replay {
@@ -24,7 +26,7 @@ pub data Backing {
 
 // Returns how much of each gift a switch on `day` can't take back. That's what is spent by today,
 // or for a later switch, what's expected to be spent by the end of its day.
-pub fn spent_by_switch(account: Account, day: Day) -> List<Mb> {
+pub fn spent_by_switch(account: Account, day: Day) -> List<Spent> {
   proved require account.is_valid() and day <= account.days
   spec recorded = Run.as_recorded(account)
   claim if recorded.backs_every_gift() { succeeds } else { fails :gift_never_backed(_, _) }
@@ -33,33 +35,24 @@ pub fn spent_by_switch(account: Account, day: Day) -> List<Mb> {
     Run.as_recorded(account.as_of(max(account.today, day))).spends(result)
   }
 
-  // Whatever is expected, what has really been spent stays.
+  // Whatever is expected, what has really been used stays.
   claim if succeeds {
-    every name, _ in account.members { recorded.final_book(name).spends_at_most(result) }
+    every name, _ in account.members { recorded.final_book(name).uses_at_most(result) }
   }
 
   later = account.as_of(max(account.today, day))
   proof forecasts.backs_the_same(account, later)
-  spent = spent_of_gifts(later)
-  prove every name, _ in account.members { recorded.final_book(name).spends_at_most(spent) } by {
-    forecasts.spends_no_less(account, later, name, spent)
-  }
-
-  spent
+  spent_of_gifts(later)
 }
 
-// Returns how much of each gift its recipient has used or passed on, with no change of plan.
-fn spent_of_gifts(account: Account) -> List<Mb> {
+// Returns how much of each gift has been used by anyone that it reached, with no change of plan.
+fn spent_of_gifts(account: Account) -> List<Spent> {
   proved require account.is_valid()
   spec run = Run.as_recorded(account)
   claim if run.backs_every_gift() { succeeds } else { fails :gift_never_backed(_, _) }
   claim if succeeds { run.spends(result) and can_replay(account, none, result) }
-  claim if succeeds {
-    every name, _ in account.members { run.final_book(name).spends_at_most(result) }
-  }
 
-  whole_gifts = account.gifts.map(gift => gift.mb)
-  month = replay(account, none, spent: whole_gifts)
+  month = replay(account, none, whole_gifts(account))
   for number, backing in month.backings {
     // Carrying on would show a charge that comes from a wrong record, and not from the switch.
     if backing.billed_mb > 0 {
@@ -67,48 +60,15 @@ fn spent_of_gifts(account: Account) -> List<Mb> {
     }
   }
 
-  // Each gift is one allowance, in its recipient's ledger, so what's gone from that was spent.
-  spec drawn = range_list(0, account.gifts.size)
-    .map(number => run.final_book(account.gifts[number].to).drawn_from(:gift(number)))
-  prove every name, ledger in month.ledgers {
-    every at, allowance in ledger.allowances {
-      if allowance.source is :gift(number) {
-        number < account.gifts.size
-          and allowance.mb == account.gifts[number].mb
-          and account.gifts[number].to == name
-          and allowance.mb - ledger.left[at] == drawn[number]
-      }
-    }
-  } by {
-    grants.has_only_recorded_allowances(run, name, account.today + 1, 0)
-    grants.what_is_gone_was_drawn(ledger)
-  }
-
-  var spent = List<Mb>.filled(account.gifts.size, 0)
-  for name, ledger in month.ledgers {
-    invariant can_replay(account, none, spent)
-    invariant every number, gift in account.gifts {
-      _rest.has(gift.to) or spent[number] == drawn[number]
-    }
-
-    spec earlier = spent
-    for at, allowance in ledger.allowances {
-      invariant can_replay(account, none, spent)
-      invariant every number, mb in spent { mb == earlier[number] or mb == drawn[number] }
-      invariant every each in ledger.allowances[..at] {
-        if each.source is :gift(number) { spent[number] == drawn[number] }
-      }
-
-      if allowance.source is :gift(number) { spent[number] = allowance.mb - ledger.left[at] }
-    }
-  }
-
-  spent
+  follow_gifts(account, month.ledgers)
 }
 
+// With every gift counted as spent, a replay withdraws nothing.
+fn whole_gifts(account: Account) -> List<Spent> { account.gifts.map(gift => Spent { mb: gift.mb }) }
+
 // Assigns the gifts and usage of every recorded day. `spent` says how much of each gift its
-// recipient keeps whatever happens.
-pub fn replay(account: Account, change: Change?, spent: [Mb]) -> Replay {
+// recipient keeps whatever happens, and where the rest of it came from.
+pub fn replay(account: Account, change: Change?, spent: [Spent]) -> Replay {
   proved require can_replay(account, change, spent)
   spec run = Run { account, change, spent }
 
@@ -212,9 +172,9 @@ fn opening_ledger(account: Account, name: Str, change: Change?) -> Ledger {
   ledger
 }
 
-fn Replay.give(edit self, account: Account, number: Size, spent: [Mb]) {
+fn Replay.give(edit self, account: Account, number: Size, spent: [Spent]) {
   require number < account.gifts.size and number < spent.size
-  require spent[number] <= account.gifts[number].mb
+  require spent[number].mb <= account.gifts[number].mb
   proved require @covers_usage(account, account.gifts[number].day - 1)
   proved require @settles_gifts(account, spent, account.gifts[number].day, number)
   claim @covers_usage(account, account.gifts[number].day - 1)
@@ -231,15 +191,24 @@ fn Replay.give(edit self, account: Account, number: Size, spent: [Mb]) {
   expires = gift.expires else account.days
   need = Need { purpose: :gift(number), day: gift.day, until: expires }
 
+  // The giver doesn't make up what's cut. The gifts that it's cut from have shrunk by as much, so
+  // this draws just what it would have from the rest of their data.
+  cut_mb = spent[number].parts.sum(part => @cut_mb(part))
   edit giver = @ledger(gift.from)
-  backed_mb = giver.draw(need, gift.mb)
-  kept_mb = max(backed_mb, spent[number])
+  backed_mb = giver.draw(need, gift.mb - cut_mb)
+  kept_mb = max(backed_mb, spent[number].mb)
   billed_mb = kept_mb - backed_mb
   giver.bill(need, billed_mb)
 
   @ledger(gift.to)
     .grant(Allowance { source: :gift(number), mb: kept_mb, granted: gift.day, expires })
   @backings[number] = Backing { backed_mb, billed_mb, withdrawn_mb: gift.mb - kept_mb }
+}
+
+// Returns how much of a part is lost because the gift that it came from was withdrawn.
+fn Replay.cut_mb(self, part: Part) -> Mb {
+  :gift(earlier) = part.source else return 0
+  (@backings[earlier].withdrawn_mb - part.cushion_mb).clamp(0, part.unspent_mb)
 }
 
 fn Replay.use_data(edit self, account: Account, day: Day) {
@@ -298,9 +267,10 @@ internal spec fn Replay.follows(self, run: Run, day: Int, next: Int) -> Bool {
     and (every name, _ in run.account.members {
       @ledgers.get(name) is some(ledger) and ledger.book() == run.book(name, day, next)
     })
-    and every number, gift in run.account.gifts {
+    and every number, _ in run.account.gifts {
       if run.is_made(number, day, next) {
-        @backings[number].backed_mb == gift.mb - run.gift_draw(number).short_mb
+        @backings[number].backed_mb == run.backed_mb(number)
+          and @backings[number].withdrawn_mb == run.withdrawn_mb(number)
       }
     }
 }
@@ -352,7 +322,7 @@ spec fn covers(ledger: Ledger, usage: [Mb], last_day: Int) -> Bool {
 internal spec fn Replay.settles_gifts(
   self,
   account: Account,
-  spent: [Mb],
+  spent: [Spent],
   day: Int,
   next: Int,
 ) -> Bool {
@@ -365,7 +335,7 @@ internal spec fn Replay.settles_gifts(
   }
 }
 
-spec fn Replay.is_settled(self, account: Account, number: Size, spent: [Mb]) -> Bool {
+spec fn Replay.is_settled(self, account: Account, number: Size, spent: [Spent]) -> Bool {
   if number >= account.gifts.size or number >= @backings.size or number >= spent.size {
     return false
   }
@@ -374,8 +344,8 @@ spec fn Replay.is_settled(self, account: Account, number: Size, spent: [Mb]) -> 
   backing = @backings[number]
   kept = backing.backed_mb + backing.billed_mb
   kept + backing.withdrawn_mb == gift.mb
-    and kept >= spent[number]
-    and (backing.billed_mb == 0 or kept == spent[number])
+    and kept >= spent[number].mb
+    and (backing.billed_mb == 0 or kept == spent[number].mb)
     and @has_cost(account, number, backing)
     and @ledgers.get(gift.to) is some(recipient)
     and any allowance in recipient.allowances {
@@ -384,6 +354,18 @@ spec fn Replay.is_settled(self, account: Account, number: Size, spent: [Mb]) -> 
         and allowance.granted == gift.day
         and allowance.expires == (gift.expires else account.days)
     }
+}
+
+// Nothing is billed for the gift, and all that's withdrawn from it is what its parts lost.
+internal spec fn Replay.is_only_cut(self, number: Size, spent: [Spent]) -> Bool {
+  @backings.get(number) is some(backing)
+    and spent.get(number) is some(gift)
+    and backing.billed_mb == 0
+    and backing.withdrawn_mb == gift.parts.sum(part => if part.source is :gift(earlier) {
+      part.loses(@backings.get(earlier)?.withdrawn_mb else 0)
+    } else {
+      0
+    })
 }
 
 // The giver's ledger has these amounts for the gift. Nothing is said of a gift that

@@ -71,10 +71,12 @@ test "usage from before a gift doesn't spend it" {
   expect after_gift(using([(9, 1_000)])).backings == [Backing { backed_mb: 300, withdrawn_mb: 700 }]
 }
 
-test "passing a gift on spends it, whatever the order of the list" {
+test "passing a gift on doesn't spend it, whatever the order of the list" {
   month = after_gift(using([]), [Gift { day: 11, from: "Ben", to: "Cy", mb: 400 }])
-  expect month.backings
-    == [Backing { backed_mb: 400 }, Backing { backed_mb: 300, billed_mb: 100, withdrawn_mb: 600 }]
+  expect month.backings == [
+    Backing { backed_mb: 300, withdrawn_mb: 100 },
+    Backing { backed_mb: 300, withdrawn_mb: 700 },
+  ]
 }
 
 test "a gift can't make rollover last longer" {

@@ -5,28 +5,41 @@ import ./accounts { Account, Change, Rollover }
 import ./books { Book, Draw }
 import ./ledger { Allowance, Need }
 import ./loans { Loan, cut_to }
+import ./spending { Part, Spent, unspent_from, unspent_part }
 import ./statements { Statement, bill_cents }
-import ./units { Day, Mb }
+import ./units { Day }
 
 // The inputs of one replay.
-pub spec data Run { account: Account, change: Change?, spent: [Mb] }
+pub spec data Run { account: Account, change: Change?, spent: [Spent] }
   where can_replay(account, change, spent)
 
 pub spec fn can_open(account: Account, change: Change?) -> Bool {
   account.is_valid() and if change is some(asked) { asked.day <= account.days }
 }
 
-pub spec fn can_replay(account: Account, change: Change?, spent: [Mb]) -> Bool {
+pub spec fn can_replay(account: Account, change: Change?, spent: [Spent]) -> Bool {
   can_open(account, change)
     and spent.size == account.gifts.size
-    and every number, gift in account.gifts { spent[number] <= gift.mb }
+    and every number, _ in account.gifts { fits_gift(account, number, spent[number]) }
+}
+
+// What's spent and what's unspent fit in the gift, and it was drawn only from earlier gifts.
+pub spec fn fits_gift(account: Account, number: Int, spent: Spent) -> Bool {
+  account.gifts.get(number) is some(gift)
+    and spent.mb + spent.parts.sum(part => part.unspent_mb) <= gift.mb
+    and every part in spent.parts {
+      if part.source is :gift(earlier) {
+        account.gifts.get(earlier) is some(first)
+          and (first.day < gift.day or (first.day == gift.day and earlier < number))
+      }
+    }
 }
 
 // The month as it really went: nobody switches, and every gift arrives whole.
 pub spec fn Run.as_recorded(account: Account) -> Run {
   require account.is_valid()
 
-  Run { account, change: none, spent: account.gifts.map(gift => gift.mb) }
+  Run { account, change: none, spent: account.gifts.map(gift => Spent { mb: gift.mb }) }
 }
 
 // A member's rollover, their share of each plan, and the loans that next month's plan can repay.
@@ -96,32 +109,61 @@ pub spec fn Run.book(self, name: Str, day: Int, next: Int) -> Book {
 
   if name == gift.to { return before.with_grant(@gift_allowance(number)) }
   if name != gift.from { return before }
-  drawn = @gift_draw(number)
-  drawn.book.with_bill(@gift_need(number), max(@spent[number] - (gift.mb - drawn.short_mb), 0))
+  billed_mb = max(@spent[number].mb - @backed_mb(number), 0)
+  @gift_draw(number).book.with_bill(@gift_need(number), billed_mb)
 }
 
-// The recipient keeps what was backed or what was spent, whichever is more.
 pub spec fn Run.gift_allowance(self, number: Int) -> Allowance {
   require 0 <= number < @account.gifts.size
-  decreases (@account.gifts[number].day, number, 2)
+  decreases (@account.gifts[number].day, number, 5)
 
   gift = @account.gifts[number]
   Allowance {
     source: :gift(number),
-    mb: max(gift.mb - @gift_draw(number).short_mb, @spent[number]),
+    mb: gift.mb - @withdrawn_mb(number),
     granted: gift.day,
     expires: gift.expires else @account.days,
   }
 }
 
-// What the giver's allowances can give for a gift, when its turn comes.
+// The recipient keeps what was backed or what was spent, whichever is more.
+pub spec fn Run.withdrawn_mb(self, number: Int) -> Int {
+  require 0 <= number < @account.gifts.size
+  decreases (@account.gifts[number].day, number, 4)
+  claim 0 <= result <= @account.gifts[number].mb
+
+  @account.gifts[number].mb - max(@backed_mb(number), @spent[number].mb)
+}
+
+pub spec fn Run.backed_mb(self, number: Int) -> Int {
+  require 0 <= number < @account.gifts.size
+  decreases (@account.gifts[number].day, number, 3)
+  claim 0 <= result <= @account.gifts[number].mb
+
+  @account.gifts[number].mb - @cut_mb(number) - @gift_draw(number).short_mb
+}
+
+// What the giver's allowances can give for all of a gift that isn't cut, when its turn comes.
 pub spec fn Run.gift_draw(self, number: Int) -> Draw {
   require 0 <= number < @account.gifts.size
-  decreases (@account.gifts[number].day, number, 1)
-  claim result.short_mb <= @account.gifts[number].mb
+  decreases (@account.gifts[number].day, number, 2)
+  claim result.short_mb <= @account.gifts[number].mb - @cut_mb(number)
 
   gift = @account.gifts[number]
-  @book(gift.from, gift.day, number).draw(@gift_need(number), gift.mb)
+  @book(gift.from, gift.day, number).draw(@gift_need(number), gift.mb - @cut_mb(number))
+}
+
+// What a gift loses because of what's withdrawn from the gifts that it was drawn from.
+pub spec fn Run.cut_mb(self, number: Int) -> Int {
+  require 0 <= number < @account.gifts.size
+  decreases (@account.gifts[number].day, number, 1)
+  claim 0 <= result <= @account.gifts[number].mb - @spent[number].mb
+
+  @spent[number].parts.sum(part => if part.source is :gift(earlier) {
+    part.loses(@withdrawn_mb(earlier))
+  } else {
+    0
+  })
 }
 
 pub spec fn Run.gift_need(self, number: Int) -> Need {
@@ -141,11 +183,58 @@ pub spec fn Run.backs_every_gift(self) -> Bool {
   every number in 0..@account.gifts.size { @gift_draw(number).short_mb == 0 }
 }
 
-// For each gift, `spent` has just what its recipient's usage and gifts have drawn from it.
-pub spec fn Run.spends(self, spent: [Mb]) -> Bool {
-  spent.size == @account.gifts.size and every number, gift in @account.gifts {
-    spent[number] == @final_book(gift.to).drawn_from(:gift(number))
+// What the whole of a gift would draw from each allowance, in order.
+pub spec fn Run.gift_parts(self, number: Int) -> [Part] {
+  require 0 <= number < @account.gifts.size
+
+  gift = @account.gifts[number]
+  @book(gift.from, gift.day, number).parts(@gift_need(number), gift.mb)
+}
+
+// What's left of a gift in the end, and the unspent parts of it in the gifts from this point on.
+pub spec fn Run.unspent_mb(self, number: Int, day: Int, next: Int) -> Int {
+  require 0 <= number < @account.gifts.size and @has_point(day, next)
+  decreases (@account.today + 1 - day, @account.gifts.size - next, 1)
+
+  if day > @account.today {
+    return @final_book(@account.gifts[number].to).left_mb(:gift(number))
   }
+
+  if next == @account.gifts.size { return @unspent_mb(number, day + 1, 0) }
+  later = @unspent_mb(number, day, next + 1)
+  if @account.gifts[next].day != day { return later }
+  later + unspent_from(@gift_parts(next), :gift(number), @spent_mb(next))
+}
+
+// A gift is spent unless its recipient still has it, or has passed it on and it's unspent there.
+pub spec fn Run.spent_mb(self, number: Int) -> Int {
+  require 0 <= number < @account.gifts.size
+  decreases (@account.today + 1 - @account.gifts[number].day, @account.gifts.size - number, 0)
+
+  gift = @account.gifts[number]
+  gift.mb - @unspent_mb(number, gift.day, number + 1)
+}
+
+// For each gift, `spent` has just what this run spends of it and of each of its parts.
+pub spec fn Run.spends(self, spent: [Spent]) -> Bool {
+  spent.size == @account.gifts.size and every number, each in spent { @spends_gift(number, each) }
+}
+
+pub spec fn Run.spends_gift(self, number: Int, spent: Spent) -> Bool {
+  require 0 <= number < @account.gifts.size
+
+  drawn = @gift_parts(number)
+  spent.mb == @spent_mb(number)
+    and spent.parts.size == drawn.size
+    and every at, part in spent.parts {
+      part.source == drawn[at].source
+        and part.mb == drawn[at].mb
+        and part.unspent_mb == unspent_part(drawn, at, spent.mb)
+        and if part.source is :gift(earlier) {
+          earlier < @account.gifts.size
+            and part.cushion_mb == @unspent_mb(earlier, @account.gifts[number].day, number + 1)
+        }
+    }
 }
 
 pub spec fn Run.has_statement(self, name: Str, statement: Statement) -> Bool {

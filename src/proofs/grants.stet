@@ -1,5 +1,4 @@
 // Why a member has the allowances that the account records, and no others.
-import ../ledger { Ledger }
 import ../runs { Run, own_allowances }
 
 pub proof fn has_only_recorded_allowances(run: Run, name: Str, day: Int, next: Int) {
@@ -26,13 +25,5 @@ pub proof fn has_only_recorded_allowances(run: Run, name: Str, day: Int, next: I
     has_only_recorded_allowances(run, name, day, next - 1)
   } else if day > 1 {
     has_only_recorded_allowances(run, name, day - 1, run.account.gifts.size)
-  }
-}
-
-pub proof fn what_is_gone_was_drawn(ledger: Ledger) {
-  claim every at, allowance in ledger.allowances {
-    if (every other, each in ledger.allowances { other == at or each.source != allowance.source }) {
-      ledger.book().drawn_from(allowance.source) == allowance.mb - ledger.left[at]
-    }
   }
 }
