@@ -2,13 +2,15 @@
 // along.
 import ./accounts { Account, Change, Refusal }
 import ./books { Book }
-import ./ledger { Allowance, Ledger, Need, repayment, usage_on }
+import ./ledger { Allowance, Ledger, Need, Source, repayment, usage_on }
 import ./loans
 import ./proofs/chains
 import ./proofs/forecasts
 import ./proofs/grants
 import ./proofs/needs
-import ./runs { Run, can_open, can_replay, from_loans, from_rollover, opening_book, own_allowances }
+import ./runs {
+  Run, can_open, can_replay, fits_gift, from_loans, from_rollover, opening_book, own_allowances,
+}
 import ./spending { Part, Spent, follow_gifts }
 import ./units { Day, Mb }
 
@@ -174,7 +176,7 @@ fn opening_ledger(account: Account, name: Str, change: Change?) -> Ledger {
 
 fn Replay.give(edit self, account: Account, number: Size, spent: [Spent]) {
   require number < account.gifts.size and number < spent.size
-  require spent[number].mb <= account.gifts[number].mb
+  proved require fits_gift(account, number, spent[number])
   proved require @covers_usage(account, account.gifts[number].day - 1)
   proved require @settles_gifts(account, spent, account.gifts[number].day, number)
   claim @covers_usage(account, account.gifts[number].day - 1)
@@ -193,7 +195,21 @@ fn Replay.give(edit self, account: Account, number: Size, spent: [Spent]) {
 
   // The giver doesn't make up what's cut. The gifts that it's cut from have shrunk by as much, so
   // this draws just what it would have from the rest of their data.
-  cut_mb = spent[number].parts.sum(part => @cut_mb(part))
+  cut_mb = cut_from(spent[number].parts, @backings)
+  prove every change: Change? {
+    if can_replay(account, change, spent)
+        and @follows(Run { account, change, spent }, gift.day, number) {
+      cut_mb == Run { account, change, spent }.cut_mb(number)
+    }
+  } by {
+    chains.cut_is_as_replayed(
+      Run { account, change, spent },
+      number,
+      spent[number].parts.size,
+      @backings,
+    )
+  }
+
   edit giver = @ledger(gift.from)
   backed_mb = giver.draw(need, gift.mb - cut_mb)
   kept_mb = max(backed_mb, spent[number].mb)
@@ -205,10 +221,19 @@ fn Replay.give(edit self, account: Account, number: Size, spent: [Spent]) {
   @backings[number] = Backing { backed_mb, billed_mb, withdrawn_mb: gift.mb - kept_mb }
 }
 
-// Returns how much of a part is lost because the gift that it came from was withdrawn.
-fn Replay.cut_mb(self, part: Part) -> Mb {
-  :gift(earlier) = part.source else return 0
-  (@backings[earlier].withdrawn_mb - part.cushion_mb).clamp(0, part.unspent_mb)
+// Returns how much a gift loses because of what's withdrawn from the gifts that it was drawn from.
+fn cut_from(parts: [Part], backings: [Backing]) -> Int {
+  claim result == parts.sum(part => part.loses(withdrawn_from(part.source, backings)))
+  claim 0 <= result <= parts.sum(part => part.unspent_mb)
+
+  var cut_mb = 0
+  for part in parts {
+    if part.source is :gift(earlier) {
+      cut_mb += (backings[earlier].withdrawn_mb - part.cushion_mb).clamp(0, part.unspent_mb)
+    }
+  }
+
+  cut_mb
 }
 
 fn Replay.use_data(edit self, account: Account, day: Day) {
@@ -361,11 +386,14 @@ internal spec fn Replay.is_only_cut(self, number: Size, spent: [Spent]) -> Bool 
   @backings.get(number) is some(backing)
     and spent.get(number) is some(gift)
     and backing.billed_mb == 0
-    and backing.withdrawn_mb == gift.parts.sum(part => if part.source is :gift(earlier) {
-      part.loses(@backings.get(earlier)?.withdrawn_mb else 0)
-    } else {
-      0
-    })
+    and backing.withdrawn_mb
+      == gift.parts.sum(part => part.loses(withdrawn_from(part.source, @backings)))
+}
+
+// Nothing is withdrawn from a member's own data.
+pub spec fn withdrawn_from(source: Source, backings: [Backing]) -> Int {
+  :gift(number) = source else return 0
+  backings.get(number)?.withdrawn_mb else 0
 }
 
 // The giver's ledger has these amounts for the gift. Nothing is said of a gift that

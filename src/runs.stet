@@ -93,7 +93,7 @@ pub spec fn Run.is_past(self, need: Need, day: Int, next: Int) -> Bool {
 
 pub spec fn Run.book(self, name: Str, day: Int, next: Int) -> Book {
   require @account.members.has(name) and @has_point(day, next)
-  decreases (day, next, 0)
+  decreases (day, next, 0, 0)
 
   if next == 0 {
     if day == 1 { return opening_book(@account, name, @change) }
@@ -115,7 +115,7 @@ pub spec fn Run.book(self, name: Str, day: Int, next: Int) -> Book {
 
 pub spec fn Run.gift_allowance(self, number: Int) -> Allowance {
   require 0 <= number < @account.gifts.size
-  decreases (@account.gifts[number].day, number, 5)
+  decreases (@account.gifts[number].day, number, 6, 0)
 
   gift = @account.gifts[number]
   Allowance {
@@ -129,7 +129,7 @@ pub spec fn Run.gift_allowance(self, number: Int) -> Allowance {
 // The recipient keeps what was backed or what was spent, whichever is more.
 pub spec fn Run.withdrawn_mb(self, number: Int) -> Int {
   require 0 <= number < @account.gifts.size
-  decreases (@account.gifts[number].day, number, 4)
+  decreases (@account.gifts[number].day, number, 5, 0)
   claim 0 <= result <= @account.gifts[number].mb
 
   @account.gifts[number].mb - max(@backed_mb(number), @spent[number].mb)
@@ -137,7 +137,7 @@ pub spec fn Run.withdrawn_mb(self, number: Int) -> Int {
 
 pub spec fn Run.backed_mb(self, number: Int) -> Int {
   require 0 <= number < @account.gifts.size
-  decreases (@account.gifts[number].day, number, 3)
+  decreases (@account.gifts[number].day, number, 4, 0)
   claim 0 <= result <= @account.gifts[number].mb
 
   @account.gifts[number].mb - @cut_mb(number) - @gift_draw(number).short_mb
@@ -146,7 +146,7 @@ pub spec fn Run.backed_mb(self, number: Int) -> Int {
 // What the giver's allowances can give for all of a gift that isn't cut, when its turn comes.
 pub spec fn Run.gift_draw(self, number: Int) -> Draw {
   require 0 <= number < @account.gifts.size
-  decreases (@account.gifts[number].day, number, 2)
+  decreases (@account.gifts[number].day, number, 3, 0)
   claim result.short_mb <= @account.gifts[number].mb - @cut_mb(number)
 
   gift = @account.gifts[number]
@@ -156,14 +156,22 @@ pub spec fn Run.gift_draw(self, number: Int) -> Draw {
 // What a gift loses because of what's withdrawn from the gifts that it was drawn from.
 pub spec fn Run.cut_mb(self, number: Int) -> Int {
   require 0 <= number < @account.gifts.size
-  decreases (@account.gifts[number].day, number, 1)
+  decreases (@account.gifts[number].day, number, 2, 0)
   claim 0 <= result <= @account.gifts[number].mb - @spent[number].mb
 
-  @spent[number].parts.sum(part => if part.source is :gift(earlier) {
-    part.loses(@withdrawn_mb(earlier))
-  } else {
-    0
-  })
+  @cut_among(number, @spent[number].parts.size)
+}
+
+// The same, for its first `count` parts.
+pub spec fn Run.cut_among(self, number: Int, count: Int) -> Int {
+  require 0 <= number < @account.gifts.size and 0 <= count <= @spent[number].parts.size
+  decreases (@account.gifts[number].day, number, 1, count)
+  claim 0 <= result <= @spent[number].parts[..count].sum(part => part.unspent_mb)
+
+  if count == 0 { return 0 }
+  part = @spent[number].parts[count - 1]
+  :gift(earlier) = part.source else return @cut_among(number, count - 1)
+  @cut_among(number, count - 1) + part.loses(@withdrawn_mb(earlier))
 }
 
 pub spec fn Run.gift_need(self, number: Int) -> Need {

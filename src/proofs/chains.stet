@@ -1,6 +1,7 @@
 // Why following the gifts backward finds what's unspent, and never counts what somebody used.
 import ../books { Book }
 import ../ledger { Need, Source }
+import ../replays { Backing, withdrawn_from }
 import ../runs { Run }
 import ../spending { Part, unspent_from, unspent_part }
 import ../units { Mb }
@@ -36,8 +37,15 @@ pub proof fn draw_takes_parts(book: Book, need: Need, mb: Mb, source: Source) {
 
   if mb > 0 and book.first_among(need, book.allowances.size) is some(at) {
     part = min(mb, book.left[at])
+    entry_takes_part(book, need, at, part, source)
     draw_takes_parts(book.with_entry(need, at, part), need, mb - part, source)
   }
+}
+
+proof fn entry_takes_part(book: Book, need: Need, at: Int, mb: Mb, source: Source) {
+  require 0 <= at < book.left.size and mb <= book.left[at]
+  claim book.with_entry(need, at, mb).left_mb(source)
+    == book.left_mb(source) - if book.allowances[at].source == source { mb } else { 0 }
 }
 
 pub proof fn unspent_was_taken(parts: [Part], source: Source, spent_mb: Int) {
@@ -86,4 +94,22 @@ pub proof fn unspent_is_left(run: Run, number: Size, day: Int, next: Int) {
       }
     }
   }
+}
+
+// The cut can be read from the backings of the earlier gifts.
+pub proof fn cut_is_as_replayed(run: Run, number: Int, count: Int, backings: [Backing]) {
+  require 0 <= number < run.account.gifts.size and 0 <= count <= run.spent[number].parts.size
+  require backings.size == run.account.gifts.size
+  require every earlier, backing in backings {
+    if run.is_made(earlier, run.account.gifts[number].day, number) {
+      backing.withdrawn_mb == run.withdrawn_mb(earlier)
+    }
+  }
+
+  decreases count
+  claim run.cut_among(number, count) == run.spent[number].parts[..count].sum(
+    part => part.loses(withdrawn_from(part.source, backings))
+  )
+
+  if count > 0 { cut_is_as_replayed(run, number, count - 1, backings) }
 }

@@ -20,7 +20,8 @@ pub proof fn has_only_recorded_needs(run: Run, name: Str, day: Int, next: Int) {
   if next > 0 {
     number = next - 1
     has_only_recorded_needs(run, name, day, number)
-    draw_adds_entries(run.book(name, day, number), run.gift_need(number), account.gifts[number].mb)
+    mb = account.gifts[number].mb - run.cut_mb(number)
+    draw_adds_entries(run.book(name, day, number), run.gift_need(number), mb)
   } else if day > 1 {
     has_only_recorded_needs(run, name, day - 1, account.gifts.size)
     draw_adds_entries(
