@@ -130,6 +130,24 @@ pub spec fn Book.source_of(self, entry: Entry) -> Source? {
   @allowances.get(try entry.allowance)?.source
 }
 
+// What the entries for a gift have drawn, in order.
+pub spec fn Book.parts_of(self, number: Int) -> [Part] {
+  parts_among(@entries, @allowances, number)
+}
+
+pub spec fn parts_among(entries: [Entry], allowances: [Allowance], number: Int) -> [Part] {
+  entry = entries.last() else return []
+  earlier = parts_among(entries[..entries.size - 1], allowances, number)
+  if entry.need.purpose is :gift(given)
+      and given == number
+      and entry.allowance is some(at)
+      and at < allowances.size {
+    earlier + [Part { source: allowances[at].source, mb: entry.mb }]
+  } else {
+    earlier
+  }
+}
+
 // No more is used of any gift than `spent` says.
 pub spec fn Book.uses_at_most(self, spent: [Spent]) -> Bool {
   every number, each in spent { @used_mb(:gift(number)) <= each.mb }

@@ -25,6 +25,8 @@ pub fn within(loans: [Loan], next_month_mb: Mb) -> List<Loan> {
 
 // Each loan keeps its day, and as much of its size as the loans before it leave room for.
 pub spec fn cut_to(loans: [Loan], limit: Mb) -> [Loan] {
+  claim result.size == loans.size
+
   last = loans.last() else return []
   earlier = loans[..loans.size - 1]
   room = max(limit - earlier.sum(loan => loan.mb), 0)

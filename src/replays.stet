@@ -44,7 +44,13 @@ pub fn spent_by_switch(account: Account, day: Day) -> List<Spent> {
 
   later = account.as_of(max(account.today, day))
   proof forecasts.backs_the_same(account, later)
-  spent_of_gifts(later)
+  spent = spent_of_gifts(later)
+  prove every name, _ in account.members { recorded.final_book(name).uses_at_most(spent) } by {
+    forecasts.has_same_past(account, later, name, account.today + 1, 0)
+    chains.used_is_spent(Run.as_recorded(later), name, account.today + 1, spent)
+  }
+
+  spent
 }
 
 // Returns how much of each gift has been used by anyone that it reached, with no change of plan.
@@ -62,7 +68,12 @@ fn spent_of_gifts(account: Account) -> List<Spent> {
     }
   }
 
-  follow_gifts(account, month.ledgers)
+  spent = follow_gifts(account, month)
+  prove every number, each in spent { fits_gift(account, number, each) } by {
+    chains.spent_fits(run, number, each)
+  }
+
+  spent
 }
 
 // With every gift counted as spent, a replay withdraws nothing.

@@ -203,6 +203,7 @@ pub spec fn Run.gift_parts(self, number: Int) -> [Part] {
 pub spec fn Run.unspent_mb(self, number: Int, day: Int, next: Int) -> Int {
   require 0 <= number < @account.gifts.size and @has_point(day, next)
   decreases (@account.today + 1 - day, @account.gifts.size - next, 1)
+  claim result >= 0
 
   if day > @account.today {
     return @final_book(@account.gifts[number].to).left_mb(:gift(number))

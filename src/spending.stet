@@ -1,6 +1,11 @@
 // Follows each gift through any further gifts, to find how much of it somebody has used.
 import ./accounts { Account }
+import ./books { parts_among }
 import ./ledger { Ledger, Source }
+import ./proofs/chains
+import ./proofs/grants
+import ./replays { Replay }
+import ./runs { Run, can_replay }
 import ./units { Mb }
 
 // How much of a gift is spent with no switch, and what the gift was drawn from, in order.
@@ -17,18 +22,28 @@ pub data Part {
   cushion_mb: Mb = 0,
 }
 
-// `ledgers` are those of the account with no switch.
-pub fn follow_gifts(account: Account, ledgers: Map<Text, Ledger>) -> List<Spent> {
-  var unspent = still_held(account, ledgers)
-  drawn = parts_of_gifts(account, ledgers)
+// `month` is the account's replay with no switch.
+pub fn follow_gifts(account: Account, month: Replay) -> List<Spent> {
+  proved require is_as_recorded(month, account)
+  spec run = Run.as_recorded(account)
+  claim run.spends(result)
+
+  var unspent = still_held(account, month)
+  drawn = parts_of_gifts(account, month)
   var spent = List.filled(account.gifts.size, Spent { mb: 0 })
 
   // Data only goes into later gifts, so going backward, a gift's unspent total is complete by the
   // time that it's reached.
   for day in reverse 1..account.today + 1 {
+    invariant is_followed(run, day, 0, spent, unspent)
+
     for number, gift in reverse account.gifts {
+      invariant is_followed(run, day, number, spent, unspent)
+
       if gift.day != day { continue }
       spent[number] = spend_in_order(drawn[number], gift.mb - unspent[number], unspent)
+      prove run.spends_gift(number, spent[number])
+      proof chains.sums_unspent(run, number, spent[number])
       add_unspent(edit unspent, spent[number].parts)
     }
   }
@@ -37,34 +52,104 @@ pub fn follow_gifts(account: Account, ledgers: Map<Text, Ledger>) -> List<Spent>
 }
 
 // Returns how much of each gift its recipient has neither used nor passed on.
-fn still_held(account: Account, ledgers: Map<Text, Ledger>) -> List<Mb> {
+fn still_held(account: Account, month: Replay) -> List<Mb> {
+  proved require is_as_recorded(month, account)
+  spec run = Run.as_recorded(account)
+  claim result.size == account.gifts.size
+  claim every number, gift in account.gifts {
+    result[number] == run.final_book(gift.to).left_mb(:gift(number))
+  }
+
   var held = List<Mb>.filled(account.gifts.size, 0)
-  for _, ledger in ledgers {
-    for at, allowance in ledger.allowances {
-      if allowance.source is :gift(number) { held[number] = ledger.left[at] }
+  for name, ledger in month.ledgers {
+    invariant held.size == account.gifts.size
+    invariant every number, gift in account.gifts {
+      held[number]
+        == if _rest.has(gift.to) { 0 } else { run.final_book(gift.to).left_mb(:gift(number)) }
     }
+
+    proof grants.has_only_recorded_allowances(run, name, account.today + 1, 0)
+    prove every number, gift in account.gifts {
+      gift.to == name or ledger.book().left_mb(:gift(number)) == 0
+    }
+
+    add_held(edit held, ledger)
   }
 
   held
 }
 
-fn parts_of_gifts(account: Account, ledgers: Map<Text, Ledger>) -> List<List<Part>> {
+fn add_held(edit held: List<Mb>, ledger: Ledger) {
+  claim held.size == (old held).size
+  claim every number, mb in held {
+    mb == (old held)[number] + ledger.book().left_mb(:gift(number))
+  }
+
+  for at, allowance in ledger.allowances {
+    if allowance.source is :gift(number) { held[number] += ledger.left[at] }
+  }
+}
+
+fn parts_of_gifts(account: Account, month: Replay) -> List<List<Part>> {
+  proved require is_as_recorded(month, account)
+  spec run = Run.as_recorded(account)
+  claim result.size == account.gifts.size
+  claim every number, parts in result { parts == run.gift_parts(number) }
+
   var parts = List<List<Part>>.filled(account.gifts.size, [])
-  for _, ledger in ledgers {
-    for entry in ledger.entries {
-      if entry.need.purpose is :gift(number) and entry.allowance is some(at) {
-        parts[number].push(Part { source: ledger.allowances[at].source, mb: entry.mb })
+  for name, ledger in month.ledgers {
+    invariant parts.size == account.gifts.size
+    invariant every number, gift in account.gifts {
+      if _rest.has(gift.from) {
+        parts[number].size == 0
+      } else {
+        parts[number] == run.gift_parts(number)
       }
     }
+
+    prove every number, gift in account.gifts {
+      if gift.from == name {
+        ledger.book().parts_of(number) == run.gift_parts(number)
+      } else {
+        ledger.book().parts_of(number).size == 0
+      }
+    } by {
+      chains.records_parts(run, name, number, account.today + 1, 0)
+    }
+
+    add_parts(edit parts, ledger)
   }
 
   parts
 }
 
+fn add_parts(edit parts: List<List<Part>>, ledger: Ledger) {
+  claim parts.size == (old parts).size
+  claim every number, each in parts { each == (old parts)[number] + ledger.book().parts_of(number) }
+
+  for done, entry in ledger.entries {
+    invariant parts.size == (old parts).size
+    invariant every number, each in parts {
+      each == (old parts)[number] + parts_among(ledger.entries[..done], ledger.allowances, number)
+    }
+
+    if entry.need.purpose is :gift(number) and entry.allowance is some(at) {
+      parts[number].push(Part { source: ledger.allowances[at].source, mb: entry.mb })
+    }
+  }
+}
+
 // A gift's parts count as spent in the order in which they were drawn.
 fn spend_in_order(drawn: [Part], mb: Mb, unspent: [Mb]) -> Spent {
+  claim result.mb == mb and result.parts.size == drawn.size
+  claim every at, part in result.parts { part.is_divided(drawn, at, mb, unspent) }
+
   var parts = List<Part>(), rest = mb
-  for part in drawn {
+  for done, part in drawn {
+    invariant rest == max(mb - drawn[..done].sum(each => each.mb), 0)
+    invariant parts.size == done
+    invariant every at, each in parts { each.is_divided(drawn, at, mb, unspent) }
+
     spent_mb = min(part.mb, rest)
     rest -= spent_mb
     cushion_mb = if part.source is :gift(earlier) { unspent[earlier] } else { 0 }
@@ -75,6 +160,11 @@ fn spend_in_order(drawn: [Part], mb: Mb, unspent: [Mb]) -> Spent {
 }
 
 fn add_unspent(edit unspent: List<Mb>, parts: [Part]) {
+  claim unspent.size == (old unspent).size
+  claim every number, mb in unspent {
+    mb == (old unspent)[number] + unspent_of(parts, :gift(number))
+  }
+
   for part in parts {
     if part.source is :gift(earlier) { unspent[earlier] += part.unspent_mb }
   }
@@ -96,6 +186,35 @@ pub spec fn unspent_part(parts: [Part], at: Int, spent_mb: Int) -> Int {
 
 // The same, for all that came from one source.
 pub spec fn unspent_from(parts: [Part], source: Source, spent_mb: Int) -> Int {
+  claim result >= 0
+
   range_list(0, parts.size)
     .sum(at => if parts[at].source == source { unspent_part(parts, at, spent_mb) } else { 0 })
+}
+
+pub spec fn unspent_of(parts: [Part], source: Source) -> Int {
+  parts.sum(part => if part.source == source { part.unspent_mb } else { 0 })
+}
+
+spec fn Part.is_divided(self, drawn: [Part], at: Int, spent_mb: Int, unspent: [Mb]) -> Bool {
+  0 <= at < drawn.size
+    and @source == drawn[at].source
+    and @mb == drawn[at].mb
+    and @unspent_mb == unspent_part(drawn, at, spent_mb)
+    and if @source is :gift(earlier) { unspent.get(earlier) == @cushion_mb }
+}
+
+pub spec fn is_as_recorded(month: Replay, account: Account) -> Bool {
+  account.is_valid() and month.follows(Run.as_recorded(account), account.today + 1, 0)
+}
+
+// The gifts from this point on have been followed.
+spec fn is_followed(run: Run, day: Int, next: Int, spent: [Spent], unspent: [Mb]) -> Bool {
+  run.has_point(day, next)
+    and spent.size == run.account.gifts.size
+    and unspent.size == spent.size
+    and (every number, mb in unspent { mb == run.unspent_mb(number, day, next) })
+    and every number, each in spent {
+      run.is_made(number, day, next) or run.spends_gift(number, each)
+    }
 }

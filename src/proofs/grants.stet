@@ -27,3 +27,19 @@ pub proof fn has_only_recorded_allowances(run: Run, name: Str, day: Int, next: I
     has_only_recorded_allowances(run, name, day - 1, run.account.gifts.size)
   }
 }
+
+// A book has no limit on its size, but an entry can name every allowance in one of a run's.
+pub proof fn has_few_allowances(run: Run, name: Str, day: Int, next: Int) {
+  require run.account.members.has(name) and run.has_point(day, next)
+  decreases (day, next)
+
+  spec size = run.book(name, day, next).allowances.size
+  claim size <= (day + 2) * (1 << 48) + next
+  claim Size.of(size) is not none
+
+  if next > 0 {
+    has_few_allowances(run, name, day, next - 1)
+  } else if day > 1 {
+    has_few_allowances(run, name, day - 1, run.account.gifts.size)
+  }
+}
