@@ -1,6 +1,8 @@
 // The library's entry point. `quote` says what a plan change would do, and changes nothing.
 import json { Json }
 import ./accounts { Account, Change, Gift, Refusal }
+import ./proofs/forecasts
+import ./proofs/others
 import ./replays { Backing, Replay, replay, spent_by_switch }
 import ./runs { Run, can_replay }
 import ./spending { Spent }
@@ -145,7 +147,31 @@ pub fn quote(account: Account, change: Change) -> Quote {
   }
 
   revised = replay(account, change, spent)
+  spec run = Run { account, change, spent }
+  spec later = account.as_of(max(account.today, change.day))
+  proof forecasts.backs_the_same(account, later)
+  prove every name, _ in account.members {
+    if name != change.member {
+      run.final_book(name).differs_only_in_gifts(Run.as_recorded(account).final_book(name))
+    }
+  } by {
+    others.is_unaffected(run, later, name)
+  }
+
+  prove every number, gift in account.gifts {
+    if gift.from != change.member { revised.is_only_cut(number, spent) }
+  } by {
+    others.gift_is_only_cut(run, later, number, revised)
+  }
+
   so_far = compare(account, change, spent)
+  prove every name, impact in so_far.members {
+    if name != change.member { impact.after == impact.before }
+  } by {
+    others.has_recorded_statement(run, later, name, impact.after)
+    others.has_recorded_statement(Run { account, change: none, spent }, later, name, impact.before)
+  }
+
   Quote {
     so_far,
     month_end: compare(forecast, change, spent),
