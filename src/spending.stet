@@ -43,7 +43,6 @@ pub fn follow_gifts(account: Account, month: Replay) -> List<Spent> {
       if gift.day != day { continue }
       spent[number] = spend_in_order(drawn[number], gift.mb - unspent[number], unspent)
       prove run.spends_gift(number, spent[number])
-      proof chains.sums_unspent(run, number, spent[number])
       add_unspent(edit unspent, spent[number].parts)
     }
   }
@@ -62,7 +61,6 @@ fn still_held(account: Account, month: Replay) -> List<Mb> {
 
   var held = List<Mb>.filled(account.gifts.size, 0)
   for name, ledger in month.ledgers {
-    invariant held.size == account.gifts.size
     invariant every number, gift in account.gifts {
       held[number]
         == if _rest.has(gift.to) { 0 } else { run.final_book(gift.to).left_mb(:gift(number)) }
@@ -127,12 +125,7 @@ fn add_parts(edit parts: List<List<Part>>, ledger: Ledger) {
   claim parts.size == (old parts).size
   claim every number, each in parts { each == (old parts)[number] + ledger.book().parts_of(number) }
 
-  for done, entry in ledger.entries {
-    invariant parts.size == (old parts).size
-    invariant every number, each in parts {
-      each == (old parts)[number] + parts_among(ledger.entries[..done], ledger.allowances, number)
-    }
-
+  for entry in ledger.entries {
     if entry.need.purpose is :gift(number) and entry.allowance is some(at) {
       parts[number].push(Part { source: ledger.allowances[at].source, mb: entry.mb })
     }
@@ -147,8 +140,6 @@ fn spend_in_order(drawn: [Part], mb: Mb, unspent: [Mb]) -> Spent {
   var parts = List<Part>(), rest = mb
   for done, part in drawn {
     invariant rest == max(mb - drawn[..done].sum(each => each.mb), 0)
-    invariant parts.size == done
-    invariant every at, each in parts { each.is_divided(drawn, at, mb, unspent) }
 
     spent_mb = min(part.mb, rest)
     rest -= spent_mb

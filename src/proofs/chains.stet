@@ -269,8 +269,6 @@ proof fn used_and_left(run: Run, name: Str, number: Size, day: Int, next: Int) {
     need = Need { purpose: :usage, day: day - 1, until: day - 1 }
     draw_records_parts(before, need, account.members[name].usage[day - 2], number)
     draw_takes_parts(before, need, account.members[name].usage[day - 2], :gift(number))
-  } else {
-    grants.has_only_recorded_allowances(run, name, 1, 0)
   }
 }
 

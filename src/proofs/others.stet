@@ -222,14 +222,10 @@ proof fn whole_holds_cushions(run: Run, whole: Run, name: Str, day: Int, next: I
   claim holds_cushions(book, trim_at(run, whole, day, next))
 
   grants.has_only_recorded_allowances(whole, name, day, next)
-  prove has_each_gift_once(book)
   prove every at, allowance in book.allowances {
     if allowance.source is :gift(number) { whole.unspent_mb(number, day, next) <= book.left[at] }
   } by {
-    if allowance.source is :gift(number) {
-      chains.unspent_is_left(whole, number, day, next)
-      left_of_gift(book, at)
-    }
+    if allowance.source is :gift(number) { chains.unspent_is_left(whole, number, day, next) }
   }
 }
 
