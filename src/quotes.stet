@@ -1,6 +1,7 @@
 // The library's entry point. `quote` says what a plan change would do, and changes nothing.
 import json { Json }
 import ./accounts { Account, Change, Gift, Refusal }
+import ./proofs/chains
 import ./proofs/forecasts
 import ./proofs/others
 import ./replays { Backing, Replay, replay, spent_by_switch }
@@ -63,6 +64,12 @@ pub fn quote(account: Account, change: Change) -> Quote {
       account.today + 1,
       0,
     )
+  }
+
+  // If nobody uses a gift's data by the day of the switch, no gift is billed, wherever it went.
+  claim if succeeds
+      and Run.as_recorded(account.as_of(max(account.today, change.day))).uses_no_gift() {
+    every backing in result.revised.backings { backing.billed_mb == 0 }
   }
 
   // Nobody has an allowance, or pays for anything, that the account doesn't record.
@@ -150,6 +157,12 @@ pub fn quote(account: Account, change: Change) -> Quote {
   spec run = Run { account, change, spent }
   spec later = account.as_of(max(account.today, change.day))
   proof forecasts.backs_the_same(account, later)
+  prove if Run.as_recorded(later).uses_no_gift() {
+    every each in spent { each.mb == 0 }
+  } by {
+    chains.unused_is_unspent(Run.as_recorded(later), 1, 0)
+  }
+
   prove every name, _ in account.members {
     if name != change.member {
       run.final_book(name).differs_only_in_gifts(Run.as_recorded(account).final_book(name))

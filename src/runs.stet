@@ -191,6 +191,10 @@ pub spec fn Run.backs_every_gift(self) -> Bool {
   every number in 0..@account.gifts.size { @gift_draw(number).short_mb == 0 }
 }
 
+pub spec fn Run.uses_no_gift(self) -> Bool {
+  every number, gift in @account.gifts { @final_book(gift.to).used_mb(:gift(number)) == 0 }
+}
+
 // What the whole of a gift would draw from each allowance, in order.
 pub spec fn Run.gift_parts(self, number: Int) -> [Part] {
   require 0 <= number < @account.gifts.size

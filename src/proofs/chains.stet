@@ -50,6 +50,9 @@ proof fn entry_takes_part(book: Book, need: Need, at: Int, mb: Mb, source: Sourc
 
 pub proof fn unspent_was_taken(parts: [Part], source: Source, spent_mb: Int) {
   claim 0 <= unspent_from(parts, source, spent_mb) <= taken_from(parts, source)
+  claim if spent_mb == 0 {
+    unspent_from(parts, source, spent_mb) == taken_from(parts, source)
+  }
 }
 
 // A gift is drawn only from earlier gifts to its giver.
@@ -239,7 +242,9 @@ proof fn used_and_left(run: Run, name: Str, number: Size, day: Int, next: Int) {
   spec book = run.book(name, day, next)
   spec total = book.used_mb(:gift(number)) + book.left_mb(:gift(number))
   claim if run.is_made(number, day, next) and run.account.gifts[number].to == name {
-    total <= run.spent_mb(number) + run.unspent_mb(number, day, next)
+    limit = run.spent_mb(number) + run.unspent_mb(number, day, next)
+    total <= limit
+      and if spends_nothing_from(run, run.account.gifts[number].day, number + 1) { total == limit }
   } else {
     total == 0
   }
@@ -290,5 +295,27 @@ pub proof fn used_is_spent(run: Run, name: Str, day: Int, spent: [Spent]) {
   } by {
     used_and_left(run, name, number, day, 0)
     if run.is_made(number, day, 0) { unspent_is_left(run, number, day, 0) }
+  }
+}
+
+// Passing data on never spends it. This covers the gifts from a point on.
+pub proof fn unused_is_unspent(run: Run, day: Int, next: Int) {
+  require is_recorded(run) and run.uses_no_gift() and run.has_point(day, next)
+  decreases (run.account.today + 1 - day, run.account.gifts.size - next)
+  claim spends_nothing_from(run, day, next)
+
+  account = run.account
+  if day > account.today { return }
+  if next == account.gifts.size {
+    unused_is_unspent(run, day + 1, 0)
+  } else {
+    unused_is_unspent(run, day, next + 1)
+    used_and_left(run, account.gifts[next].to, next, account.today + 1, 0)
+  }
+}
+
+pub spec fn spends_nothing_from(run: Run, day: Int, next: Int) -> Bool {
+  every number, _ in run.account.gifts {
+    run.is_made(number, day, next) or run.spent_mb(number) == 0
   }
 }
