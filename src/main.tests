@@ -26,6 +26,25 @@ test "the quote is printed as JSON, for a file or for standard input" with scena
   })
 }
 
+test "a gift that's cut after it was passed on is in the report and the JSON" with scenarios {
+  input = example
+    .replace(
+      `"mb": 2500}`,
+      `"mb": 2500}, {"day": 12, "from": "Ben", "to": "Ann", "mb": 600, "expires": 12}`,
+    )
+    .replace("550, 300]", "550, 100]")
+  with_tool(() => {
+    expect run_command("", input: input).stdout.contains("""
+        Ann to Ben, day 9   2,500 MB  2,150 MB             0 MB     350 MB
+        Ben to Ann, day 12    600 MB    250 MB             0 MB     350 MB
+      """)
+    cut = json.parse(run_command("--json", input: input).stdout).at("unbacked_gifts").item(1)
+    expect cut.at("gift").at("from").text() == "Ben"
+    expect ["backed_mb", "billed_mb", "withdrawn_mb"].map(key => cut.at("backing").at(key).int())
+      == [250, 0, 350]
+  })
+}
+
 test "--day replaces the day of the switch" with scenarios {
   with_tool(() => {
     expect run_command("family.json --day 20")

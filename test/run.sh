@@ -3,19 +3,21 @@
 # as large as it can be. Each member gives to the next, so gifts are passed on all the way round.
 set -eu
 
-awk -v members=100 -v gifts=10000 'BEGIN {
+# Its argument is what each member uses in a day.
+family() { awk -v members=100 -v gifts=10000 -v usage="$1" 'BEGIN {
   plan = "{\"mb\": 1000000000, \"fee\": 30, \"excess_per_gb\": 1}"
   printf "{\"account\": {\"days\": 31, \"today\": 1, \"members\": {"
   for (i = 0; i < members; i++)
-    printf "%s\"m%d\": {\"plan\": %s, \"usage\": [1000000000]}", i ? "," : "", i, plan
+    printf "%s\"m%d\": {\"plan\": %s, \"usage\": [%s]}", i ? "," : "", i, plan, usage
   printf "}, \"gifts\": ["
   for (i = 0; i < gifts; i++)
     printf "%s{\"day\": 1, \"from\": \"m%d\", \"to\": \"m%d\", \"mb\": 1000}",
       i ? "," : "", i % members, (i + 1) % members
   printf "]}, \"change\": {\"member\": \"m0\", \"day\": 1, "
   printf "\"plan\": {\"mb\": 0, \"fee\": 0, \"excess_per_gb\": 1}}}"
-}' > family.json
+}'; }
 
+family 1000000000 > family.json
 "$PROGRAM" family.json --ledger > report
 
 expect_line() {
@@ -30,6 +32,12 @@ expect_line "m99 0 MB 0 MB 0.00"
 # Each member is expected to need 30 more days of data, at 1,000,000.00 a day.
 expect_line "No switch 3000003000.00"
 expect_line "Switch on day 1, as asked 3001002970.00"
+
+# If nobody uses any data, the first gift is withdrawn from all 10,000 in turn, and none is billed.
+family 0 | "$PROGRAM" > report
+expect_line "m0 0 MB 0 MB 0.00"
+withdrawn=$(tr -s ' ' < report | grep -c ', day 1 1,000 MB 0 MB 0 MB 1,000 MB$')
+[ "$withdrawn" = 10000 ] || { echo "$withdrawn gifts were withdrawn"; exit 1; }
 
 code=0
 echo '{}' | "$PROGRAM" 2> error || code=$?
