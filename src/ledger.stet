@@ -74,7 +74,7 @@ internal fn Ledger.grant(edit self, allowance: Allowance) {
 
 // Among allowances that expire on the same day, data that can't be kept for next month goes first,
 // and a loan goes last, since only what's drawn of it is owed.
-// Gifts have to rank before the plans: then a switch can't change how much of a gift is spent.
+// Gifts have to rank before the plans: then a switch can't change what a gift's data is drawn for.
 table Source.rank(self) -> Int {
   :rollover => 0
   :gift(_)  => 1

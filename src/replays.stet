@@ -23,7 +23,7 @@ pub data Replay {
 pub data Backing {
   backed_mb: Mb = 0,     // Drawn from the giver's allowances.
   billed_mb: Mb = 0,     // Not backed but already spent, so the giver pays for it as excess.
-  withdrawn_mb: Mb = 0,  // Neither backed nor spent, so the recipient loses it.
+  withdrawn_mb: Mb = 0,  // Neither backed nor spent, so whoever holds it loses it.
 }
 
 // Returns how much of each gift a switch on `day` can't take back. That's what is spent by today,
@@ -80,7 +80,7 @@ fn spent_of_gifts(account: Account) -> List<Spent> {
 fn whole_gifts(account: Account) -> List<Spent> { account.gifts.map(gift => Spent { mb: gift.mb }) }
 
 // Assigns the gifts and usage of every recorded day. `spent` says how much of each gift its
-// recipient keeps whatever happens, and where the rest of it came from.
+// recipient keeps whatever happens, and which of its parts can be cut.
 pub fn replay(account: Account, change: Change?, spent: [Spent]) -> Replay {
   proved require can_replay(account, change, spent)
   spec run = Run { account, change, spent }

@@ -1,17 +1,17 @@
 // Follows each gift through any further gifts, to find how much of it somebody has used.
 import ./accounts { Account }
-import ./books { parts_among }
 import ./ledger { Ledger, Source }
 import ./proofs/chains
 import ./proofs/grants
 import ./replays { Replay }
-import ./runs { Run, can_replay }
+import ./runs { Run }
 import ./units { Mb }
 
 // How much of a gift is spent with no switch, and what the gift was drawn from, in order.
 pub data Spent { mb: Mb, parts: List<Part> = [] }
 
-// What a gift drew from one of its giver's allowances.
+// What a gift drew from one of its giver's allowances. `spend_in_order` fills in the last two
+// fields.
 pub data Part {
   source: Source,
   mb: Mb,
@@ -88,6 +88,7 @@ fn add_held(edit held: List<Mb>, ledger: Ledger) {
   }
 }
 
+// Returns what each gift was drawn from, in order.
 fn parts_of_gifts(account: Account, month: Replay) -> List<List<Part>> {
   proved require is_as_recorded(month, account)
   spec run = Run.as_recorded(account)
@@ -150,10 +151,11 @@ fn spend_in_order(drawn: [Part], mb: Mb, unspent: [Mb]) -> Spent {
   Spent { mb, parts }
 }
 
+// What's unspent of a part is unspent in the gift that it came from too.
 fn add_unspent(edit unspent: List<Mb>, parts: [Part]) {
   claim unspent.size == (old unspent).size
   claim every number, mb in unspent {
-    mb == (old unspent)[number] + unspent_of(parts, :gift(number))
+    mb == (old unspent)[number] + recorded_unspent(parts, :gift(number))
   }
 
   for part in parts {
@@ -183,10 +185,12 @@ pub spec fn unspent_from(parts: [Part], source: Source, spent_mb: Int) -> Int {
     .sum(at => if parts[at].source == source { unspent_part(parts, at, spent_mb) } else { 0 })
 }
 
-pub spec fn unspent_of(parts: [Part], source: Source) -> Int {
+// All that the parts themselves record as unspent from one source.
+pub spec fn recorded_unspent(parts: [Part], source: Source) -> Int {
   parts.sum(part => if part.source == source { part.unspent_mb } else { 0 })
 }
 
+// This is the part that was drawn at `at`, with its unspent share and its cushion filled in.
 spec fn Part.is_divided(self, drawn: [Part], at: Int, spent_mb: Int, unspent: [Mb]) -> Bool {
   0 <= at < drawn.size
     and @source == drawn[at].source
@@ -195,7 +199,7 @@ spec fn Part.is_divided(self, drawn: [Part], at: Int, spent_mb: Int, unspent: [M
     and if @source is :gift(earlier) { unspent.get(earlier) == @cushion_mb }
 }
 
-pub spec fn is_as_recorded(month: Replay, account: Account) -> Bool {
+spec fn is_as_recorded(month: Replay, account: Account) -> Bool {
   account.is_valid() and month.follows(Run.as_recorded(account), account.today + 1, 0)
 }
 

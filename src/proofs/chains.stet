@@ -3,10 +3,11 @@ import ../books { Book, parts_among }
 import ../ledger { Allowance, Entry, Need, Source }
 import ../replays { Backing, withdrawn_from }
 import ../runs { Run, fits_gift, own_allowances }
-import ../spending { Part, Spent, unspent_from, unspent_of, unspent_part }
+import ../spending { Part, Spent, recorded_unspent, unspent_from, unspent_part }
 import ../units { Mb }
 import ./grants
 
+// Every gift arrives whole, as in `Run.as_recorded`.
 pub spec fn is_recorded(run: Run) -> Bool {
   every number, gift in run.account.gifts {
     run.spent[number].mb == gift.mb and run.cut_mb(number) == 0
@@ -117,10 +118,11 @@ pub proof fn cut_is_as_replayed(run: Run, number: Int, count: Int, backings: [Ba
   if count > 0 { cut_is_as_replayed(run, number, count - 1, backings) }
 }
 
+// The parts record just the unspent amounts that the run gives them.
 pub proof fn sums_unspent(run: Run, number: Int, spent: Spent) {
   require 0 <= number < run.account.gifts.size and run.spends_gift(number, spent)
   claim every source: Source {
-    unspent_of(spent.parts, source) == unspent_from(run.gift_parts(number), source, spent.mb)
+    recorded_unspent(spent.parts, source) == unspent_from(run.gift_parts(number), source, spent.mb)
   }
 }
 

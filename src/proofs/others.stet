@@ -6,7 +6,7 @@ import ../books { Book }
 import ../ledger { Allowance, Need, Source }
 import ../replays { Replay }
 import ../runs { Run, own_allowances }
-import ../spending { Part, unspent_of }
+import ../spending { Part, recorded_unspent }
 import ../statements { Statement }
 import ../units { Day, Mb }
 import ./chains
@@ -22,7 +22,8 @@ pub spec fn is_bystander(run: Run, later: Account, name: Str) -> Bool {
     and Run.as_recorded(later).spends(run.spent)
 }
 
-// The amounts, by gift, that decide how much of it is missing from its recipient's book.
+// For each gift, how much is withdrawn, and how much of that can fall on what its recipient still
+// has at some point.
 spec data Trim { withdrawn: [Int], cushion: [Int] }
   where withdrawn.size == cushion.size
     and (every mb in withdrawn { mb >= 0 })
@@ -52,8 +53,10 @@ spec fn is_trimmed(trimmed: Book, whole: Book, trim: Trim, parts: [Part]) -> Boo
   trimmed.differs_only_in_gifts(whole) and every at, allowance in whole.allowances {
     if allowance.source is :gift(number) {
       number < trim.withdrawn.size
-        and whole.left[at] - trimmed.left[at]
-          == min(trim.withdrawn[number], trim.cushion[number] + unspent_of(parts, allowance.source))
+        and whole.left[at] - trimmed.left[at] == min(
+          trim.withdrawn[number],
+          trim.cushion[number] + recorded_unspent(parts, allowance.source),
+        )
     }
   }
 }
@@ -106,7 +109,7 @@ proof fn parts_are_bounded(parts: [Part], drawn: [Part], need: Need, trim: Trim,
   require are_parts(parts, drawn, need, trim)
   decreases parts.size
   claim 0 <= trim.cut(parts) <= drawn.sum(part => part.mb)
-  claim 0 <= unspent_of(parts, source) <= chains.taken_from(drawn, source)
+  claim 0 <= recorded_unspent(parts, source) <= chains.taken_from(drawn, source)
 
   if parts.size > 0 {
     parts_are_bounded(parts[1..], drawn[1..], need, trim, source)
@@ -147,14 +150,14 @@ proof fn draws_the_rest(
   // A draw doesn't come back to an allowance.
   if part.source is :gift(_) {
     left_of_gift(next, at)
-    prove unspent_of(rest, part.source) == 0
+    prove recorded_unspent(rest, part.source) == 0
   }
 
   cut = trim.cut([part])
   prove trim.cut(parts) == cut + trim.cut(rest)
   prove every source: Source {
-    unspent_of(parts, source)
-      == unspent_of(rest, source) + if source == part.source { part.unspent_mb } else { 0 }
+    recorded_unspent(parts, source)
+      == recorded_unspent(rest, source) + if source == part.source { part.unspent_mb } else { 0 }
   }
 
   kept = part.mb - cut
@@ -184,7 +187,7 @@ spec fn is_next_part(whole: Book, need: Need, at: Int, trim: Trim, parts: [Part]
     and part.source == whole.allowances[at].source
     and 0 < part.mb <= whole.left[at]
     and are_parts([part], [part], need, trim)
-    and if part.source is :gift(_) { unspent_of(parts[1..], part.source) == 0 }
+    and if part.source is :gift(_) { recorded_unspent(parts[1..], part.source) == 0 }
 }
 
 proof fn skips_part(trimmed: Book, whole: Book, need: Need, at: Int, trim: Trim, parts: [Part]) {
@@ -251,6 +254,8 @@ proof fn cut_is_of_parts(run: Run, trim: Trim, number: Int, count: Int) {
   if count > 0 { cut_is_of_parts(run, trim, number, count - 1) }
 }
 
+// The next three lemmas each take one step: the member makes a gift, someone else does, or the
+// member uses data.
 proof fn gives_the_rest(run: Run, later: Account, name: Str, day: Int, number: Int) {
   require is_bystander(run, later, name) and 0 <= number < run.account.gifts.size
   require run.account.gifts[number].day == day and run.account.gifts[number].from == name
@@ -322,7 +327,7 @@ proof fn uses_the_same(run: Run, later: Account, name: Str, day: Day) {
   whole_holds_cushions(run, whole, name, day, count)
   whole_holds_cushions(run, whole, name, day + 1, 0)
   chains.draw_takes_parts(book, need, mb, :loan)
-  prove every source: Source { unspent_of(parts, source) == 0 }
+  prove every source: Source { recorded_unspent(parts, source) == 0 }
   prove trim.cut(parts) == 0
   prove is_trimmed(run.book(name, day, count), book, trim, parts)
   draws_the_rest(run.book(name, day, count), book, need, mb, trim, parts, mb)
