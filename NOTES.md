@@ -1,24 +1,11 @@
 # Notes
 
-## Open questions
-SPEC.md doesn't settle these. Each says what the program does today.
-
-1. **What happens to the unspent part of a gift that lacks backing?** It's withdrawn from the recipient, and nobody pays for it. The giver is billed only for what was spent. The other reading of "any shortfall falls on the giver" would bill the giver for all of it.
-2. **Which loses its backing first, a gift or the giver's own usage?** Whichever came later. So an early gift keeps its backing even if it's still unspent, and the giver's later usage, or a later gift that was spent, is billed.
-3. **Can a change shrink data that has "already rolled over"?** The program works on one month. What rolled in from last month is never shrunk, and what would roll on to next month is. A change that's backdated into an earlier month isn't followed into this one.
-4. **Does the shrunken allowance end on the day of the switch?** No. It's paid for, so what's left of it can be used until the month ends.
-5. **What if more was borrowed than the new plan grants next month?** Loans are cut to fit, the latest first, and the usage that they covered is reassigned.
-6. **What does "cheapest" count?** The family's fees and excess charges for this month. It puts no price on rollover or on borrowed data.
-7. **When does a later switch withdraw a gift?** On the day of the switch, so the recipient can spend it until then. If the carrier withdraws it as soon as the switch is ordered, only the recorded usage should count.
-9. **Can a gift cover a repayment, or an earlier gift, on the day that it arrives?** No, so a member can be billed on a day when they receive enough data. The alternative is to have all of a day's gifts arrive first.
-10. **Should an upgrade, or a plan of the same size, make earlier usage excess?** It does, just as a downgrade does, since the new plan's data can't be drawn before its day. The alternative is to waive that charge.
-
 ## Rules that must always hold
 1. Every megabyte that I use comes from exactly one allowance or is billed as excess, and no allowance gives out more than it holds.
 2. Data is never drawn before it was granted or after it expired, and giving it away doesn't make it last longer.
 3. What I've already spent of a gift stays mine, wherever the gift came from, and any shortfall falls on the giver.
 4. Somebody else's plan change never changes my bill, my own data or my debt for the days that have passed, even if I passed their gift on.
-5. I'm never billed for excess while I have data that I could use.
+5. I'm never billed for excess while I have data that I could use at that moment. A gift that arrives later that day doesn't count.
 6. A switch leaves me each plan's share of data for the days that it covers.
 7. No remaining day is cheaper than the one that the clerk is shown.
 8. If we use just what was expected, a day costs what we were told when it comes, and the same people pay.
@@ -26,10 +13,15 @@ SPEC.md doesn't settle these. Each says what the program does today.
 
 ## Other rules
 - A quote covers one change, by one member. Everyone has been on their present plan since the month began.
-- The old plan's share is rounded down. The new plan's is rounded up, and granted on the day of the switch.
+- A quote covers one month. What rolled in from last month is never shrunk, and what would roll on to next month is. A change that's backdated into an earlier month isn't followed into this one.
+- The old plan's share is rounded down, and what's left of it can be used until the month ends. The new plan's is rounded up, and granted on the day of the switch.
+- An upgrade, or a plan of the same size, can make earlier usage excess just as a downgrade does, since the new plan's data can't be drawn before its day.
+- If more was borrowed than the new plan grants next month, loans are cut to fit, the latest first, and the usage that they covered is reassigned.
 - The data that expires soonest is drawn first. On a tie the order is rollover, gifts, the old plan, the new plan and loans, and then the oldest first.
-- Within a day, allowances and loans arrive first, then gifts are made in the order listed, and then usage is drawn.
+- Within a day, allowances and loans arrive first, then gifts are made in the order listed, and then usage is drawn. So a gift can't cover that day's repayment or an earlier gift, and a member can be billed on a day when they receive enough data.
 - A gift is backed on the day that it's made, from any of the giver's data that lasts as long, including loans and other gifts.
+- Of a gift and its giver's own usage, whichever came later loses its backing first. So an early gift keeps its backing even if it's unspent, and the giver's later usage, or a later gift that was spent, is billed.
+- The giver is billed for the spent part of a gift that lacks backing. The rest that lacks backing is withdrawn, and nobody pays for it. A later switch withdraws it on the day of the switch, so it can be spent until then.
 - A gift is spent as far as somebody has used it by today, with no switch: its recipient, or anyone that it reached through further gifts. Passing it on or giving it back doesn't spend it. For a later switch, the usage that's expected through that day spends it too, and the giver's excess so far includes that shortfall.
 - A gift that's drawn from several allowances has a part from each, and they count as spent in the order in which they were drawn.
 - What's withdrawn from a gift comes first from what its recipient neither spent nor passed on. Then it comes from the unspent parts that they passed on, the latest gift first, and on one day the last listed first. It's withdrawn from those gifts in the same way, to the end of the chain. That can raise anyone's expected bill for the days to come.
@@ -39,6 +31,7 @@ SPEC.md doesn't settle these. Each says what the program does today.
 - Last month's loans are repaid before anything else on day 1, from data that lasts the whole month. What can't be repaid is billed as excess.
 - Excess costs the price of the plan that's in force on its day, pro rata, with 1,000 MB to the gigabyte. A gift's shortfall is dated on the day of the gift.
 - Fees are shared by the day. A member's fee and excess charge are each rounded once to the cent, with a half going up.
+- The cheapest day goes by the family's fees and excess charges for this month. It puts no price on rollover or on borrowed data.
 - Today's usage counts as the whole day's, and today is a remaining day. Later days are expected to match the member's average, rounded up, unless `expected_daily_mb` is given.
 - An account is refused if a gift or a loan is dated after today, or was impossible even on the old plan, or if a member gives to themselves.
 - No single amount of data may be over 1,000,000,000 MB.

@@ -1,6 +1,6 @@
 # Data allowance after a downgrade
 
-Changing a phone plan partway through the month shrinks the old allowance to the days it covered, even if that data is already spent. This library replays a family's month against the revised allowances. It shows the new excess charges, the gifts that now lack backing, and the cheapest remaining day to switch. [NOTES.md](NOTES.md) has the rules that it follows, and the questions that the spec leaves open.
+Changing a phone plan partway through the month shrinks the old allowance to the days it covered, even if that data is already spent. This library replays a family's month against the revised allowances. It shows the new excess charges, the gifts that now lack backing, and the cheapest remaining day to switch. [NOTES.md](NOTES.md) has the rules that it follows.
 
 ## The command
 
@@ -67,9 +67,11 @@ These are proved for every quote that's returned, for a family of any size. The 
 - A member's allowances are their recorded rollover, their share of each plan, their loans as far as next month's plan can repay them, and the gifts made to them. Each has the size and dates that NOTES.md gives it, and there are no others.
 - Nothing is drawn from an allowance before it's granted or after it expires, and a gift is backed only by data that lasts as long as the gift does. Allowances are drawn in the order that NOTES.md gives.
 - A member pays only for their own usage, their own gifts and what they owe from last month. They're billed only when they have no data that could cover it at that point. A gift that arrives later on the same day doesn't count.
-- What was spent of a gift is just what its recipient drew from it with no switch, through today or, in the forecast, through the day of a later switch. The recipient keeps at least that. The part of it that lacks backing is billed to the giver, and no more.
+- A gift counts as spent except for what its recipient has left, and what they passed on that's unspent in turn. That's judged with no switch, through today or through the day of a later switch, and it's never less than the recipient has really used. The recipient keeps at least that. The part of it that lacks backing is billed to the giver, and no more.
+- What's withdrawn from a gift is cut from the gifts that it went into, in the order that NOTES.md gives.
+- If nobody uses any gift's data by then, no gift is billed.
 
-**The other members:** for the recorded days, their statements are the same with the change as without it, and their gifts keep their backing. That isn't so for the days to come, since the unspent part of a gift to them may be withdrawn.
+**The other members:** for the recorded days, their statements are the same with the change as without it. Their usage comes from the same allowances, and they have as much of their own data left. Their gifts are never billed, and lose only what's cut because an earlier gift was withdrawn. The days to come can cost them more, since the unspent part of a gift to them may be withdrawn.
 
 **The figures in the `Quote`:**
 
@@ -85,6 +87,7 @@ These are proved for every quote that's returned, for a family of any size. The 
 - **They start at the `Account` and end at the `Quote`.** Reading JSON, the options, the printed report, the `--ledger` listing, the JSON output, the exit codes and the wording of a refusal are only tested, by examples.
 - **They cover the calls that return.** `quote` is proved to end, but it isn't proved that it never panics. The indexes, sums and lookups that the compiler can't prove safe are checked at run time. Tests try damaged input, and a family with the largest amounts of data.
 - **They're about one quote.** That a family who use just what was expected are told the same on a later day is only tested, on a thousand random families.
-- **They rely on definitions** of what a ledger should hold, in src/books.stet and src/runs.stet, and at the ends of the other modules. Those could misstate a rule. So tests also compare quotes with a separate model that handles one megabyte at a time, on over a thousand random families of one to eight, in months of 1 to 31 days.
+- **Two rules about passing gifts on are only tested,** each on a thousand or more random families. One is that where some gift data is used, no more is billed for gifts than that, so no megabyte is billed twice. The other is that the member who switches, if a gift came back to them, draws on it just as before for their usage, and doesn't make up a cut from their own data.
+- **They rely on definitions** of what a ledger should hold, in src/books.stet and src/runs.stet, and at the ends of the other modules. Those could misstate a rule. So tests also compare quotes with a separate model that handles one megabyte at a time, on over two thousand random families of one to eight, in months of 1 to 31 days.
 
 A family of 100 with 10,000 gifts takes under half a second. The time grows with the square of one member's gifts: 20,000 between two members take about 3 seconds.
