@@ -86,7 +86,7 @@ These are proved for every quote that's returned, for a family of any size. The 
 
 - **They start at the `Account` and end at the `Quote`.** Reading JSON, the options, the printed report, the `--ledger` listing, the JSON output, the exit codes and the wording of a refusal are only tested, by examples.
 - **They cover the calls that return.** `quote` is proved to end, but it isn't proved that it never panics. The indexes, sums and lookups that the compiler can't prove safe are checked at run time. Tests try damaged input, and a family with the largest amounts of data.
-- **They're about one quote.** That a family who use just what was expected are told the same on a later day is only tested, on a thousand random families.
+- **They're about one quote.** That a family who use just what was expected are told the same on a later day is only tested, on two thousand random families.
 - **Two rules about passing gifts on are only tested,** each on a thousand or more random families. One is that where some gift data is used, no more is billed for gifts than that, so no megabyte is billed twice. The other is that the member who switches, if a gift came back to them, draws on it just as before for their usage, and doesn't make up a cut from their own data.
 - **They rely on definitions** of what a ledger should hold, in src/books.stet and src/runs.stet, and at the ends of the other modules. Those could misstate a rule. So tests also compare quotes with a separate model that handles one megabyte at a time, on over two thousand random families of one to eight, in months of 1 to 31 days.
 

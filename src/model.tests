@@ -408,7 +408,7 @@ test "nobody else pays for a change, and nobody is billed for usage while they h
 
 test "the family's data adds up: what came in or was billed is either used or left" {
   seed = each(2_000..3_000)
-  (account, change) = random_case(seed, any_size(seed))
+  (account, change) = random_case(seed, each(any_size(seed), generous(seed)))
   answer = quote(account, change)
   var supplied = 0, accounted_for = 0
   for name, member in account.members {
@@ -437,7 +437,7 @@ fn next_day(account: Account) -> Account {
 
 test "a family that uses just what was expected is told the same when they come back" {
   seed = each(3_000..4_000)
-  (account, change) = random_case(seed, any_size(seed))
+  (account, change) = random_case(seed, each(any_size(seed), generous(seed)))
   first = quote(account, change)
   var later = account
   while later.today < later.days {
