@@ -7,9 +7,12 @@
 4. Somebody else's plan change never changes my bill, my own data or my debt for the days that have passed, even if I passed their gift on.
 5. I'm never billed for excess while I have data that I could use at that moment. A gift that arrives later that day doesn't count.
 6. A switch leaves me each plan's share of data for the days that it covers.
-7. No remaining day is cheaper than the one that the clerk is shown.
+7. No remaining day is cheaper for this month than the one that the clerk is shown.
 8. If we use just what was expected, a day costs what we were told when it comes, and the same people pay.
 9. No gift is billed for data that nobody has used, or is expected to use by the day of the switch, and no megabyte is billed twice, however often it changed hands.
+10. Each month ahead begins with exactly what the month before left. No megabyte rolls over twice, and a debt is repaid or billed exactly once.
+11. No choice has a lower total than the one advised.
+12. Looking ahead changes no figure in this month's quote.
 
 ## Other rules
 - A quote covers one change, by one member. Everyone has been on their present plan since the month began.
@@ -36,3 +39,18 @@
 - An account is refused if a gift or a loan is dated after today, or was impossible even on the old plan, or if a member gives to themselves.
 - No single amount of data may be over 1,000,000,000 MB.
 - A quote is refused if a bill that it works out is too large to hold, which is over 92,233,720,368,547,758.07.
+
+## Rules for the months ahead
+- There are 1 to 12 months ahead, numbered from 1. This month is month 0.
+- Each member uses the daily figure that this month's forecast uses, and nobody borrows. A plan grants its whole data and costs its whole fee, whatever the month's length. Drawing, repaying, excess and rounding follow the rules above.
+- Rollover lasts through the month that it rolls into, and then lapses. Gifts don't carry over.
+- A regular gift is made in every month ahead, and not in this one. It's made on its day, or on the last day of a shorter month, and lasts through that month. Gifts that fall on one day are made in the order listed.
+- A giver who has too little at that moment gives all that they have, and nobody is billed for the rest. The giver's later usage may then be excess, and that includes the same day's.
+- The choices are to switch on a remaining day of this month, to wait, or not to switch. With waiting, this month goes as with no switch, so no loan is cut, and the new plan starts on day 1 of month 1. A debt that can't be repaid then is excess at the new plan's price.
+- A choice's total is the family's bills for this month and all the months ahead. What's left at the end has no price.
+- The advice is the choice with the lowest total. On a tie the earliest switch wins, then waiting, and then not switching.
+- A backdated switch is followed into the months ahead, but it isn't a choice. So it's never advised, and its total can be lower than the advice's.
+- A member runs out on the first day ahead on which they have any excess, even if it costs nothing. A debt that can't be repaid counts, on day 1.
+- The gifts that fall short are listed by month, and then in the order of the input.
+- Looking ahead is refused if a regular gift names somebody who isn't a member or is to its own giver, or if the total of any choice or of the switch as asked is too large to hold.
+- With `--ledger`, the listing comes after the report's section on the months ahead.
