@@ -1,0 +1,73 @@
+// The billing months after this one, and the account that each of them is expected to have.
+import ./accounts { Account, Change, Gift, Member, Rollover }
+import ./statements { Statement }
+import ./units { Day, Mb }
+
+const max_months = 12
+
+pub data Ahead {
+  months: List<Day>,              // The length of each billing month after this one.
+  gifts: List<RegularGift> = [],  // Those that fall on the same day are made in this order.
+}
+
+// It's made in every month ahead, on `day` or else on the last day of a shorter month.
+pub data RegularGift { day: Day, from: Text, to: Text, mb: Mb }
+
+// Why the months ahead can't be shown. These aren't cases of Refusal, since a new case there would
+// break the `match` of a caller who never looks ahead.
+pub type AheadRefusal =
+  | wrong_month_count(Size)
+  | unknown_member(gift: RegularGift, name: Text)
+  | gift_to_self(RegularGift)
+
+pub RegularGift is Shown {
+  fn text(self) -> Text { "{@from}'s regular gift of {@mb} MB to {@to} on day {@day}" }
+}
+
+pub AheadRefusal is Shown {
+  fn text(self) -> Text {
+    match self {
+      :wrong_month_count(count) =>
+        "there must be 1 to {max_months} months ahead, but there are {count}"
+      :unknown_member(gift, name) => "{gift} names {name}, who isn't a member of the family"
+      :gift_to_self(gift) => "{gift} needs two different members"
+    }
+  }
+}
+
+// Fails with an AheadRefusal if the months or the gifts don't make sense for this family.
+internal fn Ahead.check(self, account: Account) {
+  if not (1 <= @months.size <= max_months) { fail AheadRefusal.wrong_month_count(@months.size) }
+
+  for gift in @gifts {
+    if not account.members.has(gift.from) { fail AheadRefusal.unknown_member(gift, gift.from) }
+    if not account.members.has(gift.to) { fail AheadRefusal.unknown_member(gift, gift.to) }
+    if gift.from == gift.to { fail AheadRefusal.gift_to_self(gift) }
+  }
+}
+
+// The account as it's expected to be at the end of a month ahead that has `days` days. `before` has
+// the statements of the month before it, and any `change` has been made by then.
+internal fn Ahead.account_for(
+  self,
+  days: Day,
+  before: Map<Text, Statement>,
+  account: Account,
+  change: Change?,
+) -> Account {
+  var members = Map<Text, Member>()
+  for name, member in account.members {
+    members[name] = Member {
+      plan: account.schedule(name, change).next_month(),
+      usage: List.filled(days, member.daily_forecast()),
+      rollover: [Rollover { mb: before[name].rollover_mb }],
+      owed_mb: before[name].owed_mb,
+    }
+  }
+
+  Account { days, today: days, members, gifts: @gifts.map(gift => gift.in_month_of(days)) }
+}
+
+fn RegularGift.in_month_of(self, days: Day) -> Gift {
+  Gift { day: min(@day, days), from: @from, to: @to, mb: @mb }
+}
