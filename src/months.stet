@@ -19,6 +19,7 @@ pub type AheadRefusal =
   | wrong_month_count(Size)
   | unknown_member(gift: RegularGift, name: Text)
   | gift_to_self(RegularGift)
+  | total_too_large
 
 pub RegularGift is Shown {
   fn text(self) -> Text { "{@from}'s regular gift of {@mb} MB to {@to} on day {@day}" }
@@ -31,6 +32,7 @@ pub AheadRefusal is Shown {
         "there must be 1 to {max_months} months ahead, but there are {count}"
       :unknown_member(gift, name) => "{gift} names {name}, who isn't a member of the family"
       :gift_to_self(gift) => "{gift} needs two different members"
+      :total_too_large => "the total for the months ahead is too large to work out"
     }
   }
 }

@@ -273,7 +273,7 @@ fn compare(account: Account, change: Change, spent: [Spent]) -> Comparison {
   Comparison { members, cost_before: cost(unchanged), cost_after: cost(changed) }
 }
 
-fn statements_for(account: Account, change: Change?, spent: [Spent]) -> Map<Text, Statement> {
+pub fn statements_for(account: Account, change: Change?, spent: [Spent]) -> Map<Text, Statement> {
   proved require can_replay(account, change, spent)
   spec run = Run { account, change, spent }
   claim if succeeds { result.keys() == account.members.keys() }
@@ -286,15 +286,20 @@ fn statements_for(account: Account, change: Change?, spent: [Spent]) -> Map<Text
     fails :bill_too_large and run.family_cents() > Int.max_value()
   }
 
+  statements_of(replay(account, change, spent), account, change)
+}
+
+// `month` is the replay of this account and change.
+pub fn statements_of(month: Replay, account: Account, change: Change?) -> Map<Text, Statement> {
   var by_name = Map<Text, Statement>()
-  for name, ledger in replay(account, change, spent).ledgers {
+  for name, ledger in month.ledgers {
     by_name[name] = statement(ledger, account.schedule(name, change))
   }
 
   by_name
 }
 
-fn cost(by_name: Map<Text, Statement>) -> Price {
+pub fn cost(by_name: Map<Text, Statement>) -> Price {
   claim if total_cents(by_name) <= Int.max_value() {
     succeeds and result.units == total_cents(by_name)
   } else {

@@ -1,5 +1,6 @@
 // Short ways to write a family, for the other tests.
 import ./accounts { Account, Change, Member }
+import ./loans { Loan }
 import ./plans { Plan }
 import ./units { Day, Mb }
 
@@ -21,3 +22,36 @@ pub fn family(ann: Member, ben: Member = using([]), cy: Member = using([])) -> A
 
 // Ann moves to the small plan.
 pub fn downgrade(day: Day) -> Change { Change { member: "Ann", plan: small, day } }
+
+// The plans in the cases about the months ahead.
+pub const roomy = Plan { mb: 9_000, fee: 40, excess_per_gb: 10 }
+pub const modest = Plan { mb: 3_000, fee: 20, excess_per_gb: 10 }
+pub const tiny = Plan { mb: 1_000, fee: 10, excess_per_gb: 10 }
+
+// A family on day 10 of 30, who each use the same every day. Ann is on the roomy plan, and any
+// others are on the tiny one.
+pub fn steady(daily_mb: [Mb]) -> Account {
+  var account = Account { days: 30, today: 10, members: Map() }
+  for at, mb in daily_mb {
+    account.members[["Ann", "Ben", "Cy"][at]] = Member {
+      plan: if at == 0 { roomy } else { tiny },
+      usage: List.filled(10, mb),
+    }
+  }
+
+  account
+}
+
+pub const to_modest = Change { member: "Ann", plan: modest, day: 10 }
+
+// Ann borrowed 5,000 MB on day 1, used it and all of her plan, and has used nothing since.
+pub fn in_debt() -> Account {
+  var account = steady([0])
+  edit ann = account.members["Ann"]
+  ann.usage[0] = 14_000
+  ann.loans = [Loan { day: 1, mb: 5_000 }]
+  ann.expected_daily_mb = 0
+  account
+}
+
+pub const to_dearer_excess = Change { ..to_modest, plan: Plan { ..modest, excess_per_gb: 12 } }

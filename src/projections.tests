@@ -1,0 +1,69 @@
+import ./months { RegularGift }
+import ./plans { Plan }
+import ./samples { in_debt, modest, steady, to_dearer_excess, to_modest }
+
+fn Projection.bills(self) -> List<Price> { @months.map(month => month.bill) }
+
+// What Ann rolls over and owes at the end of each month.
+fn Projection.carried(self) -> List<(Int, Int)> {
+  @months.map(month => (month.members["Ann"].rollover_mb, month.members["Ann"].owed_mb))
+}
+
+test "a light user rolls data over from month to month" {
+  account = steady([100])
+  ahead = Ahead { months: [31] }
+  expect project(account, to_modest, ahead, :no_switch).bills() == [40, 40]
+  expect project(account, to_modest, ahead, :wait).total == 60
+
+  asked = project(account, to_modest, ahead, :switch_on(10))
+  expect asked.bills() == [26, 20] and asked.total == 46
+  expect asked.carried() == [(1_800, 0), (1_700, 0)]
+}
+
+test "a heavy user pays more in every month once the rollover is gone" {
+  account = steady([200])
+  ahead = Ahead { months: [30, 30, 30] }
+  expect project(account, to_modest, ahead, :switch_on(10)).bills() == [38, 50, 50, 50]
+  expect project(account, to_modest, ahead, :switch_on(16)).bills() == [30, 50, 50, 50]
+  expect project(account, to_modest, ahead, :wait).bills() == [40, 20, 50, 50]
+  expect project(account, to_modest, ahead, :no_switch).total == 160
+}
+
+test "rollover lapses after one month" {
+  expect project(steady([0]), to_modest, Ahead { months: [31, 28] }, :switch_on(10)).carried()
+    == [(4_800, 0), (3_000, 0), (3_000, 0)]
+}
+
+test "a debt is repaid once, and waiting bills what the new plan can't repay" {
+  ahead = Ahead { months: [30, 30] }
+  asked = project(in_debt(), to_dearer_excess, ahead, :switch_on(10))
+  expect asked.bills() == [109, 20, 20]
+  expect asked.carried() == [(2_100, 3_000), (2_100, 0), (3_000, 0)]
+
+  waiting = project(in_debt(), to_dearer_excess, ahead, :wait)
+  expect waiting.bills() == [40, 44, 20]
+  expect waiting.months.map(month => month.members["Ann"].excess_mb) == [0, 2_000, 0]
+  expect project(in_debt(), to_dearer_excess, ahead, :no_switch).total == 120
+}
+
+const to_ben = Ahead {
+  months: [30, 30],
+  gifts: [RegularGift { day: 15, from: "Ann", to: "Ben", mb: 2_000 }],
+}
+
+test "a regular gift is made in every month ahead, and not in this one" {
+  account = steady([100, 100])
+  expect project(account, to_modest, to_ben, :no_switch).bills() == [70, 54, 54]
+  expect project(account, to_modest, to_ben, :switch_on(10)).bills() == [56, 36, 50]
+  expect project(account, to_modest, to_ben, :switch_on(21)).bills() == [63.33, 34, 34]
+}
+
+test "the largest total is given, and one that's a cent more is refused" {
+  // Waiting costs 40.00 in this month, and the new plan's fee in the next.
+  dear = Change { ..to_modest, plan: Plan { ..modest, fee: Money.units(Int.max_value() - 4_000) } }
+  ahead = Ahead { months: [30] }
+  expect project(steady([0]), dear, ahead, :wait).total == Money.units(Int.max_value())
+
+  dearer = Change { ..dear, plan: Plan { ..dear.plan, fee: dear.plan.fee + 0.01 } }
+  expect project(steady([0]), dearer, ahead, :wait) fails :total_too_large
+}
