@@ -165,6 +165,10 @@ internal fn Ledger.cover(edit self, need: Need, mb: Mb) {
   @bill(need, mb - drawn)
 }
 
+internal fn Ledger.first_excess_day(self) -> Day? {
+  @entries.filter(entry => entry.allowance is none).map(entry => entry.need.day).min()
+}
+
 pub fn usage_on(day: Day) -> Need { Need { purpose: :usage, day, until: day } }
 
 // Last month's loans are repaid as the month opens, in data that would have lasted all month.

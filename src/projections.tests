@@ -1,4 +1,3 @@
-import ./months { RegularGift }
 import ./plans { Plan }
 import ./samples { in_debt, modest, steady, to_dearer_excess, to_modest }
 
@@ -56,6 +55,52 @@ test "a regular gift is made in every month ahead, and not in this one" {
   expect project(account, to_modest, to_ben, :no_switch).bills() == [70, 54, 54]
   expect project(account, to_modest, to_ben, :switch_on(10)).bills() == [56, 36, 50]
   expect project(account, to_modest, to_ben, :switch_on(21)).bills() == [63.33, 34, 34]
+}
+
+fn Projection.out_on(self, name: Str) -> (Int, Int)? {
+  @runs_out.get(name).map(first => (first.month, Int(first.day)))
+}
+
+test "a member runs out on their first day of excess in the months ahead" {
+  ahead = Ahead { months: [30, 30, 30] }
+  expect project(steady([100]), to_modest, Ahead { months: [31] }, :switch_on(10)).runs_out
+    .is_empty()
+  expect project(steady([200]), to_modest, ahead, :switch_on(10)).out_on("Ann") == (1, 16)
+  expect project(steady([200]), to_modest, ahead, :wait).out_on("Ann") == (2, 16)
+  expect project(steady([200]), to_modest, ahead, :no_switch).runs_out.is_empty()
+}
+
+test "a debt that's billed counts as running out, even if excess is free" {
+  change = Change { ..to_modest, plan: Plan { ..modest, excess_per_gb: each(12, 0) } }
+  expect project(in_debt(), change, Ahead { months: [30, 30] }, :wait).out_on("Ann") == (1, 1)
+}
+
+test "a giver who has too little gives all that they have" {
+  account = steady([100, 100])
+  asked = project(account, to_modest, to_ben, :switch_on(10))
+  expect asked.short_gifts == [ShortGift { month: 2, gift: to_ben.gifts[0], given_mb: 1_600 }]
+  expect asked.out_on("Ann") == (1, 29) and asked.out_on("Ben") == (1, 11)
+
+  unchanged = project(account, to_modest, to_ben, :no_switch)
+  expect unchanged.out_on("Ann") is none and unchanged.out_on("Ben") == (1, 11)
+  expect project(account, to_modest, to_ben, :switch_on(21)).short_gifts.is_empty()
+}
+
+test "gifts that fall on a short month's last day are made in the order listed" {
+  first = RegularGift { day: 31, from: "Ann", to: "Ben", mb: 2_500 }
+  second = RegularGift { day: 28, from: "Ben", to: "Cy", mb: 5_000 }
+  ahead = Ahead { months: [28], gifts: [first, second] }
+  account = steady([100, 0, 0])
+  expect project(account, to_modest, ahead, :no_switch).short_gifts
+    == [ShortGift { month: 1, gift: second, given_mb: 4_500 }]
+
+  asked = project(account, to_modest, ahead, :switch_on(10))
+  expect asked.short_gifts == [
+    ShortGift { month: 1, gift: first, given_mb: 2_100 },
+    ShortGift { month: 1, gift: second, given_mb: 4_100 },
+  ]
+  expect asked.runs_out.keys() == ["Ann"] and asked.out_on("Ann") == (1, 28)
+  expect asked.bills() == [46, 41]
 }
 
 test "the largest total is given, and one that's a cent more is refused" {
