@@ -5,7 +5,10 @@ pub module
 import ./src/accounts
 import ./src/ledger
 import ./src/loans
+import ./src/months
+import ./src/outlooks
 import ./src/plans
+import ./src/projections
 import ./src/quotes
 import ./src/replays
 import ./src/statements
@@ -16,6 +19,14 @@ pub fn quote(account: Account, change: Change) -> Quote fails Refusal {
   claim same as quotes.quote
 
   quotes.quote(account, change)
+}
+
+// Says what each choice would cost over this month and the months ahead, and which is cheapest.
+pub fn look_ahead(account: Account, change: Change, ahead: Ahead) -> Outlook
+    fails Refusal | AheadRefusal {
+  claim same as outlooks.look_ahead
+
+  outlooks.look_ahead(account, change, ahead)
 }
 
 // The question.
@@ -45,6 +56,18 @@ pub type Source = ledger.Source
 pub type Entry = ledger.Entry
 pub type Need = ledger.Need
 pub type Purpose = ledger.Purpose
+
+// The months ahead.
+pub type Ahead = months.Ahead
+pub type RegularGift = months.RegularGift
+pub type Outlook = outlooks.Outlook
+pub type PricedChoice = outlooks.PricedChoice
+pub type Choice = projections.Choice
+pub type Projection = projections.Projection
+pub type Month = projections.Month
+pub type DayAhead = projections.DayAhead
+pub type ShortGift = projections.ShortGift
+pub type AheadRefusal = months.AheadRefusal
 
 pub type Day = units.Day
 pub type Mb = units.Mb

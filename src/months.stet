@@ -1,4 +1,5 @@
 // The billing months after this one, and the account that each of them is expected to have.
+import json { Json }
 import ./accounts { Account, Change, Gift, Member, Rollover }
 import ./statements { Statement }
 import ./units { Day, Mb }
@@ -11,7 +12,7 @@ pub data Ahead {
 }
 
 // It's made in every month ahead, on `day` or else on the last day of a shorter month.
-pub data RegularGift { day: Day, from: Text, to: Text, mb: Mb }
+pub data RegularGift is Json { day: Day, from: Text, to: Text, mb: Mb }
 
 // Why the months ahead can't be shown. These aren't cases of Refusal, since a new case there would
 // break the `match` of a caller who never looks ahead.
