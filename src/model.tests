@@ -4,7 +4,10 @@ import random
 import ./accounts { Account, Change, Gift, Member, Rollover }
 import ./ledger { Entry, Ledger, Purpose }
 import ./loans { Loan }
+import ./months { Ahead, RegularGift }
+import ./outlooks { PricedChoice, look_ahead }
 import ./plans { Plan }
+import ./projections { Choice, DayAhead, Month, Projection, ShortGift }
 import ./quotes { Comparison, UnbackedGift, quote }
 import ./replays { Backing, Replay, replay }
 import ./spending { Spent }
@@ -540,4 +543,191 @@ test "the generous families reach the chains that matter" {
   }
 
   expect [cut, partly_cut, cut_twice, came_back, billed_for_others].all(count => count >= 30)
+}
+
+// The month after this one. With no history, nobody is billed for a gift that they can't back.
+fn Model.next_month(
+  self,
+  first: Account,
+  change: Change?,
+  days: Day,
+  gifts: [RegularGift],
+) -> Model {
+  var account = Account { days, today: 1, members: Map() }
+  for name, member in first.members {
+    daily_mb: Mb = member.expected_daily_mb else member.usage.sum().ceil_div(first.today)
+    account.members[name] = Member {
+      plan: if change is some(made) and made.member == name { made.plan } else { member.plan },
+      usage: [daily_mb],
+      rollover: [Rollover { mb: @statement(name).rollover_mb, expires: days }],
+      owed_mb: @statement(name).owed_mb,
+    }
+  }
+
+  for gift in gifts {
+    day = if gift.day > days { days } else { gift.day }
+    account.gifts.push(Gift { day, from: gift.from, to: gift.to, mb: gift.mb, expires: days })
+  }
+
+  run(account, none, none, days)
+}
+
+fn Model.month(self) -> Month {
+  Month {
+    bill: @cost(),
+    members: Map.of(@account.members.keys(), name => (name, @statement(name))),
+  }
+}
+
+fn modeled(account: Account, change: Change, ahead: Ahead, choice: Choice) -> Projection {
+  var model = if choice is :switch_on(day) {
+    run(
+      account,
+      Change { ..change, day },
+      spent_through(account, max(account.today, day)),
+      account.days,
+    )
+  } else {
+    run(account, none, none, account.days)
+  }
+
+  var projection = Projection {
+    choice,
+    total: model.cost(),
+    months: [model.month()],
+    runs_out: Map(),
+    short_gifts: [],
+  }
+
+  for days in ahead.months {
+    month = projection.months.size
+    model =
+      model.next_month(account, if choice is :no_switch { none } else { change }, days, ahead.gifts)
+    projection.months.push(model.month())
+    projection.total += model.cost()
+    for (name, day) in model.excess {
+      _ = projection.runs_out.get_or_insert(name, DayAhead { month, day })
+    }
+
+    for number, gift in ahead.gifts {
+      missing_mb = model.backings[number].withdrawn_mb
+      if missing_mb > 0 {
+        projection.short_gifts.push(ShortGift { month, gift, given_mb: gift.mb - missing_mb })
+      }
+    }
+  }
+
+  projection
+}
+
+// Regular gifts come in any order, and may be dated after a month's end.
+fn random_ahead(seed: Int, account: Account, max_days: Day = 7) -> Ahead {
+  var rng = random.new(~seed)
+  names = account.members.keys()
+  count = 1 + rng.below(if rng.below(8) == 0 { 12 } else { 3 })
+  var ahead = Ahead { months: List.filled_by(count, _ => 1 + rng.below(max_days)) }
+  if names.size == 1 { return ahead }
+
+  for _ in 0..rng.below(6) {
+    giver = rng.below(names.size)
+    ahead.gifts.push(RegularGift {
+      day: 1 + rng.below(max_days),
+      from: names[giver],
+      to: names[(giver + 1 + rng.below(names.size - 1)) % names.size],
+      mb: rng.below(25),
+    })
+  }
+
+  ahead
+}
+
+fn expect_same_outlook(account: Account, change: Change, ahead: Ahead) {
+  outlook = look_ahead(account, change, ahead)
+  switches =
+    List<Choice>.filled_by(account.days - account.today + 1, at => :switch_on(account.today + at))
+  choices = (switches + [Choice.wait, Choice.no_switch]).map(choice => PricedChoice {
+    choice,
+    total: modeled(account, change, ahead, choice).total,
+  })
+
+  expect outlook.choices == choices
+  expect outlook.advice
+    == choices.first_where(one => choices.all(other => one.total <= other.total))
+  expect outlook.no_switch == modeled(account, change, ahead, :no_switch)
+  expect outlook.as_asked == modeled(account, change, ahead, :switch_on(change.day))
+  expect outlook.advised == modeled(account, change, ahead, outlook.advice.choice)
+}
+
+test "the months ahead agree with the model" {
+  seed = each(7_000..8_000)
+  (account, change) = random_case(seed, if seed % 2 == 0 { Shape {} } else { generous(seed) })
+  expect_same_outlook(account, change, random_ahead(seed, account))
+}
+
+test "the months ahead agree with the model, for a family of any size and months of any length" {
+  seed = each(8_000..8_040)
+  (account, change) = random_case(seed, Shape { ..any_size(seed), max_days: 31 })
+  expect_same_outlook(account, change, random_ahead(seed, account, max_days: 31))
+}
+
+test "with no gifts, each member's data adds up in every month ahead" {
+  seed = each(9_000..10_000)
+  (account, change) = random_case(seed, Shape {})
+  ahead = Ahead { ..random_ahead(seed, account), gifts: [] }
+  outlook = look_ahead(account, change, ahead)
+  for projection in [outlook.no_switch, outlook.as_asked, outlook.advised] {
+    for name, member in account.members {
+      daily_mb = member.expected_daily_mb else member.usage.sum().ceil_div(account.today)
+      for at, days in ahead.months {
+        before = projection.months[at].members[name]
+        after = projection.months[at + 1].members[name]
+        needed_mb = before.owed_mb + days * daily_mb
+        lapsed_mb = max(before.rollover_mb - needed_mb, 0)
+        expect before.rollover_mb + after.plan_mb + after.excess_mb
+          == needed_mb + lapsed_mb + after.rollover_mb
+        expect after.rollover_mb <= after.plan_mb and after.owed_mb == 0
+        expect after.rollover_mb == 0 or after.excess_mb == 0
+      }
+    }
+  }
+}
+
+test "this month's figures are the quote's, and a day later the family is told the same" {
+  seed = each(10_000..11_000)
+  (account, change) = random_case(seed, generous(seed))
+  ahead = random_ahead(seed, account)
+  outlook = look_ahead(account, change, ahead)
+  answer = quote(account, change)
+  for name, impact in answer.month_end.members {
+    expect outlook.no_switch.months[0].members[name] == impact.before
+    expect outlook.as_asked.months[0].members[name] == impact.after
+  }
+
+  if outlook.advice.choice is :switch_on(day) {
+    expect outlook.advised.months[0].bill == answer.remaining_days[day - account.today].cost
+  }
+
+  if account.today < account.days {
+    expect look_ahead(next_day(account), change, ahead).choices == outlook.choices[1..]
+  }
+}
+
+test "the random months ahead reach the cases that matter" {
+  var switches = 0, waits = 0, stays = 0, debts = 0, late_excess = 0, partly_given = 0
+  for seed in 7_000..8_000 {
+    (account, change) = random_case(seed, if seed % 2 == 0 { Shape {} } else { generous(seed) })
+    outlook = look_ahead(account, change, random_ahead(seed, account))
+    match outlook.advice.choice {
+      :switch_on(_) => switches += 1
+      :wait => waits += 1
+      :no_switch => stays += 1
+    }
+
+    asked = outlook.as_asked
+    if asked.months[0].members.any((_, statement) => statement.owed_mb > 0) { debts += 1 }
+    if asked.runs_out.any((_, first) => first.month > 1) { late_excess += 1 }
+    if asked.short_gifts.any(short => short.given_mb > 0) { partly_given += 1 }
+  }
+
+  expect [switches, waits, stays, debts, late_excess, partly_given].all(count => count >= 30)
 }
