@@ -1,9 +1,10 @@
-// Reads an account and a plan change as JSON, and prints the library's quote.
+// Reads an account, a plan change and any months ahead as JSON, and prints the library's answer.
 import cli
+import format { Flat }
 import io
 import json { Json }
 import system
-import ../allowance { Account, Change, quote }
+import ../allowance { Account, Ahead, Change, Outlook, Quote, look_ahead, quote }
 import ./report
 import ./units { Day }
 
@@ -17,7 +18,10 @@ data Options {
 
 Options is cli.Cli { file as "FILE" }
 
-data Request is Json { account: Account, change: Change }
+data Request is Json { account: Account, change: Change, ahead: Ahead? = none }
+
+// The quote's fields are written at the top level.
+data Reply is Json { quote: Flat<Quote>, ahead: Outlook? }
 
 // A json.Error's own message hides a Map's keys, and the clerk needs to see which member it's
 // about.
@@ -37,7 +41,10 @@ fn answer(input: [u8], options: Options) -> Text {
 
   change = Change { ..request.change, day: options.day else request.change.day }
   quoted = quote(request.account, change)
-  if options.json { return json.pretty(json.encode(quoted)) + "\n" }
+  outlook = request.ahead.map(ahead => look_ahead(request.account, change, ahead))
+  if options.json {
+    return json.pretty(json.encode(Reply { quote: Flat(quoted), ahead: outlook })) + "\n"
+  }
 
   summary = report.summary(request.account, change, quoted)
   if options.ledger {

@@ -3,6 +3,7 @@ import server/scenarios { CommandResult, run_command }
 
 const example: Str = embed "../examples/family.json"
 const example_report: Str = embed "../examples/family.txt"
+const example_ahead: Str = embed "../examples/ahead.json"
 
 fn with_tool(scene: fn()) {
   scenarios.run(main, autostart: false, files: [("family.json", example)], scene)
@@ -86,8 +87,83 @@ test "a missing file or a bad option exits with 2" with scenarios {
 }
 
 test "damaged input is quoted or refused, and never panics" (position: u16, new_byte: u8?) {
-  var input = copy example.bytes
+  answer_damaged(example, position, new_byte)
+}
+
+fn answer_damaged(good: Str, position: u16, new_byte: u8?) {
+  var input = copy good.bytes
   index = Int(position) % input.size
   if new_byte is some(byte) { input[index] = byte } else { input.truncate(index) }
   _ = answer(input, Options { file: none, day: none, ledger: true, json: false }) catch _ { return }
+}
+
+test "the JSON gains the months ahead, and the rest of it stays the same" with scenarios {
+  (question, _) = example_ahead.cut_text(",\n  \"ahead\"")
+  with_tool(() => {
+    plain = run_command("--json", input: question + "}").stdout
+    printed = run_command("--json", input: example_ahead).stdout
+    expect not plain.contains("ahead")
+    expect printed.starts_with(plain.trim_suffix("\n}\n") + ",\n  \"ahead\": \{")
+
+    doc = json.parse(printed)
+    ahead = doc.at("ahead")
+    expect compact(ahead.at("advice")) == `{"choice":{"switch_on":21},"total":131.33}`
+    expect compact(ahead.at("choices").item(21)) == `{"choice":"wait","total":138.00}`
+    expect compact(ahead.at("no_switch").at("total")) == "178.00"
+    expect compact(ahead.at("advised").at("months").item(0).at("bill")) == "63.33"
+
+    asked = ahead.at("as_asked")
+    expect asked.at("months").item(2).at("members").at("Ann").at("excess_mb").int() == 1_600
+    expect compact(asked.at("runs_out").at("Ann")) == `{"month":1,"day":29}`
+    expect compact(asked.at("short_gifts"))
+      == `[{"month":2,"gift":{"day":15,"from":"Ann","to":"Ben","mb":2000},"given_mb":1600}]`
+  })
+}
+
+fn compact(node: json.Node) -> Text { "{node.json()}".replace(" ", "").replace("\n", "") }
+
+test "--day replaces the day that's followed into the months ahead" with scenarios {
+  with_tool(() => {
+    printed = run_command("--json --day 21", input: example_ahead)
+    expect printed == run_command("--json", input: example_ahead.replace(`"day": 10`, `"day": 21`))
+    expect compact(json.parse(printed.stdout).at("ahead").at("as_asked").at("total")) == "131.33"
+  })
+}
+
+test "months ahead that make no sense exit with 1, and say what's wrong" with scenarios {
+  (good, bad, message) = each(
+    ("[30, 30]", "[]", "there must be 1 to 12 months ahead, but there are 0"),
+    (
+      "[30, 30]",
+      "[30, 30, 30, 30, 30, 30, 30, 30, 30, 30, 30, 30, 30]",
+      "there must be 1 to 12 months ahead, but there are 13",
+    ),
+    ("[30, 30]", "[32]", "ahead.months[0]: must be 1 to 31"),
+    ("[30, 30]", "[30, 0]", "ahead.months[1]: must be 1 to 31"),
+    (`"day": 15`, `"day": 0`, "ahead.gifts[0].day: must be 1 to 31"),
+    (`"day": 15`, `"day": 32`, "ahead.gifts[0].day: must be 1 to 31"),
+    (
+      `"to": "Ben"`,
+      `"to": "Ann"`,
+      "Ann's regular gift of 2000 MB to Ann on day 15 needs two different members",
+    ),
+    (
+      `"to": "Ben"`,
+      `"to": "Zed"`,
+      "Ann's regular gift of 2000 MB to Zed on day 15 names Zed, who isn't a member of the family",
+    ),
+    (
+      `"fee": 40`,
+      `"fee": 40000000000000000`,
+      "the total for the months ahead is too large to work out",
+    ),
+  )
+  with_tool(() => {
+    expect run_command("", input: example_ahead.replace(good, bad))
+      == CommandResult { exit_code: 1, stderr: "allowance: {message}\n" }
+  })
+}
+
+test "damaged months ahead are shown or refused, and never panic" (position: u16, new_byte: u8?) {
+  answer_damaged(example_ahead, position, new_byte)
 }
