@@ -46,12 +46,13 @@ fn answer(input: [u8], options: Options) -> Text {
     return json.pretty(json.encode(Reply { quote: Flat(quoted), ahead: outlook })) + "\n"
   }
 
-  summary = report.summary(request.account, change, quoted)
-  if options.ledger {
-    summary + "\n" + report.assignments(request.account, quoted)
-  } else {
-    summary
+  var text = report.summary(request.account, change, quoted)
+  if outlook is some(ahead) {
+    text += "\n" + report.months_ahead(request.account, change, quoted, ahead)
   }
+
+  if options.ledger { text += "\n" + report.assignments(request.account, quoted) }
+  text
 }
 
 fn report_error(exit_code: u8, message: Str) -> u8 {

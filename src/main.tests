@@ -4,6 +4,7 @@ import server/scenarios { CommandResult, run_command }
 const example: Str = embed "../examples/family.json"
 const example_report: Str = embed "../examples/family.txt"
 const example_ahead: Str = embed "../examples/ahead.json"
+const example_ahead_report: Str = embed "../examples/ahead.txt"
 
 fn with_tool(scene: fn()) {
   scenarios.run(main, autostart: false, files: [("family.json", example)], scene)
@@ -97,10 +98,23 @@ fn answer_damaged(good: Str, position: u16, new_byte: u8?) {
   _ = answer(input, Options { file: none, day: none, ledger: true, json: false }) catch _ { return }
 }
 
-test "the JSON gains the months ahead, and the rest of it stays the same" with scenarios {
-  (question, _) = example_ahead.cut_text(",\n  \"ahead\"")
+fn without_ahead() -> Text { example_ahead.cut_text(",\n  \"ahead\"").0 + "}" }
+
+test "the report ends with the months ahead, and the ledger still has only the recorded days"
+    with scenarios {
   with_tool(() => {
-    plain = run_command("--json", input: question + "}").stdout
+    expect run_command("", input: example_ahead) == CommandResult { stdout: example_ahead_report }
+    (summary, _) = example_ahead_report.cut_text("\nThe months ahead")
+    expect run_command("", input: without_ahead()).stdout == summary
+
+    ledger = run_command("--ledger", input: without_ahead()).stdout.trim_prefix(summary)
+    expect run_command("--ledger", input: example_ahead).stdout == example_ahead_report + ledger
+  })
+}
+
+test "the JSON gains the months ahead, and the rest of it stays the same" with scenarios {
+  with_tool(() => {
+    plain = run_command("--json", input: without_ahead()).stdout
     printed = run_command("--json", input: example_ahead).stdout
     expect not plain.contains("ahead")
     expect printed.starts_with(plain.trim_suffix("\n}\n") + ",\n  \"ahead\": \{")
@@ -127,6 +141,7 @@ test "--day replaces the day that's followed into the months ahead" with scenari
     printed = run_command("--json --day 21", input: example_ahead)
     expect printed == run_command("--json", input: example_ahead.replace(`"day": 10`, `"day": 21`))
     expect compact(json.parse(printed.stdout).at("ahead").at("as_asked").at("total")) == "131.33"
+    expect run_command("--day 21", input: example_ahead).stdout.contains("As asked: day 21")
   })
 }
 

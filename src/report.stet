@@ -3,6 +3,8 @@ import printf
 import unicode { Align, format_table }
 import ./accounts { Account, Change }
 import ./ledger { Allowance, Purpose }
+import ./outlooks { Outlook }
+import ./projections { Choice, Projection }
 import ./quotes { Comparison, Quote }
 import ./statements { Statement }
 
@@ -80,6 +82,91 @@ fn bills(change: Change, quote: Quote) -> Text {
       ]),
     ],
   )
+}
+
+// A projection, and the heading that it's shown under.
+data Column { heading: Text, projection: read Projection }
+
+pub fn months_ahead(account: Account, change: Change, quote: Quote, outlook: Outlook) -> Text {
+  columns = [
+    Column { heading: "No switch", projection: outlook.no_switch },
+    Column { heading: "As asked: {label(outlook.as_asked.choice)}", projection: outlook.as_asked },
+    Column { heading: "Advised: {label(outlook.advised.choice)}", projection: outlook.advised },
+  ]
+
+  "The months ahead\n"
+    + [
+      monthly_bills(columns),
+      running_out(account, columns),
+      short_gifts(columns),
+      advice(account, change, quote, outlook),
+    ].join("\n")
+}
+
+fn label(choice: Choice) -> Text {
+  match choice {
+    :switch_on(day) => "day {day}"
+    :wait => "wait"
+    :no_switch => "no switch"
+  }
+}
+
+fn monthly_bills(columns: [Column]) -> Text {
+  var rows = List<List<Text>>()
+  for number, _ in columns[0].projection.months {
+    month = if number == 0 { "This month" } else { "Month {number}" }
+    rows.push(row([month]) + columns.map(column => "{column.projection.months[number].bill}"))
+  }
+
+  rows.push(row(["Total"]) + columns.map(column => "{column.projection.total}"))
+  figures(row(["The family's bill"]) + columns.map(column => column.heading), rows)
+}
+
+fn running_out(account: Account, columns: [Column]) -> Text {
+  names = account.members.keys()
+    .filter(name => columns.any(column => column.projection.runs_out.has(name)))
+  if names.is_empty() { return "  Nobody runs out of data in the months ahead.\n" }
+
+  rows =
+    names.map(name => row([name]) + columns.map(column => first_excess(column.projection, name)))
+  figures(row(["Runs out of data"]) + columns.map(column => column.heading), rows)
+}
+
+fn first_excess(projection: Projection, name: Str) -> Text {
+  first = projection.runs_out.get(name) else return "no"
+  "month {first.month}, day {first.day}"
+}
+
+fn short_gifts(columns: [Column]) -> Text {
+  rows = columns.flat_map(column => column.projection.short_gifts.map(short => row([
+    "{short.gift.from} to {short.gift.to}, day {short.gift.day}",
+    column.heading,
+    "{short.month}",
+    mb(short.gift.mb),
+    mb(short.given_mb),
+  ])))
+  if rows.is_empty() { return "  No regular gift falls short.\n" }
+
+  headings = row(["Gift that falls short", "Choice", "Month", "Planned", "Given"])
+  indented(format_table([headings] + rows, [:left, :left, :right, :right, :right]))
+}
+
+fn advice(account: Account, change: Change, quote: Quote, outlook: Outlook) -> Text {
+  var text = "  The cheapest remaining day, day {quote.cheapest.day}, goes by this month alone.\n"
+  if change.day < account.today {
+    text += "  Day {change.day} has passed, so the advice leaves it out.\n"
+  }
+
+  name = printf.replace_control_chars(change.member)
+  action = match outlook.advice.choice {
+    :switch_on(day) => "switch on day {day}"
+    :wait => "wait and switch on day 1 of next month"
+    :no_switch => "not switch"
+  }
+
+  count = (outlook.advised.months.size - 1).with_noun("month", "months")
+  text
+    + "  Over this month and {count} ahead, {name} should {action}, for a total of {outlook.advice.total}.\n"
 }
 
 // Lists where each recorded megabyte comes from after the switch.

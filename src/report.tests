@@ -1,9 +1,11 @@
 import ./accounts { Gift, Member, Rollover }
 import ./loans { Loan }
+import ./months { Ahead, RegularGift }
+import ./outlooks { look_ahead }
 import ./plans { Plan }
 import ./quotes { Impact, SwitchDay, quote }
 import ./replays { Replay }
-import ./samples { downgrade, family, large, small, using }
+import ./samples { downgrade, family, large, small, steady, to_modest, using }
 import ./units { Mb, Money }
 
 fn full_report(account: Account, change: Change) -> Text {
@@ -201,4 +203,69 @@ test "every figure in the report comes from its own field of the quote" {
       Switch on day 21, the cheapest remaining day  30.01
 
     """
+}
+
+fn section_ahead(account: Account, change: Change, ahead: Ahead) -> Text {
+  months_ahead(account, change, quote(account, change), look_ahead(account, change, ahead))
+}
+
+test "the months ahead are shown side by side, with advice that differs from this month's" {
+  expect section_ahead(steady([200, 0]), to_modest, Ahead { months: [30, 30, 30] }) == """
+    The months ahead
+      The family's bill  No switch  As asked: day 10  Advised: wait
+      This month             50.00             48.00          50.00
+      Month 1                50.00             60.00          30.00
+      Month 2                50.00             60.00          60.00
+      Month 3                50.00             60.00          60.00
+      Total                 200.00            228.00         200.00
+
+      Runs out of data  No switch  As asked: day 10    Advised: wait
+      Ann                      no   month 1, day 16  month 2, day 16
+
+      No regular gift falls short.
+
+      The cheapest remaining day, day 16, goes by this month alone.
+      Over this month and 3 months ahead, Ann should wait and switch on day 1 of next month, for a total of 200.00.
+
+    """
+}
+
+test "the advice can be not to switch" {
+  text = section_ahead(steady([200]), to_modest, Ahead { months: [30, 30, 30, 30] })
+  expect text.contains("Advised: no switch\n")
+  expect text.ends_with("and 4 months ahead, Ann should not switch, for a total of 200.00.\n")
+}
+
+test "the report says when nobody runs out, and when the day that's asked for has passed" {
+  day = each(9, 10, 11)
+  text = section_ahead(steady([100]), Change { ..to_modest, day }, Ahead { months: [31] })
+  expect text.contains("  Nobody runs out of data in the months ahead.\n")
+  expect text.contains("Day {day} has passed, so the advice leaves it out.") == (day == 9)
+  expect text.ends_with("and 1 month ahead, Ann should switch on day 10, for a total of 46.00.\n")
+}
+
+test "each gift that falls short has a row for each of the three" {
+  gifts = [
+    RegularGift { day: 31, from: "Ann", to: "Ben", mb: 2_500 },
+    RegularGift { day: 28, from: "Ben", to: "Cy", mb: 5_000 },
+  ]
+  expect section_ahead(steady([100, 0, 0]), to_modest, Ahead { months: [28], gifts }).contains("""
+      Gift that falls short  Choice            Month   Planned     Given
+      Ben to Cy, day 28      No switch             1  5,000 MB  4,500 MB
+      Ann to Ben, day 31     As asked: day 10      1  2,500 MB  2,100 MB
+      Ben to Cy, day 28      As asked: day 10      1  5,000 MB  4,100 MB
+      Ann to Ben, day 31     Advised: day 10       1  2,500 MB  2,100 MB
+      Ben to Cy, day 28      Advised: day 10       1  5,000 MB  4,100 MB
+    """)
+}
+
+test "a name can't send control characters from the months ahead" {
+  name = "B\u{1b}[2J\n"
+  var account = steady([0])
+  account.members[name] = account.members["Ann"]
+  account.members[name].expected_daily_mb = 1_000
+  ahead = Ahead { months: [30], gifts: [RegularGift { day: 30, from: name, to: "Ann", mb: 1 }] }
+  text = section_ahead(account, Change { ..to_modest, member: name }, ahead)
+  expect text.contains("Runs out of data") and text.contains("Gift that falls short")
+  expect not text.contains("\u{1b}") and not text.contains("[2J\n")
 }
