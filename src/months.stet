@@ -1,6 +1,7 @@
 // The billing months after this one, and the account that each of them is expected to have.
 import json { Json }
 import ./accounts { Account, Change, Gift, Member, Rollover }
+import ./runs { can_open }
 import ./statements { Statement }
 import ./units { Day, Mb }
 
@@ -40,6 +41,8 @@ pub AheadRefusal is Shown {
 
 // Fails with an AheadRefusal if the months or the gifts don't make sense for this family.
 internal fn Ahead.check(self, account: Account) {
+  claim succeeds == @suits(account)
+
   if not (1 <= @months.size <= max_months) { fail AheadRefusal.wrong_month_count(@months.size) }
 
   for gift in @gifts {
@@ -58,6 +61,33 @@ internal fn Ahead.account_for(
   account: Account,
   change: Change?,
 ) -> Account {
+  proved require can_open(account, change) and @suits(account)
+  claim result.is_valid() and result.days == days and result.today == days
+  claim result.members.keys() == account.members.keys()
+
+  // Each member begins with exactly the rollover and the debt that they were left with.
+  claim every name, member in result.members {
+    before.get(name) is some(left) and begins_with(member, left)
+  }
+
+  // Only the member who switched has a new plan, and everyone uses their daily figure.
+  claim every name, recorded in account.members {
+    result.members.get(name) is some(member)
+      and member.plan
+        == (if change is some(made) and made.member == name { made.plan } else { recorded.plan })
+      and every mb in member.usage { recorded.expects_daily(mb) }
+  }
+
+  claim result.gifts.size == @gifts.size and every number, gift in result.gifts {
+    regular = @gifts[number]
+    gift == Gift {
+      day: if regular.day <= days { regular.day } else { days },
+      from: regular.from,
+      to: regular.to,
+      mb: regular.mb,
+    }
+  }
+
   var members = Map<Text, Member>()
   for name, member in account.members {
     members[name] = Member {
@@ -73,4 +103,21 @@ internal fn Ahead.account_for(
 
 fn RegularGift.in_month_of(self, days: Day) -> Gift {
   Gift { day: min(@day, days), from: @from, to: @to, mb: @mb }
+}
+
+// The rest of this file defines the terms that the claims use.
+
+internal spec fn Ahead.suits(self, account: Account) -> Bool {
+  1 <= @months.size <= 12 and every gift in @gifts {
+    account.members.has(gift.from) and account.members.has(gift.to) and gift.from != gift.to
+  }
+}
+
+// The rollover lasts through the month, and nothing is borrowed.
+pub spec fn begins_with(member: Member, left: Statement) -> Bool {
+  member.rollover.size == 1
+    and member.rollover[0].mb == left.rollover_mb
+    and member.rollover[0].expires is none
+    and member.owed_mb == left.owed_mb
+    and member.loans.is_empty()
 }

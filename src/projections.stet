@@ -1,8 +1,9 @@
 // Follows one choice through this month and the months ahead.
 import ./accounts { Account, Change }
 import ./months { Ahead, AheadRefusal, RegularGift }
-import ./quotes { cost, statements_for, statements_of }
+import ./quotes { cost, makes_sense, statements_for, statements_of, total_cents }
 import ./replays { Backing, Replay, replay, spent_by_switch }
+import ./runs { Run, can_open, can_replay, own_allowances }
 import ./spending { Spent }
 import ./statements { Statement }
 import ./units { Day, Mb, Money, Price }
@@ -29,17 +30,73 @@ pub data ShortGift { month: Int, gift: RegularGift, given_mb: Mb }
 
 // The member and the plan are those of `change`, and `choice` says when the plan starts, if ever.
 pub fn project(account: Account, change: Change, ahead: Ahead, choice: Choice) -> Projection {
+  proved require can_open(account, change)
+    and ahead.suits(account)
+    and choice.is_within(account.days)
+  claim if succeeds { Run.as_recorded(account).backs_every_gift() }
+  claim if fails and Run.as_recorded(account).backs_every_gift() {
+    fails :bill_too_large or fails :total_too_large
+  }
+
+  claim if succeeds {
+    result.choice == choice and result.months.size == ahead.months.size + 1
+  }
+
+  claim if succeeds {
+    result.total.units == result.months.sum(month => month.bill.units)
+  }
+
+  // This month goes as it does in a quote.
+  claim if succeeds {
+    result.months[0].describes(
+      account.at_month_end(),
+      choice.made_this_month(change),
+      spent_by_switch(account, choice.day(change)),
+    )
+  }
+
+  // Each month ahead begins with what the month before left, and goes by the same rules.
+  claim if succeeds {
+    every at, days in ahead.months {
+      if ahead.account_for(
+        days,
+        result.months[at].members,
+        account,
+        choice.made_by_next_month(change),
+      ) returns expected {
+        result.months[at + 1].is_ahead(expected)
+      }
+    }
+  }
+
+  // No megabyte rolls over twice, and no debt is carried on.
+  claim if succeeds {
+    every at in 1..result.months.size { result.months[at].carries_nothing_twice() }
+  }
+
   var months: List<Month> = [this_month(account, change, choice)]
+  spec first = months[0]
   var runs_out = Map<Text, DayAhead>(), short_gifts = List<ShortGift>()
   made: Change? = if choice is :no_switch { none } else { change }
 
-  // None of a regular gift counts as spent, so what its giver can't back is left out, and not
-  // billed.
-  unspent = List.filled(ahead.gifts.size, Spent { mb: 0 })
   for at, days in ahead.months {
+    invariant months.size == at + 1 and identical(months[0], first)
+    invariant every done in 0..at {
+      if ahead.account_for(
+        ahead.months[done],
+        months[done].members,
+        account,
+        made,
+      ) returns expected {
+        months[done + 1].is_ahead(expected)
+      }
+    }
+
+    invariant every done in 1..months.size { months[done].carries_nothing_twice() }
+
     expected = ahead.account_for(days, months[at].members, account, made)
-    replayed = replay(expected, none, unspent)
-    months.push(Month(statements_of(replayed, expected, none)))
+    (month, replayed) = month_ahead(expected)
+    months.push(month)
     add_first_excess(edit runs_out, at + 1, replayed)
     short_gifts.append(falling_short(ahead.gifts, at + 1, replayed.backings))
   }
@@ -48,12 +105,48 @@ pub fn project(account: Account, change: Change, ahead: Ahead, choice: Choice) -
 }
 
 fn this_month(account: Account, change: Change, choice: Choice) -> Month {
+  proved require can_open(account, change) and choice.is_within(account.days)
+  claim if succeeds { Run.as_recorded(account).backs_every_gift() }
+  claim if fails and Run.as_recorded(account).backs_every_gift() { fails :bill_too_large }
+  claim if succeeds {
+    result.describes(
+      account.at_month_end(),
+      choice.made_this_month(change),
+      spent_by_switch(account, choice.day(change)),
+    )
+  }
+
   forecast = account.at_month_end()
   Month(match choice {
     :switch_on(day) =>
       statements_for(forecast, Change { ..change, day }, spent_by_switch(account, day))
     :wait | :no_switch => statements_for(forecast, none, spent_by_switch(account, change.day))
   })
+}
+
+fn month_ahead(expected: Account) -> (Month, Replay) {
+  proved require expected.is_valid()
+    and every _, member in expected.members { member.loans.is_empty() }
+  claim if succeeds {
+    result.0.is_ahead(expected) and result.0.carries_nothing_twice()
+  }
+
+  claim if fails { fails :bill_too_large }
+
+  // Each debt is repaid or billed exactly once, and nobody is billed for a gift.
+  claim if succeeds { result.1.bills_only_records(expected) }
+  claim if succeeds {
+    every backing in result.1.backings { backing.billed_mb == 0 }
+  }
+
+  // No gift counts as spent, so what its giver can't back is left out, and not billed.
+  replayed = replay(expected, none, expected.gifts.map(_ => Spent { mb: 0 }))
+  prove every name, ledger in replayed.ledgers { ledger.book().granted_mb(:loan) == 0 } by {
+    prove every allowance in own_allowances(expected, name, none) { allowance.source != :loan }
+    prove every allowance in ledger.allowances { allowance.source != :loan }
+  }
+
+  (Month(statements_of(replayed, expected, none)), replayed)
 }
 
 fn Month.new(take members: Map<Text, Statement>) -> Month { Month { bill: cost(members), members } }
@@ -80,7 +173,57 @@ fn falling_short(gifts: [RegularGift], month: Int, backings: [Backing]) -> List<
 }
 
 fn total_of(months: [Month]) -> Price {
+  spec exact = months.sum(month => month.bill.units)
+  claim if exact <= Int.max_value() {
+    succeeds and result.units == exact
+  } else {
+    fails :total_too_large
+  }
+
   var cents: i128 = 0
   for month in months { cents += month.bill.units }
   Money.units(Int.of(cents) else fail AheadRefusal.total_too_large)
+}
+
+// The rest of this file defines the terms that the claims use.
+
+internal spec fn Choice.is_within(self, days: Day) -> Bool {
+  if self is :switch_on(day) { day <= days }
+}
+
+internal spec fn Choice.day(self, change: Change) -> Day {
+  if self is :switch_on(day) { day } else { change.day }
+}
+
+internal spec fn Choice.made_this_month(self, change: Change) -> Change? {
+  :switch_on(day) = self else return none
+  Change { member: change.member, plan: change.plan, day }
+}
+
+internal spec fn Choice.made_by_next_month(self, change: Change) -> Change? {
+  match self {
+    :switch_on(_) | :wait => change
+    :no_switch => none
+  }
+}
+
+// Every member has the statement of their own ledger, and the bill is the sum of them.
+internal spec fn Month.describes(self, account: Account, change: Change?, spent: [Spent]) -> Bool {
+  if not can_replay(account, change, spent) { return false }
+  run = Run { account, change, spent }
+  @members.keys() == account.members.keys()
+    and @bill.units == run.family_cents()
+    and every name, statement in @members { run.has_statement(name, statement) }
+}
+
+// In a month ahead, nobody switches, and no gift counts as spent.
+internal spec fn Month.is_ahead(self, expected: Account) -> Bool {
+  @describes(expected, none, expected.gifts.map(_ => Spent { mb: 0 }))
+}
+
+// What rolls over is no more than this month's plan granted, and nothing is owed.
+internal spec fn Month.carries_nothing_twice(self) -> Bool {
+  every _, statement in @members {
+    statement.rollover_mb <= statement.plan_mb and statement.owed_mb == 0
+  }
 }

@@ -5,9 +5,9 @@ import ./proofs/chains
 import ./proofs/forecasts
 import ./proofs/others
 import ./replays { Backing, Replay, replay, spent_by_switch }
-import ./runs { Run, can_replay }
+import ./runs { Run, can_open, can_replay }
 import ./spending { Spent }
-import ./statements { Statement, statement }
+import ./statements { Statement, bill_cents, statement }
 import ./units { Day, Money, Price }
 
 pub data Quote is Json {
@@ -289,8 +289,26 @@ pub fn statements_for(account: Account, change: Change?, spent: [Spent]) -> Map<
   statements_of(replay(account, change, spent), account, change)
 }
 
-// `month` is the replay of this account and change.
+// `month` is a replay of this account and change.
 pub fn statements_of(month: Replay, account: Account, change: Change?) -> Map<Text, Statement> {
+  proved require can_open(account, change) and month.ledgers.keys() == account.members.keys()
+  claim if succeeds { result.keys() == account.members.keys() }
+  claim if succeeds {
+    every name, each in result {
+      each.describes(month.ledgers[name].book(), account.plans_of(name, change))
+    }
+  }
+
+  claim if succeeds {
+    every _, each in result { each.carries_only_its_own() }
+  }
+
+  claim if fails {
+    fails :bill_too_large and any name, ledger in month.ledgers {
+      bill_cents(ledger.book(), account.plans_of(name, change)) > Int.max_value()
+    }
+  }
+
   var by_name = Map<Text, Statement>()
   for name, ledger in month.ledgers {
     by_name[name] = statement(ledger, account.schedule(name, change))
@@ -375,6 +393,6 @@ pub spec fn lacking_backing(gifts: [Gift], backings: [Backing]) -> [UnbackedGift
     .filter(each => each.backing.backed_mb < each.gift.mb)
 }
 
-spec fn total_cents(by_name: Map<Text, Statement>) -> Int {
+pub spec fn total_cents(by_name: Map<Text, Statement>) -> Int {
   by_name.values().sum(each => each.fee.units + each.excess_charge.units)
 }

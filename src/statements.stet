@@ -19,6 +19,7 @@ pub data Statement {
 
 pub fn statement(ledger: Ledger, schedule: Schedule) -> Statement {
   claim if succeeds { result.describes(ledger.book(), schedule) }
+  claim if succeeds { result.carries_only_its_own() }
   claim if fails {
     fails :bill_too_large and bill_cents(ledger.book(), schedule) > Int.max_value()
   }
@@ -39,6 +40,7 @@ pub fn statement(ledger: Ledger, schedule: Schedule) -> Statement {
 
 fn granted_and_left(ledger: Ledger, source: Source) -> (Int, Int) {
   claim result.0 == ledger.book().granted_mb(source) and result.1 == ledger.book().left_mb(source)
+  claim 0 <= result.1 <= result.0
 
   var granted = 0, left = 0
   for at, allowance in ledger.allowances {
@@ -109,6 +111,11 @@ internal spec fn Statement.describes(self, book: Book, schedule: Schedule) -> Bo
     and @owed_mb == book.granted_mb(:loan) - book.left_mb(:loan)
     and @fee.units == fee_cents(schedule)
     and @excess_charge.units == excess_cents(book.entries, schedule)
+}
+
+// No more rolls over than this month's plans granted, and no more is owed than was borrowed in it.
+internal spec fn Statement.carries_only_its_own(self) -> Bool {
+  0 <= @rollover_mb <= @plan_mb and 0 <= @owed_mb <= @borrowed_mb
 }
 
 pub spec fn bill_cents(book: Book, schedule: Schedule) -> Int {
