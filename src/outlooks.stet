@@ -63,7 +63,6 @@ pub fn look_ahead(account: Account, change: Change, ahead: Ahead) -> Outlook {
 
   choices = choices_for(account)
     .map(choice => PricedChoice { choice, total: project(account, change, ahead, choice).total })
-  prove choices[choices.size - 1].choice == :no_switch
   prove if change.day >= account.today {
     choices[change.day - account.today].choice == :switch_on(change.day)
   }

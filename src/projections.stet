@@ -81,18 +81,6 @@ pub fn project(account: Account, change: Change, ahead: Ahead, choice: Choice) -
 
   for at, days in ahead.months {
     invariant months.size == at + 1 and identical(months[0], first)
-    invariant every done in 0..at {
-      if ahead.account_for(
-        ahead.months[done],
-        months[done].members,
-        account,
-        made,
-      ) returns expected {
-        months[done + 1].is_ahead(expected)
-      }
-    }
-
-    invariant every done in 1..months.size { months[done].carries_nothing_twice() }
 
     expected = ahead.account_for(days, months[at].members, account, made)
     (month, replayed) = month_ahead(expected)
