@@ -1,3 +1,5 @@
+import ./accounts { Member }
+import ./loans { Loan }
 import ./plans { Plan }
 import ./samples { in_debt, modest, steady, to_dearer_excess, to_modest }
 
@@ -111,4 +113,26 @@ test "the largest total is given, and one that's a cent more is refused" {
 
   dearer = Change { ..dear, plan: Plan { ..dear.plan, fee: dear.plan.fee + 0.01 } }
   expect project(steady([0]), dearer, ahead, :wait) fails :total_too_large
+}
+
+test "the largest rollover and the largest debt are carried on" {
+  most = 1_000_000_000
+  plan = Plan { ..modest, mb: most }
+  change = Change { member: "Ann", plan, day: 1 }
+  ahead = Ahead { months: [31] }
+  days: Day = each(1..32)
+  idle = Account { days, today: 1, members: Map.of_pairs([("Ann", Member { plan, usage: [0] })]) }
+  expect project(idle, change, ahead, :switch_on(each(1..days + 1))).carried()
+    == [(most, 0), (most, 0)]
+
+  ann = Member {
+    plan,
+    usage: [most],
+    loans: [Loan { day: 1, mb: most }],
+    owed_mb: most,
+    expected_daily_mb: 0,
+  }
+
+  indebted = Account { ..idle, members: Map.of_pairs([("Ann", ann)]) }
+  expect project(indebted, change, ahead, :wait).carried() == [(0, most), (0, 0)]
 }

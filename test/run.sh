@@ -39,6 +39,19 @@ expect_line "m0 0 MB 0 MB 0.00"
 withdrawn=$(tr -s ' ' < report | grep -c ', day 1 1,000 MB 0 MB 0 MB 1,000 MB$')
 [ "$withdrawn" = 10000 ] || { echo "$withdrawn gifts were withdrawn"; exit 1; }
 
+# Twelve months ahead, with the same 10,000 gifts in each. With the switch, m0 has nothing for the
+# first of them, and then passes on what comes round.
+gifts=$(sed 's/.*"gifts": \(\[[^]]*\]\).*/\1/' family.json)
+{
+  sed 's/}$//' family.json
+  echo ", \"ahead\": {\"months\": [31, 31, 31, 31, 31, 31, 31, 31, 31, 31, 31, 31], \"gifts\": $gifts}}"
+} | "$PROGRAM" > report
+expect_line "Month 12 3000003000.00 3001002970.00 3000003000.00"
+expect_line "Total 39000039000.00 39013038610.00 39000039000.00"
+expect_line "m0 month 1, day 2 month 1, day 1 month 1, day 2"
+expect_line "m0 to m1, day 1 As asked: day 1 12 1,000 MB 0 MB"
+expect_line "Over this month and 12 months ahead, m0 should not switch, for a total of 39000039000.00."
+
 code=0
 echo '{}' | "$PROGRAM" 2> error || code=$?
 [ "$code" = 1 ] || { echo "bad input exited with $code"; exit 1; }
