@@ -1,7 +1,7 @@
 // Follows one choice through this month and the months ahead.
 import ./accounts { Account, Change }
 import ./months { Ahead, AheadRefusal, RegularGift }
-import ./quotes { cost, makes_sense, statements_for, statements_of, total_cents }
+import ./quotes { cost, statements_for, statements_of }
 import ./replays { Backing, Replay, replay, spent_by_switch }
 import ./runs { Run, can_open, can_replay, own_allowances }
 import ./spending { Spent }

@@ -393,6 +393,6 @@ pub spec fn lacking_backing(gifts: [Gift], backings: [Backing]) -> [UnbackedGift
     .filter(each => each.backing.backed_mb < each.gift.mb)
 }
 
-pub spec fn total_cents(by_name: Map<Text, Statement>) -> Int {
+spec fn total_cents(by_name: Map<Text, Statement>) -> Int {
   by_name.values().sum(each => each.fee.units + each.excess_charge.units)
 }
