@@ -1,6 +1,6 @@
 # Data allowance after a downgrade
 
-Changing a phone plan partway through the month shrinks the old allowance to the days it covered, even if that data is already spent. This library replays a family's month against the revised allowances. It shows the new excess charges, the gifts that now lack backing, and the cheapest remaining day to switch. [NOTES.md](NOTES.md) has the rules that it follows.
+Changing a phone plan partway through the month shrinks the old allowance to the days it covered, even if that data is already spent. This library replays a family's month against the revised allowances. It shows the new excess charges, the gifts that now lack backing, and the cheapest remaining day to switch. It can also follow the switch into the months ahead, and advise on when to switch, if at all. [NOTES.md](NOTES.md) has the rules that it follows.
 
 ## The command
 
@@ -9,6 +9,7 @@ Changing a phone plan partway through the month shrinks the old allowance to the
     tmp/main examples/family.json --day 17    # try another day
     tmp/main examples/family.json --ledger    # also list where each megabyte comes from
     tmp/main --json < examples/family.json    # the whole quote, with every remaining day's cost
+    tmp/main examples/ahead.json              # the report, and the months ahead
 
 Here is part of the report. [examples/family.txt](examples/family.txt) has all of it.
 
@@ -22,11 +23,30 @@ Here is part of the report. [examples/family.txt](examples/family.txt) has all o
       Switch on day 12, as asked                    59.20
       Switch on day 17, the cheapest remaining day  46.00
 
+The cheapest remaining day goes by this month alone. If the input has `ahead`, the JSON gains an `ahead` too, and the report ends with a section like this one, from [examples/ahead.txt](examples/ahead.txt).
+
+    The months ahead
+      The family's bill  No switch  As asked: day 10  Advised: day 21
+      This month             70.00             56.00            63.33
+      Month 1                54.00             36.00            34.00
+      Month 2                54.00             50.00            34.00
+      Total                 178.00            142.00           131.33
+
+      Runs out of data        No switch  As asked: day 10  Advised: day 21
+      Ann                            no   month 1, day 29               no
+      Ben               month 1, day 11   month 1, day 11  month 1, day 11
+
+      Gift that falls short  Choice            Month   Planned     Given
+      Ann to Ben, day 15     As asked: day 10      2  2,000 MB  1,600 MB
+
+      The cheapest remaining day, day 10, goes by this month alone.
+      Over this month and 2 months ahead, Ann should switch on day 21, for a total of 131.33.
+
 It exits with 1 if the input is refused, 2 for a bad option or a file that can't be read, and 3 if the output can't be written.
 
 ## The input
 
-The input has an `account` and a `change`, as in [examples/family.json](examples/family.json). Days count from 1 in the billing month, and data is in whole megabytes. Fields marked `?` are optional.
+The input has an `account` and a `change`, as in [examples/family.json](examples/family.json), and may have `ahead`, as in [examples/ahead.json](examples/ahead.json). Days count from 1 in the billing month, and data is in whole megabytes. Fields marked `?` are optional.
 
 | Part | Fields |
 |-|-|
@@ -37,6 +57,8 @@ The input has an `account` and a `change`, as in [examples/family.json](examples
 | loan | `day`, `mb` borrowed from next month |
 | gift | `day`, `from`, `to`, `mb`, `expires`? (likewise) |
 | change | `member`, the new `plan`, and its first `day`, which may be in the past |
+| ahead | `months`, the lengths of the next 1 to 12 billing months, and `gifts`?, the regular gifts |
+| regular gift | `day`, `from`, `to`, `mb` |
 
 ## The library
 
@@ -56,6 +78,17 @@ test "Ann should wait until day 21" {
   expect answer.cheapest.day == 21
 }
 ```
+
+To follow the switch into the months ahead, call `look_ahead(account, change, Ahead { months: [31, 30] })`. It fails with a `Refusal` as `quote` does, or with an `AheadRefusal` if the months or the regular gifts make no sense, or a total is too large. It returns an `Outlook`, which is also the JSON's `ahead`:
+
+| Part | Fields |
+|-|-|
+| outlook | `choices` and the `advice`, each a `choice` with its `total`, and three projections: `no_switch`, `as_asked` and `advised` |
+| choice | `{"switch_on": DAY}`, `"wait"` or `"no_switch"` |
+| projection | `choice`, `total`, `months` from this one, which is month 0, `runs_out` by name, `short_gifts` |
+| month | the family's `bill`, and each of the `members`' statements |
+| runs out | `month` and `day` of the first excess ahead. A member who has none is left out |
+| short gift | `month`, the regular `gift`, `given_mb` |
 
 ## What's proved, and what's tested
 
@@ -82,12 +115,21 @@ These are proved for every quote that's returned, for a family of any size. The 
 
 **Refusals:** records that contradict each other are always refused. Any others are refused only if the family's bill is too large to hold, with no switch or with the switch on some day of the month.
 
+**The months ahead,** for every `Outlook` that's returned. The claims are on `look_ahead` in src/outlooks.stet, and in src/projections.stet and src/months.stet.
+
+- This month's statements and bill are those of the same forecast that a quote uses: with the switch on the choice's day, or with no switch for waiting and for not switching.
+- Each month ahead begins with exactly the rollover and the debt in the statements of the month before, and no loans. Everyone uses their daily figure, only the member who switched or waited has the new plan, and each regular gift is on its day or the month's last.
+- Its statements and its bill follow the rules for data above. A debt is repaid or billed exactly once, nobody is billed for a regular gift, and no more rolls over than that month's plan granted.
+- Every choice is listed with the sum of its bills. No choice has a lower total than the one advised, and a tie goes to the earliest switch, and then to waiting.
+- A question that makes no sense is always refused. Any other can be refused only with the reason that a bill or a total is too large.
+
 ### Where the proofs stop
 
-- **They start at the `Account` and end at the `Quote`.** Reading JSON, the options, the printed report, the `--ledger` listing, the JSON output, the exit codes and the wording of a refusal are only tested, by examples.
-- **They cover the calls that return.** `quote` is proved to end, but it isn't proved that it never panics. The indexes, sums and lookups that the compiler can't prove safe are checked at run time. Tests try damaged input, and a family with the largest amounts of data.
-- **They're about one quote.** That a family who use just what was expected are told the same on a later day is only tested, on two thousand random families.
+- **They start at the `Account` and end at the `Quote` or the `Outlook`.** Reading JSON, the options, the printed report, the `--ledger` listing, the JSON output, the exit codes and the wording of a refusal are only tested, by examples.
+- **They cover the calls that return.** `quote` and `look_ahead` are proved to end, but it isn't proved that they never panic. The indexes, sums and lookups that the compiler can't prove safe are checked at run time. Tests try damaged input, and a family with the largest amounts of data.
+- **They're about one quote.** That a family who use just what was expected are told the same on a later day is only tested, on two thousand random families, and on a thousand for the months ahead.
 - **Two rules about passing gifts on are only tested,** each on a thousand or more random families. One is that where some gift data is used, no more is billed for gifts than that, so no megabyte is billed twice. The other is that the member who switches, if a gift came back to them, draws on it just as before for their usage, and doesn't make up a cut from their own data.
+- **Three things about the months ahead are only tested.** Who runs out and when, and which gifts fall short, are compared with the model below on over a thousand random families. That an outlook is refused as too large only if a bill or a total really is, is tested by examples.
 - **They rely on definitions** of what a ledger should hold, in src/books.stet and src/runs.stet, and at the ends of the other modules. Those could misstate a rule. So tests also compare quotes with a separate model that handles one megabyte at a time, on over two thousand random families of one to eight, in months of 1 to 31 days.
 
-A family of 100 with 10,000 gifts takes under half a second. The time grows with the square of one member's gifts: 20,000 between two members take about 3 seconds.
+A family of 100 with 10,000 gifts takes under half a second. The time grows with the square of one member's gifts: 20,000 between two members take about 3 seconds. Looking 12 months ahead with as many regular gifts takes under a second for that family of 100, and about 15 seconds for those two members.
