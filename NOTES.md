@@ -1,5 +1,8 @@
 # Notes
 
+## Open questions
+- With `gifts_roll_over`, should gift data that came from the giver's rollover or from a loan roll over? It doesn't: it wouldn't have if the giver had kept it, and rules 2 and 10 forbid making it last longer. So a family can still lose data by being generous. A gift is drawn from rollover before the plan, and a loan that was given away is owed even if nobody used it.
+
 ## Rules that must always hold
 1. Every megabyte that I use comes from exactly one allowance or is billed as excess, and no allowance gives out more than it holds.
 2. Data is never drawn before it was granted or after it expired, and giving it away doesn't make it last longer.
@@ -13,6 +16,7 @@
 10. Each month ahead begins with exactly what the month before left. No megabyte rolls over twice, and a debt is repaid or billed exactly once.
 11. No choice has a lower total than the one advised.
 12. Looking ahead changes no figure in this month's quote.
+13. Letting gifts roll over changes no bill for this month, and no figure for the days so far.
 
 ## Other rules
 - A quote covers one change, by one member. Everyone has been on their present plan since the month began.
@@ -30,20 +34,26 @@
 - What's withdrawn from a gift comes first from what its recipient neither spent nor passed on. Then it comes from the unspent parts that they passed on, the latest gift first, and on one day the last listed first. It's withdrawn from those gifts in the same way, to the end of the chain. That can raise anyone's expected bill for the days to come.
 - Whoever passed the data on isn't billed for what's withdrawn, doesn't make it up, and loses no part that came from their own data on that account. That goes for the member who switches too, if a gift came back to them.
 - A gift that's cut in this way is listed as lacking backing, with the cut as withdrawn. Data that an earlier giver was billed for counts as backed in it.
-- Only the plans' unused data rolls over, and only what was drawn of a loan is owed.
+- Only the plans' unused data rolls over, and only what was drawn of a loan is owed. What was given away rolls over only with `gifts_roll_over`.
 - Last month's loans are repaid before anything else on day 1, from data that lasts the whole month. What can't be repaid is billed as excess.
 - Excess costs the price of the plan that's in force on its day, pro rata, with 1,000 MB to the gigabyte. A gift's shortfall is dated on the day of the gift.
 - Fees are shared by the day. A member's fee and excess charge are each rounded once to the cent, with a half going up.
 - The cheapest day goes by the family's fees and excess charges for this month. It puts no price on rollover or on borrowed data.
 - Today's usage counts as the whole day's, and today is a remaining day. Later days are expected to match the member's average, rounded up, unless `expected_daily_mb` is given.
 - An account is refused if a gift or a loan is dated after today, or was impossible even on the old plan, or if a member gives to themselves.
-- No single amount of data may be over 1,000,000,000 MB.
+- No single amount of data in the input may be over 1,000,000,000 MB. A member's expected rollover can be, if gifts roll over, and all of it is carried into the next month.
 - A quote is refused if a bill that it works out is too large to hold, which is over 92,233,720,368,547,758.07.
+
+## Rules for gifts that roll over
+- With `gifts_roll_over`, what's left of a gift that lasts through the month's last day is part of its holder's expected rollover, as far as it came from one of this month's plans, through any number of gifts. That holds in every month ahead too.
+- What came from rollover or from a loan lapses, and the loan is still owed.
+- To tell which is which, a gift's megabytes are taken in the order in which they were drawn. The first are those that anyone has used by the month's end. The next are the unspent ones that its recipient passed on, the earliest gift first, and the last are those that the recipient still holds. Each choice of switch is judged by its own ledgers.
+- The rollover for the days so far never counts a gift, even on the month's last day.
 
 ## Rules for the months ahead
 - There are 1 to 12 months ahead, numbered from 1. This month is month 0.
 - Each member uses the daily figure that this month's forecast uses, and nobody borrows. A plan grants its whole data and costs its whole fee, whatever the month's length. Drawing, repaying, excess and rounding follow the rules above.
-- Rollover lasts through the month that it rolls into, and then lapses. Gifts don't carry over.
+- Rollover lasts through the month that it rolls into, and then lapses, even if it was given away. A gift carries over only with `gifts_roll_over`, and then as rollover.
 - A regular gift is made in every month ahead, and not in this one. It's made on its day, or on the last day of a shorter month, and lasts through that month. Gifts that fall on one day are made in the order listed.
 - A giver who has too little at that moment gives all that they have, and nobody is billed for the rest. The giver's later usage may then be excess, and that includes the same day's.
 - The choices are to switch on a remaining day of this month, to wait, or not to switch. With waiting, this month goes as with no switch, so no loan is cut, and the new plan starts on day 1 of month 1. A debt that can't be repaid then is excess at the new plan's price.
