@@ -7,7 +7,7 @@ import ./replays { Replay }
 import ./runs { Run }
 import ./units { Mb }
 
-// How much of a gift is spent with no switch, and what the gift was drawn from, in order.
+// How much of a gift is spent, and what the gift was drawn from, in order.
 pub data Spent { mb: Mb, parts: List<Part> = [] }
 
 // What a gift drew from one of its giver's allowances. `spend_in_order` fills in the last two
@@ -22,7 +22,7 @@ pub data Part {
   cushion_mb: Mb = 0,
 }
 
-// `month` is the account's replay with no switch.
+// `month` is a replay of the account. What's withdrawn from a gift is neither spent nor unspent.
 pub fn follow_gifts(account: Account, month: Replay) -> List<Spent> {
   proved require is_as_recorded(month, account)
   spec run = Run.as_recorded(account)
@@ -41,7 +41,8 @@ pub fn follow_gifts(account: Account, month: Replay) -> List<Spent> {
       invariant is_followed(run, day, number, spent, unspent)
 
       if gift.day != day { continue }
-      spent[number] = spend_in_order(drawn[number], gift.mb - unspent[number], unspent)
+      kept_mb = gift.mb - month.backings[number].withdrawn_mb
+      spent[number] = spend_in_order(drawn[number], kept_mb - unspent[number], unspent)
       prove run.spends_gift(number, spent[number])
       add_unspent(edit unspent, spent[number].parts)
     }
