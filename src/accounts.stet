@@ -8,8 +8,9 @@ import ./units { Day, Mb }
 pub data Account {
   days: Day,  // The length of the billing month.
   today: Day,
-  members: Map<Text, Member>,  // By name.
-  gifts: List<Gift> = [],      // Those on the same day are made in this order.
+  members: Map<Text, Member>,     // By name.
+  gifts: List<Gift> = [],         // Those on the same day are made in this order.
+  gifts_roll_over: Bool = false,  // Whether what's left of a gift rolls over for its holder.
 }
 
 pub data Member {

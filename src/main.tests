@@ -182,3 +182,37 @@ test "months ahead that make no sense exit with 1, and say what's wrong" with sc
 test "damaged months ahead are shown or refused, and never panic" (position: u16, new_byte: u8?) {
   answer_damaged(example_ahead, position, new_byte)
 }
+
+// The example, with a gift of which Ben leaves 1,200 MB. `option` is a field and its comma, if any.
+fn with_gift(option: Str) -> Text {
+  gifts = `"gifts": [{"day": 5, "from": "Ann", "to": "Ben", "mb": 2500}],`
+  example_ahead
+    .replace("[100, 100, 100, 100, 100, 100, 100, 100, 100, 100]\n      },", "{[0; 10]}},")
+    .replace("[100, 100, 100, 100, 100, 100, 100, 100, 100, 100]", "{[50; 10]}")
+    .replace(`[{"day": 15, "from": "Ann", "to": "Ben", "mb": 2000}]`, "[]")
+    .replace(`"today": 10,`, `"today": 10,` + gifts + option)
+}
+
+test "a gift that rolls over is in the report and the JSON" with scenarios {
+  (option, mb) =
+    each((`"gifts_roll_over": true,`, 2_000), (`"gifts_roll_over": false,`, 800), ("", 800))
+  input = with_gift(option)
+  with_tool(() => {
+    carried = "{mb.with_commas()} MB rolls over".pad_start(19)
+    expect run_command("", input: input).stdout.contains("  Ben     {carried}  {carried}\n")
+    doc = json.parse(run_command("--json", input: input).stdout)
+    for side in ["before", "after"] {
+      expect doc.at("month_end").at("members").at("Ben").at(side).at("rollover_mb").int() == mb
+      expect doc.at("so_far").at("members").at("Ben").at(side).at("rollover_mb").int() == 800
+    }
+  })
+}
+
+test "gifts_roll_over has to be true or false" with scenarios {
+  value = each(`"yes"`, `"true"`, "1", "0", "null", "[]")
+  reason = if value == "null" { "is null" } else { "must be true or false" }
+  with_tool(() => {
+    expect run_command("", input: with_gift(`"gifts_roll_over": ` + value + ","))
+      == CommandResult { exit_code: 1, stderr: "allowance: account.gifts_roll_over: {reason}\n" }
+  })
+}

@@ -106,9 +106,14 @@ fn this_month(account: Account, change: Change, choice: Choice) -> Month {
 
   forecast = account.at_month_end()
   Month(match choice {
-    :switch_on(day) =>
-      statements_for(forecast, Change { ..change, day }, spent_by_switch(account, day))
-    :wait | :no_switch => statements_for(forecast, none, spent_by_switch(account, change.day))
+    :switch_on(day) => statements_for(
+      forecast,
+      Change { ..change, day },
+      spent_by_switch(account, day),
+      with_gifts: false,
+    )
+    :wait | :no_switch =>
+      statements_for(forecast, none, spent_by_switch(account, change.day), with_gifts: false)
   })
 }
 
@@ -134,7 +139,7 @@ fn month_ahead(expected: Account) -> (Month, Replay) {
     prove every allowance in ledger.allowances { allowance.source != :loan }
   }
 
-  (Month(statements_of(replayed, expected, none)), replayed)
+  (Month(statements_of(replayed, expected, none, with_gifts: false)), replayed)
 }
 
 fn Month.new(take members: Map<Text, Statement>) -> Month { Month { bill: cost(members), members } }

@@ -5,6 +5,7 @@ import ./proofs/chains
 import ./proofs/forecasts
 import ./proofs/others
 import ./replays { Backing, Replay, replay, spent_by_switch }
+import ./rollovers { gift_rollover }
 import ./runs { Run, can_open, can_replay }
 import ./spending { Spent }
 import ./statements { Statement, bill_cents, statement }
@@ -177,7 +178,7 @@ pub fn quote(account: Account, change: Change) -> Quote {
     others.gift_is_only_cut(run, later, number, revised)
   }
 
-  so_far = compare(account, change, spent)
+  so_far = compare(account, change, spent, with_gifts: false)
   prove every name, impact in so_far.members {
     if name != change.member { impact.after == impact.before }
   } by {
@@ -187,7 +188,7 @@ pub fn quote(account: Account, change: Change) -> Quote {
 
   Quote {
     so_far,
-    month_end: compare(forecast, change, spent),
+    month_end: compare(forecast, change, spent, with_gifts: account.gifts_roll_over),
     unbacked_gifts: unbacked_gifts(account.gifts, revised.backings),
     remaining_days,
     cheapest: remaining_days.min_by(option => option.cost) else panic("today is in the month"),
@@ -221,7 +222,7 @@ fn price_days(account: Account, change: Change) -> List<SwitchDay> {
     spent = spent_by_switch(account, day)
     options.push(SwitchDay {
       day,
-      cost: cost(statements_for(forecast, Change { ..change, day }, spent)),
+      cost: cost(statements_for(forecast, Change { ..change, day }, spent, with_gifts: false)),
     })
   }
 
@@ -243,15 +244,15 @@ fn unbacked_gifts(gifts: [Gift], backings: [Backing]) -> List<UnbackedGift> {
   unbacked
 }
 
-fn compare(account: Account, change: Change, spent: [Spent]) -> Comparison {
+fn compare(account: Account, change: Change, spent: [Spent], with_gifts: Bool) -> Comparison {
   proved require can_replay(account, change, spent)
   claim if succeeds { result.describes(account, change, spent) }
   claim if fails {
     fails :bill_too_large and not bills_fit(account, change, spent)
   }
 
-  unchanged = statements_for(account, none, spent)
-  changed = statements_for(account, change, spent)
+  unchanged = statements_for(account, none, spent, with_gifts)
+  changed = statements_for(account, change, spent, with_gifts)
   var members = Map<Text, Impact>()
   for name, before in unchanged {
     // The members are added in the account's order, each with their own two statements.
@@ -273,7 +274,13 @@ fn compare(account: Account, change: Change, spent: [Spent]) -> Comparison {
   Comparison { members, cost_before: cost(unchanged), cost_after: cost(changed) }
 }
 
-pub fn statements_for(account: Account, change: Change?, spent: [Spent]) -> Map<Text, Statement> {
+// `with_gifts` says whether the rollover counts gifts. It has no effect on the bills.
+pub fn statements_for(
+  account: Account,
+  change: Change?,
+  spent: [Spent],
+  with_gifts: Bool,
+) -> Map<Text, Statement> {
   proved require can_replay(account, change, spent)
   spec run = Run { account, change, spent }
   claim if succeeds { result.keys() == account.members.keys() }
@@ -286,11 +293,16 @@ pub fn statements_for(account: Account, change: Change?, spent: [Spent]) -> Map<
     fails :bill_too_large and run.family_cents() > Int.max_value()
   }
 
-  statements_of(replay(account, change, spent), account, change)
+  statements_of(replay(account, change, spent), account, change, with_gifts)
 }
 
 // `month` is a replay of this account and change.
-pub fn statements_of(month: Replay, account: Account, change: Change?) -> Map<Text, Statement> {
+pub fn statements_of(
+  month: Replay,
+  account: Account,
+  change: Change?,
+  with_gifts: Bool,
+) -> Map<Text, Statement> {
   proved require can_open(account, change) and month.ledgers.keys() == account.members.keys()
   claim if succeeds { result.keys() == account.members.keys() }
   claim if succeeds {
@@ -309,9 +321,11 @@ pub fn statements_of(month: Replay, account: Account, change: Change?) -> Map<Te
     }
   }
 
+  from_gifts = if with_gifts { gift_rollover(account, month) } else { Map<Text, Int>() }
   var by_name = Map<Text, Statement>()
   for name, ledger in month.ledgers {
-    by_name[name] = statement(ledger, account.schedule(name, change))
+    gift_mb = if with_gifts { from_gifts[name] } else { 0 }
+    by_name[name] = statement(ledger, account.schedule(name, change), gift_mb)
   }
 
   by_name

@@ -1,6 +1,6 @@
 import ./accounts { Member }
 import ./plans { Plan }
-import ./samples { downgrade, family, large, using }
+import ./samples { downgrade, family, large, rolling, to_modest, using }
 
 test "a quote shows the new charge, and only the gifts that lack backing" {
   early = Gift { day: 2, from: "Ann", to: "Cy", mb: 200 }
@@ -90,4 +90,45 @@ test "it can be cheapest to switch before more of a gift is spent" {
   answer = quote(account, downgrade(13))
   expect answer.cheapest == SwitchDay { day: 8, cost: 53.10 }
   expect answer.month_end.cost_after == 56.80
+}
+
+// What a member rolls over without the switch, and with it.
+fn Comparison.rollover(self, name: Str) -> (Int, Int) {
+  (@members[name].before.rollover_mb, @members[name].after.rollover_mb)
+}
+
+const to_ben = Gift { day: 5, from: "Ann", to: "Ben", mb: 2_500 }
+
+test "what's left of a gift rolls over only with the option, and only at the month's end" {
+  (gifts_roll_over, mb) = each((true, 2_000), (false, 800))
+  answer = quote(Account { ..rolling([0, 50], [to_ben]), gifts_roll_over }, to_modest)
+  expect answer.month_end.rollover("Ben") == (mb, mb)
+  expect answer.month_end.rollover("Ann") == (6_500, 2_300)
+  expect answer.month_end.cost_before == 50 and answer.month_end.cost_after == 36
+  expect answer.so_far.rollover("Ben") == (800, 800)
+}
+
+test "the days so far count no gift, even on the month's last day" {
+  answer = quote(rolling([0, 50], [to_ben]).at_month_end(), to_modest)
+  expect answer.so_far.rollover("Ben") == (800, 800)
+  expect answer.month_end.rollover("Ben") == (2_000, 2_000)
+}
+
+test "a gift that expires before the last day doesn't roll over" {
+  (expires, mb) = each((29, 750), (30, 2_000))
+  expect quote(rolling([0, 50], [Gift { ..to_ben, expires }]), to_modest).month_end.rollover("Ben")
+    == (mb, mb)
+}
+
+test "what's withdrawn from a gift doesn't roll over" {
+  answer = quote(rolling([0, 0], [Gift { ..to_ben, mb: 4_000 }]), to_modest)
+  expect answer.unbacked_gifts[0].backing.withdrawn_mb == 1_300
+  expect answer.month_end.rollover("Ben") == (5_000, 3_700)
+}
+
+test "a gift that's passed on rolls over for whoever holds it" {
+  gifts = [Gift { ..to_ben, day: 2, mb: 2_000 }, Gift { day: 3, from: "Ben", to: "Cy", mb: 500 }]
+  answer = quote(rolling([0, 0, 0], gifts), to_modest)
+  expect answer.month_end.rollover("Ben") == (2_500, 2_500)
+  expect answer.month_end.rollover("Cy") == (1_500, 1_500)
 }

@@ -1,5 +1,5 @@
 // Short ways to write a family, for the other tests.
-import ./accounts { Account, Change, Member }
+import ./accounts { Account, Change, Gift, Member }
 import ./loans { Loan }
 import ./plans { Plan }
 import ./units { Day, Mb }
@@ -40,6 +40,11 @@ pub fn steady(daily_mb: [Mb]) -> Account {
   }
 
   account
+}
+
+// A steady family whose gifts roll over.
+pub fn rolling(daily_mb: [Mb], gifts: List<Gift>) -> Account {
+  Account { ..steady(daily_mb), gifts, gifts_roll_over: true }
 }
 
 pub const to_modest = Change { member: "Ann", plan: modest, day: 10 }

@@ -11,13 +11,14 @@ pub data Statement {
   plan_mb: Int,      // What the plans grant for this month.
   borrowed_mb: Int,  // The loans that next month's allowance can back.
   excess_mb: Int,    // This includes the shortfall on the member's gifts.
-  rollover_mb: Int,  // The plans' data that's left, and would roll over.
+  rollover_mb: Int,  // What's left and would roll over. Gifts count only at the month's end.
   owed_mb: Int,      // What was drawn of the loans, and comes out of next month.
   fee: Price,        // For the whole month.
   excess_charge: Price,
 }
 
-pub fn statement(ledger: Ledger, schedule: Schedule) -> Statement {
+// `gift_mb` is what rolls over of the member's gifts.
+pub fn statement(ledger: Ledger, schedule: Schedule, gift_mb: Int = 0) -> Statement {
   claim if succeeds { result.describes(ledger.book(), schedule) }
   claim if succeeds { result.carries_only_its_own() }
   claim if fails {
@@ -31,7 +32,7 @@ pub fn statement(ledger: Ledger, schedule: Schedule) -> Statement {
     plan_mb: old_mb + new_mb,
     borrowed_mb,
     excess_mb: ledger.entries.sum(entry => if entry.allowance is none { entry.mb } else { 0 }),
-    rollover_mb: old_left + new_left,
+    rollover_mb: old_left + new_left + gift_mb,
     owed_mb: borrowed_mb - borrowed_left,
     fee: fee(schedule),
     excess_charge: excess_charge(ledger, schedule),
