@@ -208,6 +208,15 @@ test "a gift that rolls over is in the report and the JSON" with scenarios {
   })
 }
 
+test "the months ahead in the report follow the option" with scenarios {
+  with_tool(() => {
+    on = run_command("", input: with_gift(`"gifts_roll_over": true,`)).stdout
+    expect on.contains("Nobody runs out of data") and on.contains("for a total of 96.00.")
+    off = run_command("", input: with_gift("")).stdout
+    expect off.contains("month 2, day 27") and off.contains("for a total of 98.00.")
+  })
+}
+
 test "gifts_roll_over has to be true or false" with scenarios {
   value = each(`"yes"`, `"true"`, "1", "0", "null", "[]")
   reason = if value == "null" { "is null" } else { "must be true or false" }

@@ -3,7 +3,7 @@ import json { Json }
 import ./accounts { Account, Change, Gift, Member, Rollover }
 import ./runs { can_open }
 import ./statements { Statement }
-import ./units { Day, Mb }
+import ./units { Day, Mb, max_mb }
 
 const max_months = 12
 
@@ -93,12 +93,30 @@ internal fn Ahead.account_for(
     members[name] = Member {
       plan: account.schedule(name, change).next_month(),
       usage: List.filled(days, member.daily_forecast()),
-      rollover: [Rollover { mb: before[name].rollover_mb }],
+      rollover: as_rollover(before[name].rollover_mb),
       owed_mb: before[name].owed_mb,
     }
   }
 
-  Account { days, today: days, members, gifts: @gifts.map(gift => gift.in_month_of(days)) }
+  Account {
+    days,
+    today: days,
+    members,
+    gifts: @gifts.map(gift => gift.in_month_of(days)),
+    gifts_roll_over: account.gifts_roll_over,
+  }
+}
+
+// With gifts from several plans, a member can roll over more than one allowance can hold.
+fn as_rollover(mb: Int) -> List<Rollover> {
+  var pieces = List<Rollover>(), rest = mb
+  while rest > max_mb {
+    pieces.push(Rollover { mb: max_mb })
+    rest -= max_mb
+  }
+
+  pieces.push(Rollover { mb: rest })
+  pieces
 }
 
 fn RegularGift.in_month_of(self, days: Day) -> Gift {

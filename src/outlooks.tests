@@ -2,7 +2,7 @@ import ./accounts { Gift }
 import ./months { RegularGift }
 import ./plans { Plan }
 import ./quotes { SwitchDay, quote }
-import ./samples { in_debt, modest, roomy, steady, to_dearer_excess, to_modest }
+import ./samples { in_debt, modest, rolling, roomy, steady, to_dearer_excess, to_modest }
 import ./units { Money }
 
 fn priced(choice: Choice, total: Price) -> PricedChoice { PricedChoice { choice, total } }
@@ -87,4 +87,13 @@ test "a total that's too large to hold is refused, even if it wouldn't be advise
   dear = Change { ..to_modest, plan: Plan { ..modest, fee: Money.units(Int.max_value() / 2) } }
   expect look_ahead(steady([0]), dear, Ahead { months: [30] }).advice.choice == :no_switch
   expect look_ahead(steady([0]), dear, Ahead { months: [30, 30] }) fails :total_too_large
+}
+
+test "the totals and the advice count the gifts that roll over" {
+  // Each day that Ann waits costs 0.67, and saves 300 MB of her gift from being withdrawn.
+  account = rolling([0, 150], [Gift { day: 5, from: "Ann", to: "Ben", mb: 9_000 }])
+  ahead = Ahead { months: [30] }
+  expect look_ahead(account, to_modest, ahead).advice == priced(:switch_on(25), 76)
+  expect look_ahead(Account { ..account, gifts_roll_over: false }, to_modest, ahead).advice
+    == priced(:switch_on(14), 99.67)
 }

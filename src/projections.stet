@@ -105,15 +105,12 @@ fn this_month(account: Account, change: Change, choice: Choice) -> Month {
   }
 
   forecast = account.at_month_end()
+  with_gifts = account.gifts_roll_over
   Month(match choice {
-    :switch_on(day) => statements_for(
-      forecast,
-      Change { ..change, day },
-      spent_by_switch(account, day),
-      with_gifts: false,
-    )
+    :switch_on(day) =>
+      statements_for(forecast, Change { ..change, day }, spent_by_switch(account, day), with_gifts)
     :wait | :no_switch =>
-      statements_for(forecast, none, spent_by_switch(account, change.day), with_gifts: false)
+      statements_for(forecast, none, spent_by_switch(account, change.day), with_gifts)
   })
 }
 
@@ -139,7 +136,7 @@ fn month_ahead(expected: Account) -> (Month, Replay) {
     prove every allowance in ledger.allowances { allowance.source != :loan }
   }
 
-  (Month(statements_of(replayed, expected, none, with_gifts: false)), replayed)
+  (Month(statements_of(replayed, expected, none, with_gifts: expected.gifts_roll_over)), replayed)
 }
 
 fn Month.new(take members: Map<Text, Statement>) -> Month { Month { bill: cost(members), members } }

@@ -1,7 +1,7 @@
-import ./accounts { Member }
+import ./accounts { Gift, Member }
 import ./loans { Loan }
 import ./plans { Plan }
-import ./samples { in_debt, modest, steady, to_dearer_excess, to_modest }
+import ./samples { in_debt, modest, rolling, steady, to_dearer_excess, to_modest }
 
 fn Projection.bills(self) -> List<Price> { @months.map(month => month.bill) }
 
@@ -135,4 +135,59 @@ test "the largest rollover and the largest debt are carried on" {
 
   indebted = Account { ..idle, members: Map.of_pairs([("Ann", ann)]) }
   expect project(indebted, change, ahead, :wait).carried() == [(0, most), (0, 0)]
+}
+
+fn Projection.rollover(self, name: Str) -> List<Int> {
+  @months.map(month => month.members[name].rollover_mb)
+}
+
+test "a gift that rolled over is used like any other rollover" {
+  account = rolling([0, 50], [Gift { day: 5, from: "Ann", to: "Ben", mb: 2_500 }])
+  ahead = Ahead { months: [30, 30] }
+  on = project(account, to_modest, ahead, :switch_on(10))
+  expect on.bills() == [36, 30, 30] and on.runs_out.is_empty()
+  expect on.rollover("Ben") == [2_000, 1_000, 500]
+
+  off = project(Account { ..account, gifts_roll_over: false }, to_modest, ahead, :switch_on(10))
+  expect off.bills() == [36, 30, 32] and off.out_on("Ben") == (2, 27)
+}
+
+test "a regular gift rolls over too" {
+  ahead = Ahead { months: [30], gifts: [RegularGift { day: 20, from: "Ann", to: "Ben", mb: 800 }] }
+  unchanged = project(rolling([200, 0], []), to_modest, ahead, :no_switch)
+  expect unchanged.rollover("Ann")[1] == 5_200 and unchanged.rollover("Ben")[1] == 1_800
+
+  asked = project(rolling([200, 0], []), to_modest, ahead, :switch_on(10))
+  expect asked.short_gifts[0].given_mb == 0 and asked.rollover("Ben")[1] == 1_000
+}
+
+test "a regular gift doesn't roll over as far as it's made from rollover" {
+  // Ann has 200 MB of her rollover left on day 15.
+  (day, mb) = each((14, 1_400), (15, 1_600), (16, 1_800))
+  ahead = Ahead { months: [30], gifts: [RegularGift { day, from: "Ann", to: "Ben", mb: 800 }] }
+  expect project(rolling([200, 0], []), to_modest, ahead, :no_switch).rollover("Ben") == [1_000, mb]
+}
+
+test "swapping gifts every month doesn't keep data alive" {
+  gifts = [
+    RegularGift { day: 1, from: "Ann", to: "Ben", mb: 9_000 },
+    RegularGift { day: 2, from: "Ben", to: "Ann", mb: 10_000 },
+  ]
+  kept = project(rolling([0, 0], []), to_modest, Ahead { months: [30, 30, 30], gifts }, :no_switch)
+  expect kept.rollover("Ann") == [9_000; 4] and kept.rollover("Ben") == [1_000; 4]
+}
+
+test "a rollover that's larger than any one amount is carried on whole" {
+  most = 1_000_000_000
+  gifts = ["Ann", "Cy"].map(from => Gift { day: 1, from, to: "Ben", mb: most })
+  var account = rolling([0, 0, 0], gifts)
+  for _, edit member in account.members { member.plan.mb = most }
+  account.members["Ben"].expected_daily_mb = most
+  account.days = 10
+
+  // Ben has three days of rollover, and one of his plan.
+  projection = project(account, to_modest, Ahead { months: [5] }, :no_switch)
+  expect projection.rollover("Ben") == [3 * most, 0]
+  expect projection.months[1].members["Ben"].excess_mb == most
+    and projection.out_on("Ben") == (1, 5)
 }
