@@ -32,7 +32,7 @@ data Model {
 }
 
 // The `nth` megabyte of a gift, and the earlier gift that it came from, if any.
-data Given { gift: Int, nth: Int, from: Int? }
+data Given { gift: Int, nth: Int, from: Int?, kind: Kind }
 
 // What became of the gifts when nobody switched.
 data History { held: List<Int>, spent: List<Int>, drawn: List<Given> }
@@ -99,7 +99,7 @@ fn Model.give(edit self, number: Int, gift: Gift, history: History?) {
     is_cut = given is some(each) and @cut.has(each)
     if not is_cut and @take_one(gift.from, gift.day, expires, like: given) is some(taken) {
       backing.backed_mb += 1
-      @drawn.push(Given { gift: number, nth, from: taken.gift })
+      @drawn.push(Given { gift: number, nth, from: taken.gift, kind: taken.kind })
     } else if not is_cut and history is some(past) and nth < past.spent[number] {
       backing.billed_mb += 1
       @excess.push((gift.from, gift.day))
@@ -166,10 +166,15 @@ fn Model.spent(self, number: Int) -> Int {
     passed = @drawn.filter(each => each.gift == onward and each.from == number)
     if passed.is_empty() { continue }
     spent_onward = @spent(onward)
-    spent += passed.count(each => each.nth < spent_onward)
+    spent += passed.count(each => @place(each) < spent_onward)
   }
 
   spent
+}
+
+// How many of the gift's megabytes were drawn before this one. That leaves out any that were cut.
+fn Model.place(self, given: Given) -> Int {
+  @drawn.count(each => each.gift == given.gift and each.nth < given.nth)
 }
 
 fn Model.statement(self, name: Str) -> Statement {
@@ -189,6 +194,30 @@ fn Model.statement(self, name: Str) -> Statement {
   }
 }
 
+// The same at the month's end, when what's left of the member's gifts may roll over too.
+fn Model.closing_statement(self, name: Str) -> Statement {
+  var statement = @statement(name)
+  if not @account.gifts_roll_over { return statement }
+
+  for number, _ in @account.gifts {
+    held =
+      @unused.count(mb => mb.owner == name and mb.gift == number and mb.expires == @account.days)
+    kinds = @drawn.filter(each => each.gift == number).last_items(held).map(each => @origin(each))
+    statement.rollover_mb += kinds.count(kind => kind is :plan)
+  }
+
+  statement
+}
+
+// Where an unspent megabyte of a gift began. In an earlier gift, it comes after all that's spent,
+// and after the unspent megabytes that were passed on before it.
+fn Model.origin(self, given: Given) -> Kind {
+  earlier = given.from else return given.kind
+  passed = @drawn.filter(each => each.from == earlier and @place(each) >= @spent(each.gift))
+  place = @spent(earlier) + (passed.find(given) else panic("it's unspent"))
+  @origin(@drawn.filter(each => each.gift == earlier)[place])
+}
+
 fn Model.cost(self) -> Money {
   @account.members.keys().sum(name => @statement(name).fee + @statement(name).excess_charge)
 }
@@ -202,6 +231,7 @@ data Shape {
   max_days: Day = 7,
   max_gifts: Int where 0 <= it <= 24 = 6,
   max_daily_mb: Int where 0 <= it <= 5 = 5,
+  gifts_roll_over: Bool = false,
 }
 
 // Gives families of every size in turn.
@@ -254,7 +284,7 @@ fn random_case(seed: Int, shape: Shape) -> (Account, Change) {
     day: 1 + rng.below(days),
   }
 
-  var account = Account { days, today, members: Map() }
+  var account = Account { days, today, members: Map(), gifts_roll_over: shape.gifts_roll_over }
   for name in names {
     account.members[name] = random_member(edit rng, days, today, shape)
   }
@@ -281,12 +311,18 @@ fn random_case(seed: Int, shape: Shape) -> (Account, Change) {
   (account, change)
 }
 
-fn expect_same(comparison: Comparison, before: Model, after: Model) {
+fn expect_same(comparison: Comparison, before: Model, after: Model, is_month_end: Bool) {
   expect comparison.members.keys() == before.account.members.keys()
   expect comparison.cost_before == before.cost() and comparison.cost_after == after.cost()
   for name, impact in comparison.members {
-    expect impact.before == before.statement(name)
-    expect impact.after == after.statement(name)
+    if is_month_end {
+      expect impact.before == before.closing_statement(name)
+      expect impact.after == after.closing_statement(name)
+    } else {
+      expect impact.before == before.statement(name)
+      expect impact.after == after.statement(name)
+    }
+
     expect impact.new_excess_charge
       == after.statement(name).excess_charge - before.statement(name).excess_charge
   }
@@ -318,7 +354,7 @@ fn expect_agreement(account: Account, change: Change) {
   recorded = as_recorded(account)
   spent = spent_through(account, max(account.today, change.day))
   revised = run(account, change, spent, account.today)
-  expect_same(answer.so_far, recorded, revised)
+  expect_same(answer.so_far, recorded, revised, is_month_end: false)
   for name, ledger in answer.revised.ledgers {
     expect in_order(unused_in(ledger, name))
       == in_order(revised.unused.filter(mb => mb.owner == name))
@@ -337,6 +373,7 @@ fn expect_agreement(account: Account, change: Change) {
     answer.month_end,
     run(account, none, spent, account.days),
     run(account, change, spent, account.days),
+    is_month_end: true,
   )
   for option in answer.remaining_days {
     expect option.cost
@@ -553,13 +590,13 @@ fn Model.next_month(
   days: Day,
   gifts: [RegularGift],
 ) -> Model {
-  var account = Account { days, today: 1, members: Map() }
+  var account = Account { days, today: 1, members: Map(), gifts_roll_over: first.gifts_roll_over }
   for name, member in first.members {
     daily_mb: Mb = member.expected_daily_mb else member.usage.sum().ceil_div(first.today)
     account.members[name] = Member {
       plan: if change is some(made) and made.member == name { made.plan } else { member.plan },
       usage: [daily_mb],
-      rollover: [Rollover { mb: @statement(name).rollover_mb, expires: days }],
+      rollover: [Rollover { mb: @closing_statement(name).rollover_mb, expires: days }],
       owed_mb: @statement(name).owed_mb,
     }
   }
@@ -575,7 +612,7 @@ fn Model.next_month(
 fn Model.month(self) -> Month {
   Month {
     bill: @cost(),
-    members: Map.of(@account.members.keys(), name => (name, @statement(name))),
+    members: Map.of(@account.members.keys(), name => (name, @closing_statement(name))),
   }
 }
 
@@ -730,4 +767,80 @@ test "the random months ahead reach the cases that matter" {
   }
 
   expect [switches, waits, stays, debts, late_excess, partly_given].all(count => count >= 30)
+}
+
+// Gives families of both kinds, whose gifts roll over.
+fn rolling(seed: Int) -> Shape {
+  Shape { ..if seed % 5 == 0 { any_size(seed) } else { generous(seed) }, gifts_roll_over: true }
+}
+
+test "a quote agrees with the model when gifts roll over" {
+  seed = each(11_000..12_000)
+  (account, change) = random_case(seed, rolling(seed))
+  expect_agreement(account, change)
+}
+
+test "the months ahead agree with the model when gifts roll over" {
+  seed = each(12_000..12_500)
+  (account, change) = random_case(seed, rolling(seed))
+  expect_same_outlook(account, change, random_ahead(seed, account))
+}
+
+test "the option changes nothing in a quote but the expected rollover, and never lowers that" {
+  seed = each(13_000..14_000)
+  (account, change) = random_case(seed, rolling(seed))
+  off = quote(Account { ..account, gifts_roll_over: false }, change)
+  var on = quote(account, change)
+  for name, edit impact in on.month_end.members {
+    was = off.month_end.members[name]
+    expect impact.before.rollover_mb >= was.before.rollover_mb
+    expect impact.after.rollover_mb >= was.after.rollover_mb
+    impact.before.rollover_mb = was.before.rollover_mb
+    impact.after.rollover_mb = was.after.rollover_mb
+  }
+
+  expect on == off
+}
+
+test "a family who use nothing roll over just what their plans granted, whatever they give" {
+  seed = each(14_000..15_000)
+  (given, change) = random_case(seed, Shape { ..rolling(seed), max_daily_mb: 0 })
+
+  // Nothing is owed or borrowed, and gifts last all month, as far as they can still be made.
+  var account = given
+  for _, edit member in account.members { member = Member { ..member, owed_mb: 0, loans: [] } }
+  for edit gift in account.gifts { gift.expires = none }
+  while as_recorded(account).backings.any((_, backing) => backing.withdrawn_mb > 0) {
+    _ = account.gifts.pop()
+  }
+
+  outlook = look_ahead(account, change, random_ahead(seed, account))
+  for month in outlook.no_switch.months + outlook.as_asked.months {
+    statements = month.members.values()
+    expect statements.sum(each => each.rollover_mb) == statements.sum(each => each.plan_mb)
+  }
+}
+
+test "the families whose gifts roll over reach the cases that matter" {
+  var origins = Map<(Kind, Bool), Int>(), changed_by_switch = 0
+  for seed in 11_000..12_000 {
+    (account, change) = random_case(seed, rolling(seed))
+    history = spent_through(account, max(account.today, change.day))
+    model = run(account, change, history, account.days)
+    for number, _ in account.gifts {
+      held = model.unused.count(mb => mb.gift == number and mb.expires == account.days)
+      last = model.drawn.last_where(each => each.gift == number) else continue
+      if held > 0 { origins.increment((model.origin(last), last.kind is :gift)) }
+    }
+
+    if quote(account, change).month_end.members.any(
+      (name, impact) => name != change.member
+        and impact.after.rollover_mb != impact.before.rollover_mb
+    ) {
+      changed_by_switch += 1
+    }
+  }
+
+  // Rollover, plans and loans are each held at first hand, and after being passed on.
+  expect origins.size == 6 and origins.all((_, count) => count >= 30) and changed_by_switch >= 30
 }
