@@ -42,15 +42,34 @@ withdrawn=$(tr -s ' ' < report | grep -c ', day 1 1,000 MB 0 MB 0 MB 1,000 MB$')
 # Twelve months ahead, with the same 10,000 gifts in each. With the switch, m0 has nothing for the
 # first of them, and then passes on what comes round.
 gifts=$(sed 's/.*"gifts": \(\[[^]]*\]\).*/\1/' family.json)
-{
-  sed 's/}$//' family.json
+with_ahead() {
+  sed 's/}$//'
   echo ", \"ahead\": {\"months\": [31, 31, 31, 31, 31, 31, 31, 31, 31, 31, 31, 31], \"gifts\": $gifts}}"
-} | "$PROGRAM" > report
+}
+
+with_ahead < family.json | "$PROGRAM" > report
 expect_line "Month 12 3000003000.00 3001002970.00 3000003000.00"
 expect_line "Total 39000039000.00 39013038610.00 39000039000.00"
 expect_line "m0 month 1, day 2 month 1, day 1 month 1, day 2"
 expect_line "m0 to m1, day 1 As asked: day 1 12 1,000 MB 0 MB"
 expect_line "Over this month and 12 months ahead, m0 should not switch, for a total of 39000039000.00."
+
+# If gifts roll over and nobody uses any data, m0's 1,000 MB comes back through all 10,000 of them.
+with_option() { sed 's/"today": 1,/& "gifts_roll_over": true,/'; }
+family 0 | with_option | with_ahead | "$PROGRAM" > report
+expect_line "m0 1,000,000,000 MB rolls over 0 MB rolls over"
+
+# If m0 is given everyone's whole plan, it all rolls over, and lasts m0 through month 1.
+family 0 | with_option | awk '{
+  for (i = 1; i < 100; i++)
+    gifts = gifts sprintf("%s{\"day\": 1, \"from\": \"m%d\", \"to\": \"m0\", \"mb\": 1000000000}",
+      i > 1 ? "," : "", i)
+  sub(/"gifts": \[[^]]*\]/, "\"gifts\": [" gifts "]")
+  sub(/"usage": \[0\]/, "&, \"expected_daily_mb\": 1000000000")
+  print
+}' | with_ahead | "$PROGRAM" > report
+expect_line "m0 70,000,000,000 MB rolls over 69,000,000,000 MB rolls over"
+expect_line "m0 month 2, day 3 month 2, day 1 month 2, day 3"
 
 code=0
 echo '{}' | "$PROGRAM" 2> error || code=$?
