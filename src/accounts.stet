@@ -153,7 +153,7 @@ internal fn Account.as_of(self, day: Day) -> Account {
   proved require @is_valid() and @today <= day <= @days
   claim result.is_valid()
   claim result.days == @days and result.today == day and result.gifts == @gifts
-  claim result.members.keys() == @members.keys()
+  claim result.members.keys() == @members.keys() and result.gifts_roll_over == @gifts_roll_over
   claim every name, member in @members {
     result.members.get(name) is some(later) and later.is_forecast_of(member)
   }

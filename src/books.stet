@@ -1,7 +1,7 @@
 // For claims only: what a ledger has to hold after each step. Nothing here is built.
 import ./ledger { Allowance, Entry, Need, Source }
 import ./spending { Part, Spent }
-import ./units { Mb }
+import ./units { Day, Mb }
 
 // A ledger's contents, with no limit on their size.
 pub spec data Book { allowances: [Allowance] = [], left: [Mb] = [], entries: [Entry] = [] }
@@ -115,6 +115,40 @@ pub spec fn Book.granted_mb(self, source: Source) -> Int {
 
 pub spec fn Book.left_mb(self, source: Source) -> Int {
   range_list(0, @left.size).sum(at => if @allowances[at].source == source { @left[at] } else { 0 })
+}
+
+pub spec fn Book.plans_left_mb(self) -> Int { @left_mb(:old_plan) + @left_mb(:new_plan) }
+
+// What's left of the gifts that last through `last_day`.
+pub spec fn Book.held_mb(self, last_day: Day) -> Int {
+  range_list(0, @left.size)
+    .sum(at => if @allowances[at].source is :gift(_) and @allowances[at].expires == last_day {
+      @left[at]
+    } else {
+      0
+    })
+}
+
+// What gifts drew from the plans, or else from rollover and loans.
+pub spec fn Book.given_mb(self, from_plan: Bool) -> Int {
+  @entries.sum(
+    entry => if entry.need.purpose is :gift(_)
+        and @source_of(entry) is some(source)
+        and is_own(source, from_plan) {
+      entry.mb
+    } else {
+      0
+    }
+  )
+}
+
+// The source is a plan, or else it's rollover or a loan.
+pub spec fn is_own(source: Source, from_plan: Bool) -> Bool {
+  match source {
+    :old_plan | :new_plan => from_plan
+    :rollover | :loan => not from_plan
+    :gift(_) => false
+  }
 }
 
 // All that usage takes from allowances of this source.

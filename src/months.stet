@@ -64,6 +64,7 @@ internal fn Ahead.account_for(
   proved require can_open(account, change) and @suits(account)
   claim result.is_valid() and result.days == days and result.today == days
   claim result.members.keys() == account.members.keys()
+  claim result.gifts_roll_over == account.gifts_roll_over
 
   // Each member begins with exactly the rollover and the debt that they were left with.
   claim every name, member in result.members {
@@ -109,8 +110,13 @@ internal fn Ahead.account_for(
 
 // With gifts from several plans, a member can roll over more than one allowance can hold.
 fn as_rollover(mb: Int) -> List<Rollover> {
+  claim result.sum(piece => piece.mb) == mb
+  claim every piece in result { piece.expires is none }
+
   var pieces = List<Rollover>(), rest = mb
   while rest > max_mb {
+    invariant pieces.sum(piece => piece.mb) + rest == mb
+
     pieces.push(Rollover { mb: max_mb })
     rest -= max_mb
   }
@@ -133,9 +139,8 @@ internal spec fn Ahead.suits(self, account: Account) -> Bool {
 
 // The rollover lasts through the month, and nothing is borrowed.
 pub spec fn begins_with(member: Member, left: Statement) -> Bool {
-  member.rollover.size == 1
-    and member.rollover[0].mb == left.rollover_mb
-    and member.rollover[0].expires is none
+  member.rollover.sum(piece => piece.mb) == left.rollover_mb
+    and (every piece in member.rollover { piece.expires is none })
     and member.owed_mb == left.owed_mb
     and member.loans.is_empty()
 }

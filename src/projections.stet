@@ -1,7 +1,7 @@
 // Follows one choice through this month and the months ahead.
 import ./accounts { Account, Change }
 import ./months { Ahead, AheadRefusal, RegularGift }
-import ./quotes { cost, statements_for, statements_of }
+import ./quotes { cost, statements_for, statements_of, total_rollover }
 import ./replays { Backing, Replay, replay, spent_by_switch }
 import ./runs { Run, can_open, can_replay, own_allowances }
 import ./spending { Spent }
@@ -71,7 +71,9 @@ pub fn project(account: Account, change: Change, ahead: Ahead, choice: Choice) -
 
   // No megabyte rolls over twice, and no debt is carried on.
   claim if succeeds {
-    every at in 1..result.months.size { result.months[at].carries_nothing_twice() }
+    every at in 1..result.months.size {
+      result.months[at].carries_nothing_twice(account.gifts_roll_over)
+    }
   }
 
   var months: List<Month> = [this_month(account, change, choice)]
@@ -118,7 +120,7 @@ fn month_ahead(expected: Account) -> (Month, Replay) {
   proved require expected.is_valid()
     and every _, member in expected.members { member.loans.is_empty() }
   claim if succeeds {
-    result.0.is_ahead(expected) and result.0.carries_nothing_twice()
+    result.0.is_ahead(expected) and result.0.carries_nothing_twice(expected.gifts_roll_over)
   }
 
   claim if fails { fails :bill_too_large }
@@ -203,7 +205,10 @@ internal spec fn Month.describes(self, account: Account, change: Change?, spent:
   run = Run { account, change, spent }
   @members.keys() == account.members.keys()
     and @bill.units == run.family_cents()
-    and every name, statement in @members { run.has_statement(name, statement) }
+    and (not account.gifts_roll_over or run.rolls_over(total_rollover(@members)))
+    and every name, statement in @members {
+      run.has_statement(name, statement, account.gifts_roll_over)
+    }
 }
 
 // In a month ahead, nobody switches, and no gift counts as spent.
@@ -211,9 +216,11 @@ internal spec fn Month.is_ahead(self, expected: Account) -> Bool {
   @describes(expected, none, expected.gifts.map(_ => Spent { mb: 0 }))
 }
 
-// What rolls over is no more than this month's plan granted, and nothing is owed.
-internal spec fn Month.carries_nothing_twice(self) -> Bool {
-  every _, statement in @members {
-    statement.rollover_mb <= statement.plan_mb and statement.owed_mb == 0
-  }
+// The family rolls over no more than this month's plans granted, and unless gifts roll over, that
+// goes for each member too. Nothing is owed.
+internal spec fn Month.carries_nothing_twice(self, gifts_roll_over: Bool) -> Bool {
+  total_rollover(@members) <= @members.values().sum(statement => statement.plan_mb)
+    and every _, statement in @members {
+      (gifts_roll_over or statement.rollover_mb <= statement.plan_mb) and statement.owed_mb == 0
+    }
 }

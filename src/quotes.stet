@@ -4,9 +4,10 @@ import ./accounts { Account, Change, Gift, Refusal }
 import ./proofs/chains
 import ./proofs/forecasts
 import ./proofs/others
+import ./proofs/totals
 import ./replays { Backing, Replay, replay, spent_by_switch }
 import ./rollovers { gift_rollover }
-import ./runs { Run, can_open, can_replay }
+import ./runs { Run, allows_rollover, can_open, can_replay }
 import ./spending { Spent }
 import ./statements { Statement, bill_cents, statement }
 import ./units { Day, Money, Price }
@@ -113,11 +114,21 @@ pub fn quote(account: Account, change: Change) -> Quote {
   }
 
   claim if succeeds {
-    result.so_far.describes(account, change, spent_by_switch(account, change.day))
+    result.so_far.describes(
+      account,
+      change,
+      spent_by_switch(account, change.day),
+      with_gifts: false,
+    )
   }
 
   claim if succeeds {
-    result.month_end.describes(account.at_month_end(), change, spent_by_switch(account, change.day))
+    result.month_end.describes(
+      account.at_month_end(),
+      change,
+      spent_by_switch(account, change.day),
+      with_gifts: account.gifts_roll_over,
+    )
   }
 
   claim if succeeds {
@@ -246,7 +257,7 @@ fn unbacked_gifts(gifts: [Gift], backings: [Backing]) -> List<UnbackedGift> {
 
 fn compare(account: Account, change: Change, spent: [Spent], with_gifts: Bool) -> Comparison {
   proved require can_replay(account, change, spent)
-  claim if succeeds { result.describes(account, change, spent) }
+  claim if succeeds { result.describes(account, change, spent, with_gifts) }
   claim if fails {
     fails :bill_too_large and not bills_fit(account, change, spent)
   }
@@ -263,6 +274,9 @@ fn compare(account: Account, change: Change, spent: [Spent], with_gifts: Bool) -
         and impact.shows_new_charge()
     }
 
+    invariant members.values().map(impact => impact.before) == unchanged.values()[..members.size]
+    invariant members.values().map(impact => impact.after) == changed.values()[..members.size]
+
     after = changed[name]
     members[name] = Impact {
       before,
@@ -271,6 +285,8 @@ fn compare(account: Account, change: Change, spent: [Spent], with_gifts: Bool) -
     }
   }
 
+  prove members.values().sum(impact => impact.before.rollover_mb) == total_rollover(unchanged)
+  prove members.values().sum(impact => impact.after.rollover_mb) == total_rollover(changed)
   Comparison { members, cost_before: cost(unchanged), cost_after: cost(changed) }
 }
 
@@ -285,8 +301,10 @@ pub fn statements_for(
   spec run = Run { account, change, spent }
   claim if succeeds { result.keys() == account.members.keys() }
   claim if succeeds {
-    every name, each in result { run.has_statement(name, each) }
+    every name, each in result { run.has_statement(name, each, with_gifts) }
   }
+
+  claim if succeeds and with_gifts { run.rolls_over(total_rollover(result)) }
 
   claim if succeeds { total_cents(result) == run.family_cents() }
   claim if fails {
@@ -307,12 +325,27 @@ pub fn statements_of(
   claim if succeeds { result.keys() == account.members.keys() }
   claim if succeeds {
     every name, each in result {
-      each.describes(month.ledgers[name].book(), account.plans_of(name, change))
+      each.fits(month.ledgers[name].book(), account.plans_of(name, change), with_gifts)
     }
   }
 
   claim if succeeds {
-    every _, each in result { each.carries_only_its_own() }
+    every name, each in result {
+      each.carries_only_its_own(each.rollover_mb - month.ledgers[name].book().plans_left_mb())
+    }
+  }
+
+  claim if succeeds and with_gifts {
+    allows_rollover(
+      month.ledgers.values().map(ledger => ledger.book()),
+      account.days,
+      total_rollover(result),
+    )
+  }
+
+  // However gifts moved it about, the family rolls over no more than this month's plans granted.
+  claim if succeeds {
+    total_rollover(result) <= result.values().sum(each => each.plan_mb)
   }
 
   claim if fails {
@@ -324,10 +357,33 @@ pub fn statements_of(
   from_gifts = if with_gifts { gift_rollover(account, month) } else { Map<Text, Int>() }
   var by_name = Map<Text, Statement>()
   for name, ledger in month.ledgers {
+    invariant by_name.keys() == month.ledgers.keys()[..month.ledgers.size - _rest.size()]
+    invariant every done, each in by_name {
+      gift_mb = if with_gifts { from_gifts[done] } else { 0 }
+      each.describes(month.ledgers[done].book(), account.plans_of(done, change), gift_mb)
+        and each.carries_only_its_own(gift_mb)
+    }
+
     gift_mb = if with_gifts { from_gifts[name] } else { 0 }
     by_name[name] = statement(ledger, account.schedule(name, change), gift_mb)
   }
 
+  prove if with_gifts {
+    total_rollover(by_name) <= by_name.values().sum(each => each.plan_mb)
+      and total_rollover(by_name)
+        == month.ledgers.values().sum(ledger => ledger.book().plans_left_mb())
+          + from_gifts.values().sum()
+  } by {
+    totals.adds_up(by_name.values(), month.ledgers.values(), from_gifts.values())
+  }
+
+  spec ledgers = month.ledgers.values()
+  spec books = ledgers.map(ledger => ledger.book())
+  prove books.sum(book => book.held_mb(account.days))
+    == ledgers.sum(ledger => ledger.book().held_mb(account.days))
+  prove books.sum(book => book.given_mb(from_plan: false)) == month.given_mb(from_plan: false)
+  prove books.sum(book => book.plans_left_mb())
+    == ledgers.sum(ledger => ledger.book().plans_left_mb())
   by_name
 }
 
@@ -368,6 +424,7 @@ internal spec fn Comparison.describes(
   account: Account,
   change: Change,
   spent: [Spent],
+  with_gifts: Bool,
 ) -> Bool {
   if not can_replay(account, change, spent) { return false }
   before = Run { account, change: none, spent }
@@ -375,9 +432,13 @@ internal spec fn Comparison.describes(
   @members.keys() == account.members.keys()
     and @cost_before.units == before.family_cents()
     and @cost_after.units == after.family_cents()
+    and (not with_gifts
+      or before.rolls_over(@members.values().sum(impact => impact.before.rollover_mb)))
+    and (not with_gifts
+      or after.rolls_over(@members.values().sum(impact => impact.after.rollover_mb)))
     and every name, impact in @members {
-      before.has_statement(name, impact.before)
-        and after.has_statement(name, impact.after)
+      before.has_statement(name, impact.before, with_gifts)
+        and after.has_statement(name, impact.after, with_gifts)
         and impact.shows_new_charge()
     }
 }
@@ -409,4 +470,8 @@ pub spec fn lacking_backing(gifts: [Gift], backings: [Backing]) -> [UnbackedGift
 
 spec fn total_cents(by_name: Map<Text, Statement>) -> Int {
   by_name.values().sum(each => each.fee.units + each.excess_charge.units)
+}
+
+pub spec fn total_rollover(by_name: Map<Text, Statement>) -> Int {
+  by_name.values().sum(each => each.rollover_mb)
 }

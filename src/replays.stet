@@ -311,6 +311,11 @@ internal spec fn Replay.follows(self, run: Run, day: Int, next: Int) -> Bool {
     }
 }
 
+// What the family's gifts drew from their plans, or else from their rollover and loans.
+internal spec fn Replay.given_mb(self, from_plan: Bool) -> Int {
+  @ledgers.values().sum(ledger => ledger.book().given_mb(from_plan))
+}
+
 internal spec fn Replay.grants_only_records(self, account: Account, change: Change?) -> Bool {
   every name, ledger in @ledgers { grants_only_records(ledger, account, name, change) }
 }

@@ -250,9 +250,23 @@ pub spec fn Run.spends_gift(self, number: Int, spent: Spent) -> Bool {
     }
 }
 
-pub spec fn Run.has_statement(self, name: Str, statement: Statement) -> Bool {
+pub spec fn Run.has_statement(self, name: Str, statement: Statement, with_gifts: Bool) -> Bool {
   @account.members.has(name)
-    and statement.describes(@final_book(name), @account.plans_of(name, @change))
+    and statement.fits(@final_book(name), @account.plans_of(name, @change), with_gifts)
+}
+
+// `mb` is the whole family's rollover, with gifts.
+pub spec fn Run.rolls_over(self, mb: Int) -> Bool {
+  allows_rollover(@account.members.keys().map(name => @final_book(name)), @account.days, mb)
+}
+
+// Besides what's left of the plans, no more rolls over than was given from them. Of the gifts that
+// last all month, no more lapses than was given from rollover and loans.
+pub spec fn allows_rollover(books: [Book], days: Day, mb: Int) -> Bool {
+  gift_mb = mb - books.sum(book => book.plans_left_mb())
+  gift_mb <= books.sum(book => book.given_mb(from_plan: true))
+    and books.sum(book => book.held_mb(days)) - gift_mb
+      <= books.sum(book => book.given_mb(from_plan: false))
 }
 
 pub spec fn Run.member_cents(self, name: Str) -> Int {

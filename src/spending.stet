@@ -1,5 +1,6 @@
 // Follows each gift through any further gifts, to find how much of it somebody has used.
 import ./accounts { Account }
+import ./books { Book, is_own }
 import ./ledger { Ledger, Source }
 import ./proofs/chains
 import ./proofs/grants
@@ -24,9 +25,13 @@ pub data Part {
 
 // `month` is a replay of the account. What's withdrawn from a gift is neither spent nor unspent.
 pub fn follow_gifts(account: Account, month: Replay) -> List<Spent> {
-  proved require is_as_recorded(month, account)
+  proved require account.is_valid()
   spec run = Run.as_recorded(account)
-  claim run.spends(result)
+  claim if is_as_recorded(month, account) { run.spends(result) }
+  claim result.size == account.gifts.size
+  claim every from_plan: Bool {
+    result.sum(each => own_unspent(each.parts, from_plan)) <= month.given_mb(from_plan)
+  }
 
   var unspent = still_held(account, month)
   drawn = parts_of_gifts(account, month)
@@ -35,15 +40,17 @@ pub fn follow_gifts(account: Account, month: Replay) -> List<Spent> {
   // Data only goes into later gifts, so going backward, a gift's unspent total is complete by the
   // time that it's reached.
   for day in reverse 1..account.today + 1 {
-    invariant is_followed(run, day, 0, spent, unspent)
+    invariant if is_as_recorded(month, account) { is_followed(run, day, 0, spent, unspent) }
+    invariant is_within(spent, drawn)
 
     for number, gift in reverse account.gifts {
-      invariant is_followed(run, day, number, spent, unspent)
+      invariant if is_as_recorded(month, account) { is_followed(run, day, number, spent, unspent) }
+      invariant is_within(spent, drawn)
 
       if gift.day != day { continue }
       kept_mb = gift.mb - month.backings[number].withdrawn_mb
       spent[number] = spend_in_order(drawn[number], kept_mb - unspent[number], unspent)
-      prove run.spends_gift(number, spent[number])
+      prove if is_as_recorded(month, account) { run.spends_gift(number, spent[number]) }
       add_unspent(edit unspent, spent[number].parts)
     }
   }
@@ -53,23 +60,30 @@ pub fn follow_gifts(account: Account, month: Replay) -> List<Spent> {
 
 // Returns how much of each gift its recipient has neither used nor passed on.
 fn still_held(account: Account, month: Replay) -> List<Mb> {
-  proved require is_as_recorded(month, account)
+  proved require account.is_valid()
   spec run = Run.as_recorded(account)
   claim result.size == account.gifts.size
-  claim every number, gift in account.gifts {
-    result[number] == run.final_book(gift.to).left_mb(:gift(number))
+  claim if is_as_recorded(month, account) {
+    every number, gift in account.gifts {
+      result[number] == run.final_book(gift.to).left_mb(:gift(number))
+    }
   }
 
   var held = List<Mb>.filled(account.gifts.size, 0)
   for name, ledger in month.ledgers {
-    invariant every number, gift in account.gifts {
-      held[number]
-        == if _rest.has(gift.to) { 0 } else { run.final_book(gift.to).left_mb(:gift(number)) }
+    invariant if is_as_recorded(month, account) {
+      every number, gift in account.gifts {
+        held[number]
+          == if _rest.has(gift.to) { 0 } else { run.final_book(gift.to).left_mb(:gift(number)) }
+      }
     }
 
-    proof grants.has_only_recorded_allowances(run, name, account.today + 1, 0)
-    prove every number, gift in account.gifts {
-      gift.to == name or ledger.book().left_mb(:gift(number)) == 0
+    prove if is_as_recorded(month, account) {
+      every number, gift in account.gifts {
+        gift.to == name or ledger.book().left_mb(:gift(number)) == 0
+      }
+    } by {
+      grants.has_only_recorded_allowances(run, name, account.today + 1, 0)
     }
 
     add_held(edit held, ledger)
@@ -91,27 +105,43 @@ fn add_held(edit held: List<Mb>, ledger: Ledger) {
 
 // Returns what each gift was drawn from, in order.
 fn parts_of_gifts(account: Account, month: Replay) -> List<List<Part>> {
-  proved require is_as_recorded(month, account)
+  proved require account.is_valid()
   spec run = Run.as_recorded(account)
   claim result.size == account.gifts.size
-  claim every number, parts in result { parts == run.gift_parts(number) }
+  claim if is_as_recorded(month, account) {
+    every number, parts in result { parts == run.gift_parts(number) }
+  }
+
+  claim every from_plan: Bool {
+    result.sum(each => own_mb(each, from_plan)) == month.given_mb(from_plan)
+  }
 
   var parts = List<List<Part>>.filled(account.gifts.size, [])
   for name, ledger in month.ledgers {
     invariant parts.size == account.gifts.size
-    invariant every number, gift in account.gifts {
-      if _rest.has(gift.from) {
-        parts[number].size == 0
-      } else {
-        parts[number] == run.gift_parts(number)
+    invariant every from_plan: Bool {
+      parts.sum(each => own_mb(each, from_plan))
+        == month.ledgers.values()[..month.ledgers.size - _rest.size()]
+          .sum(each => each.book().given_mb(from_plan))
+    }
+
+    invariant if is_as_recorded(month, account) {
+      every number, gift in account.gifts {
+        if _rest.has(gift.from) {
+          parts[number].size == 0
+        } else {
+          parts[number] == run.gift_parts(number)
+        }
       }
     }
 
     prove every number, gift in account.gifts {
-      if gift.from == name {
-        ledger.book().parts_of(number) == run.gift_parts(number)
-      } else {
-        ledger.book().parts_of(number).size == 0
+      if is_as_recorded(month, account) {
+        if gift.from == name {
+          ledger.book().parts_of(number) == run.gift_parts(number)
+        } else {
+          ledger.book().parts_of(number).size == 0
+        }
       }
     } by {
       chains.records_parts(run, name, number, account.today + 1, 0)
@@ -126,8 +156,18 @@ fn parts_of_gifts(account: Account, month: Replay) -> List<List<Part>> {
 fn add_parts(edit parts: List<List<Part>>, ledger: Ledger) {
   claim parts.size == (old parts).size
   claim every number, each in parts { each == (old parts)[number] + ledger.book().parts_of(number) }
+  claim every from_plan: Bool {
+    parts.sum(each => own_mb(each, from_plan))
+      == (old parts).sum(each => own_mb(each, from_plan)) + ledger.book().given_mb(from_plan)
+  }
 
-  for entry in ledger.entries {
+  for done, entry in ledger.entries {
+    invariant every from_plan: Bool {
+      parts.sum(each => own_mb(each, from_plan))
+        == (old parts).sum(each => own_mb(each, from_plan))
+          + Book { ..ledger.book(), entries: ledger.entries[..done] }.given_mb(from_plan)
+    }
+
     if entry.need.purpose is :gift(number) and entry.allowance is some(at) {
       parts[number].push(Part { source: ledger.allowances[at].source, mb: entry.mb })
     }
@@ -138,6 +178,9 @@ fn add_parts(edit parts: List<List<Part>>, ledger: Ledger) {
 fn spend_in_order(drawn: [Part], mb: Mb, unspent: [Mb]) -> Spent {
   claim result.mb == mb and result.parts.size == drawn.size
   claim every at, part in result.parts { part.is_divided(drawn, at, mb, unspent) }
+  claim every from_plan: Bool {
+    own_unspent(result.parts, from_plan) <= own_mb(drawn, from_plan)
+  }
 
   var parts = List<Part>(), rest = mb
   for done, part in drawn {
@@ -189,6 +232,25 @@ pub spec fn unspent_from(parts: [Part], source: Source, spent_mb: Int) -> Int {
 // All that the parts themselves record as unspent from one source.
 pub spec fn recorded_unspent(parts: [Part], source: Source) -> Int {
   parts.sum(part => if part.source == source { part.unspent_mb } else { 0 })
+}
+
+// What the parts drew from their giver's plans, or else from their rollover and loans.
+spec fn own_mb(parts: [Part], from_plan: Bool) -> Int {
+  parts.sum(part => if is_own(part.source, from_plan) { part.mb } else { 0 })
+}
+
+// What's unspent of that.
+pub spec fn own_unspent(parts: [Part], from_plan: Bool) -> Int {
+  parts.sum(part => if is_own(part.source, from_plan) { part.unspent_mb } else { 0 })
+}
+
+// No gift has more of its giver's own data unspent than it drew.
+spec fn is_within(spent: [Spent], drawn: [List<Part>]) -> Bool {
+  spent.size == drawn.size and every number, each in spent {
+    every from_plan: Bool {
+      own_unspent(each.parts, from_plan) <= own_mb(drawn[number], from_plan)
+    }
+  }
 }
 
 // This is the part that was drawn at `at`, with its unspent share and its cushion filled in.

@@ -19,8 +19,8 @@ pub data Statement {
 
 // `gift_mb` is what rolls over of the member's gifts.
 pub fn statement(ledger: Ledger, schedule: Schedule, gift_mb: Int = 0) -> Statement {
-  claim if succeeds { result.describes(ledger.book(), schedule) }
-  claim if succeeds { result.carries_only_its_own() }
+  claim if succeeds { result.describes(ledger.book(), schedule, gift_mb) }
+  claim if succeeds { result.carries_only_its_own(gift_mb) }
   claim if fails {
     fails :bill_too_large and bill_cents(ledger.book(), schedule) > Int.max_value()
   }
@@ -104,19 +104,27 @@ fn nearest_cent(cents: i128, divisor: Int) -> Price {
 
 // The rest of this file defines the terms that the claims use.
 
-internal spec fn Statement.describes(self, book: Book, schedule: Schedule) -> Bool {
+internal spec fn Statement.describes(self, book: Book, schedule: Schedule, gift_mb: Int) -> Bool {
   @plan_mb == book.granted_mb(:old_plan) + book.granted_mb(:new_plan)
     and @borrowed_mb == book.granted_mb(:loan)
     and @excess_mb == book.entries.sum(entry => if entry.allowance is none { entry.mb } else { 0 })
-    and @rollover_mb == book.left_mb(:old_plan) + book.left_mb(:new_plan)
+    and @rollover_mb == book.plans_left_mb() + gift_mb
     and @owed_mb == book.granted_mb(:loan) - book.left_mb(:loan)
     and @fee.units == fee_cents(schedule)
     and @excess_charge.units == excess_cents(book.entries, schedule)
 }
 
-// No more rolls over than this month's plans granted, and no more is owed than was borrowed in it.
-internal spec fn Statement.carries_only_its_own(self) -> Bool {
-  0 <= @rollover_mb <= @plan_mb and 0 <= @owed_mb <= @borrowed_mb
+// The same, where the rollover may count up to all that's left of the gifts that last all month.
+internal spec fn Statement.fits(self, book: Book, schedule: Schedule, with_gifts: Bool) -> Bool {
+  gift_mb = @rollover_mb - book.plans_left_mb()
+  @describes(book, schedule, gift_mb)
+    and 0 <= gift_mb <= if with_gifts { book.held_mb(schedule.days) } else { 0 }
+}
+
+// Apart from gifts, no more rolls over than this month's plans granted. No more is owed than was
+// borrowed in it.
+internal spec fn Statement.carries_only_its_own(self, gift_mb: Int) -> Bool {
+  0 <= @rollover_mb - gift_mb <= @plan_mb and 0 <= @owed_mb <= @borrowed_mb
 }
 
 pub spec fn bill_cents(book: Book, schedule: Schedule) -> Int {
