@@ -246,6 +246,8 @@ pub spec fn Run.spends_gift(self, number: Int, spent: Spent) -> Bool {
         and if part.source is :gift(earlier) {
           earlier < @account.gifts.size
             and part.cushion_mb == @unspent_mb(earlier, @account.gifts[number].day, number + 1)
+        } else {
+          part.cushion_mb == 0
         }
     }
 }

@@ -259,7 +259,11 @@ spec fn Part.is_divided(self, drawn: [Part], at: Int, spent_mb: Int, unspent: [M
     and @source == drawn[at].source
     and @mb == drawn[at].mb
     and @unspent_mb == unspent_part(drawn, at, spent_mb)
-    and if @source is :gift(earlier) { unspent.get(earlier) == @cushion_mb }
+    and if @source is :gift(earlier) {
+      unspent.get(earlier) == @cushion_mb
+    } else {
+      @cushion_mb == 0
+    }
 }
 
 spec fn is_as_recorded(month: Replay, account: Account) -> Bool {
