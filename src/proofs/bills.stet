@@ -76,7 +76,6 @@ proof fn has_same_unspent(a: Run, b: Run, number: Int, day: Int, next: Int) {
   } else {
     has_same_unspent(a, b, number, day, next + 1)
     has_same_unspent(a, b, next, day, next + 1)
-    has_same_parts(a, b, next)
   }
 }
 
@@ -92,8 +91,6 @@ proof fn spends_gift_alike(a: Run, b: Run, number: Int, one: Spent, other: Spent
   } by {
     has_same_unspent(a, b, earlier, day, number + 1)
   }
-
-  prove every at, part in one.parts { part == other.parts[at] }
 }
 
 proof fn spends_alike(a: Run, b: Run, one: [Spent], other: [Spent]) {
@@ -113,8 +110,6 @@ proof fn costs_alike(a: Run, b: Run) {
   prove every name, _ in a.account.members { a.final_book(name) == b.final_book(name) } by {
     has_same_book(a, b, name, a.account.today + 1, 0)
   }
-
-  prove every name in a.account.members.keys() { a.member_cents(name) == b.member_cents(name) }
 }
 
 proof fn forecasts_alike(a: Account, b: Account, day: Day) {
@@ -132,8 +127,6 @@ proof fn has_one_forecast(recorded: Member, one: Member, other: Member) {
   require one.is_forecast_of(recorded) and other.is_forecast_of(recorded)
   require one.usage.size == other.usage.size
   claim one == other
-
-  prove every at, mb in one.usage { mb == other.usage[at] }
 }
 
 proof fn spent_alike(a: Account, b: Account, day: Day) {

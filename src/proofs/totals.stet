@@ -28,11 +28,6 @@ proof fn has_one_allowance(book: Book, entry: Entry, count: Int) {
   if count > 0 { has_one_allowance(book, entry, count - 1) }
 }
 
-proof fn is_gone_by_entries(ledger: Ledger, at: Int) {
-  claim gone_at(ledger.book(), at)
-    == ledger.entries.sum(entry => drawn_at(ledger.book(), entry, at))
-}
-
 proof fn adds_up_what_is_gone(book: Book) {
   claim range_list(0, book.left.size).sum(at => gone_at(book, at))
     == book.granted_mb(:old_plan) + book.granted_mb(:new_plan) - book.plans_left_mb()
@@ -51,12 +46,6 @@ pub proof fn gives_only_what_it_has(ledger: Ledger) {
     has_one_allowance(book, entry, book.left.size)
   }
 
-  prove every at in places {
-    gone_at(book, at) == book.entries.sum(entry => drawn_at(book, entry, at))
-  } by {
-    is_gone_by_entries(ledger, at)
-  }
-
   sum_by_rows_or_columns(
     book.entries,
     places,
@@ -65,7 +54,6 @@ pub proof fn gives_only_what_it_has(ledger: Ledger) {
     at => gone_at(book, at),
   )
   adds_up_what_is_gone(book)
-  prove book.given_mb(from_plan: true) <= book.entries.sum(entry => from_plans(book, entry))
 }
 
 // The members' figures, each in the same order, add up to the family's.
