@@ -138,6 +138,15 @@ fn month_ahead(expected: Account) -> (Month, Replay) {
     prove every allowance in ledger.allowances { allowance.source != :loan }
   }
 
+  spec run = Run {
+    account: expected,
+    change: none,
+    spent: expected.gifts.map(_ => Spent { mb: 0 }),
+  }
+
+  // The rule for the family's rollover is about the run's books, and these ledgers have them.
+  prove replayed.ledgers.values().map(ledger => ledger.book())
+    == expected.members.keys().map(name => run.final_book(name))
   (Month(statements_of(replayed, expected, none, with_gifts: expected.gifts_roll_over)), replayed)
 }
 
