@@ -50,7 +50,7 @@ The input has an `account` and a `change`, as in [examples/family.json](examples
 
 | Part | Fields |
 |-|-|
-| account | `days` in the month, `today`, `members` by name, `gifts`? |
+| account | `days` in the month, `today`, `members` by name, `gifts`?, `gifts_roll_over`? |
 | member | `plan`, `usage` for each day through today, `rollover`?, `loans`?, `owed_mb`? for last month's loans, `expected_daily_mb`? for the days after today |
 | plan | `mb` and `fee` for a whole month, `excess_per_gb` |
 | rollover | `mb`, `expires`? (its last day, or else the month's) |
@@ -59,6 +59,19 @@ The input has an `account` and a `change`, as in [examples/family.json](examples
 | change | `member`, the new `plan`, and its first `day`, which may be in the past |
 | ahead | `months`, the lengths of the next 1 to 12 billing months, and `gifts`?, the regular gifts |
 | regular gift | `day`, `from`, `to`, `mb` |
+
+### Gifts that roll over
+
+What's left of a gift is lost when the month ends, unless the account has `"gifts_roll_over": true`. It's false if it's left out, and any value but true or false is refused.
+
+With the option, what's left of a gift rolls over for the member who holds it, even if it was passed on to them. It's counted in their expected rollover, which is `rollover_mb` under `month_end` and in the months ahead, and next month it's rollover like the rest. That goes for regular gifts too, so the totals and the advice can change. This month's bills and the figures for the days so far don't.
+
+A gift rolls over on the same terms as other data, so these don't:
+
+- A gift that expires before the month's last day, and anything that was withdrawn.
+- The part of a gift that came from somebody's rollover or from a loan, since only a plan's data rolls over, and only once. A gift is drawn from the giver's rollover before their plan.
+
+If Ann gives Ben 500 MB of her rollover and 2,000 MB of her plan, and he uses 300 MB of the gift, 2,000 MB of it rolls over. If he uses 1,300 MB, the other 1,200 MB does.
 
 ## The library
 
@@ -109,6 +122,9 @@ These are proved for every quote that's returned, for a family of any size. The 
 **The figures in the `Quote`:**
 
 - Each member's data, excess, fee and charge, with the change and without it, are those of their own ledger and plans. The new charge is the difference, and the family's cost is the sum.
+- A member's rollover is what's left of their plans. With `gifts_roll_over`, their expected rollover may also count gifts, but never more than they hold of those that last through the month.
+- Over the whole family, no more gift data rolls over than was given from plans, and of the gifts that last through the month, no more lapses than was given from rollover and loans. So if every gift came from plans, all that's left of those rolls over.
+- The option doesn't change the family's expected bill for this month: with no switch, as asked, or on any remaining day. That claim is in src/proofs/bills.stet.
 - The gifts that are listed as lacking backing are all of those that do, and no others.
 - The forecast keeps the records, and fills each later day with the member's own figure or their average, rounded up.
 - Every remaining day has the family's expected cost for a switch on that day, and the day that's named is the earliest of the cheapest.
@@ -119,7 +135,7 @@ These are proved for every quote that's returned, for a family of any size. The 
 
 - This month's statements and bill are those of the same forecast that a quote uses: with the switch on the choice's day, or with no switch for waiting and for not switching.
 - Each month ahead begins with exactly the rollover and the debt in the statements of the month before, and no loans. Everyone uses their daily figure, only the member who switched or waited has the new plan, and each regular gift is on its day or the month's last.
-- Its statements and its bill follow the rules for data above. A debt is repaid or billed exactly once, nobody is billed for a regular gift, and no more rolls over than that month's plan granted.
+- Its statements and its bill follow the rules for data above. A debt is repaid or billed exactly once, nobody is billed for a regular gift, and the family rolls over no more than that month's plans granted. Without `gifts_roll_over`, that goes for each member too.
 - Every choice is listed with the sum of its bills. No choice has a lower total than the one advised, and a tie goes to the earliest switch, and then to waiting.
 - A question that makes no sense is always refused. Any other can be refused only with the reason that a bill or a total is too large.
 
@@ -130,6 +146,7 @@ These are proved for every quote that's returned, for a family of any size. The 
 - **They're about one quote.** That a family who use just what was expected are told the same on a later day is only tested, on two thousand random families, and on a thousand for the months ahead.
 - **Two rules about passing gifts on are only tested,** each on a thousand or more random families. One is that where some gift data is used, no more is billed for gifts than that, so no megabyte is billed twice. The other is that the member who switches, if a gift came back to them, draws on it just as before for their usage, and doesn't make up a cut from their own data.
 - **Three things about the months ahead are only tested.** Who runs out and when, and which gifts fall short, are compared with the model below on over a thousand random families. That an outlook is refused as too large only if a bill or a total really is, is tested by examples.
+- **With `gifts_roll_over`, a member's exact rollover is only tested** if some gift came from rollover or a loan. The proofs give the limits above, and which member holds the plans' part is compared with the model below on 1,500 random families. That the option changes nothing else in a quote, such as each member's share of the bill, is tested on a thousand.
 - **They rely on definitions** of what a ledger should hold, in src/books.stet and src/runs.stet, and at the ends of the other modules. Those could misstate a rule. So tests also compare quotes with a separate model that handles one megabyte at a time, on over two thousand random families of one to eight, in months of 1 to 31 days.
 
 A family of 100 with 10,000 gifts takes under half a second. The time grows with the square of one member's gifts: 20,000 between two members take about 3 seconds. Looking 12 months ahead with as many regular gifts takes under a second for that family of 100, and about 15 seconds for those two members.
