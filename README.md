@@ -146,7 +146,7 @@ These are proved for every quote that's returned, for a family of any size. The 
 - **They're about one quote.** That a family who use just what was expected are told the same on a later day is only tested, on two thousand random families, and on a thousand for the months ahead.
 - **Two rules about passing gifts on are only tested,** each on a thousand or more random families. One is that where some gift data is used, no more is billed for gifts than that, so no megabyte is billed twice. The other is that the member who switches, if a gift came back to them, draws on it just as before for their usage, and doesn't make up a cut from their own data.
 - **Three things about the months ahead are only tested.** Who runs out and when, and which gifts fall short, are compared with the model below on over a thousand random families. That an outlook is refused as too large only if a bill or a total really is, is tested by examples.
-- **With `gifts_roll_over`, a member's exact rollover is only tested** if some gift came from rollover or a loan. The proofs give the limits above, and which member holds the plans' part is compared with the model below on 1,500 random families. That the option changes nothing else in a quote, such as each member's share of the bill, is tested on a thousand.
+- **With `gifts_roll_over`, the gifts in a member's rollover are only proved to be within the limits above.** Those fix the figure unless some gift came from rollover or a loan. Then the exact figure is only tested, by comparing it with the model below on 1,500 random families. That the option changes nothing else in a quote, such as each member's share of the bill, is tested on a thousand.
 - **They rely on definitions** of what a ledger should hold, in src/books.stet and src/runs.stet, and at the ends of the other modules. Those could misstate a rule. So tests also compare quotes with a separate model that handles one megabyte at a time, on over two thousand random families of one to eight, in months of 1 to 31 days.
 
-A family of 100 with 10,000 gifts takes under half a second. The time grows with the square of one member's gifts: 20,000 between two members take about 3 seconds. Looking 12 months ahead with as many regular gifts takes under a second for that family of 100, and about 15 seconds for those two members.
+A family of 100 with 10,000 gifts takes under half a second. The time grows with the square of one member's gifts: 20,000 between two members take about 3 seconds. Looking 12 months ahead with as many regular gifts takes about a second for that family of 100, and 15 to 45 seconds for those two members, whether or not gifts roll over.
