@@ -113,9 +113,9 @@ These are proved for every quote that's returned, for a family of any size. The 
 - A member's allowances are their recorded rollover, their share of each plan, their loans as far as next month's plan can repay them, and the gifts made to them. Each has the size and dates that NOTES.md gives it, and there are no others.
 - Nothing is drawn from an allowance before it's granted or after it expires, and a gift is backed only by data that lasts as long as the gift does. Allowances are drawn in the order that NOTES.md gives.
 - A member pays only for their own usage, their own gifts and what they owe from last month. They're billed only when they have no data that could cover it at that point. A gift that arrives later on the same day doesn't count.
-- A gift counts as spent except for what its recipient has left, and what they passed on that's unspent in turn. That's judged with no switch, through today or through the day of a later switch, and it's never less than the recipient has really used. The recipient keeps at least that. The part of it that lacks backing is billed to the giver, and no more.
-- What's withdrawn from a gift is cut from the gifts that it went into, in the order that NOTES.md gives.
-- If nobody uses any gift's data by then, no gift is billed.
+- A recipient keeps the part of a gift that's spent, which is never less than they have really used. The giver is billed for as much of that part as lacks backing, and no more.
+- All of a gift counts as spent except what's still unused, whether its recipient holds it or passed it on. That's judged as if nobody switched, through today or through the day of a later switch. If nobody uses any gift's data by then, no gift is billed.
+- If withdrawn data had been passed on, it's cut from those later gifts too, in the order that NOTES.md gives.
 
 **The other members:** for the recorded days, their statements are the same with the change as without it. Their usage comes from the same allowances, and they have as much of their own data left. Their gifts are never billed, and lose only what's cut because an earlier gift was withdrawn. The days to come can cost them more, since the unspent part of a gift to them may be withdrawn.
 
@@ -123,8 +123,8 @@ These are proved for every quote that's returned, for a family of any size. The 
 
 - Each member's data, excess, fee and charge, with the change and without it, are those of their own ledger and plans. The new charge is the difference, and the family's cost is the sum.
 - A member's rollover is what's left of their plans. With `gifts_roll_over`, their expected rollover may also count gifts, but never more than they hold of those that last through the month.
-- Over the whole family, no more gift data rolls over than was given from plans, and of the gifts that last through the month, no more lapses than was given from rollover and loans. So if every gift came from plans, all that's left of those rolls over.
-- The option doesn't change the family's expected bill for this month: with no switch, as asked, or on any remaining day. That claim is in src/proofs/bills.stet.
+- With that option, the family as a whole rolls over no more gift data than was given from plans. If every gift came from plans, all that's left of the gifts that last through the month rolls over. Otherwise, no more of it lapses than was given from rollover and loans. These limits rest on tracing each gift's data to where it began. That none of it is missed is checked on every call, which panics if any is.
+- `gifts_roll_over` doesn't change the family's expected bill for this month: with no switch, as asked, or on any remaining day. That claim is in src/proofs/bills.stet.
 - The gifts that are listed as lacking backing are all of those that do, and no others.
 - The forecast keeps the records, and fills each later day with the member's own figure or their average, rounded up.
 - Every remaining day has the family's expected cost for a switch on that day, and the day that's named is the earliest of the cheapest.
@@ -135,18 +135,20 @@ These are proved for every quote that's returned, for a family of any size. The 
 
 - This month's statements and bill are those of the same forecast that a quote uses: with the switch on the choice's day, or with no switch for waiting and for not switching.
 - Each month ahead begins with exactly the rollover and the debt in the statements of the month before, and no loans. Everyone uses their daily figure, only the member who switched or waited has the new plan, and each regular gift is on its day or the month's last.
-- Its statements and its bill follow the rules for data above. A debt is repaid or billed exactly once, nobody is billed for a regular gift, and the family rolls over no more than that month's plans granted. Without `gifts_roll_over`, that goes for each member too.
+- Each month ahead follows the rules for data above, except that a giver who has too little gives what they have, and nobody is billed for the rest. A debt is repaid or billed exactly once.
+- The family rolls over no more than that month's plans granted. Without `gifts_roll_over`, that goes for each member too.
 - Every choice is listed with the sum of its bills. No choice has a lower total than the one advised, and a tie goes to the earliest switch, and then to waiting.
 - A question that makes no sense is always refused. Any other can be refused only with the reason that a bill or a total is too large.
 
 ### Where the proofs stop
 
-- **They start at the `Account` and end at the `Quote` or the `Outlook`.** Reading JSON, the options, the printed report, the `--ledger` listing, the JSON output, the exit codes and the wording of a refusal are only tested, by examples.
+- **They start at the `Account` and end at the `Quote` or the `Outlook`.** Reading JSON, the options, the printed report, the `--ledger` listing, the JSON output, the exit codes and the reason that's given for refusing bad input are only tested, by examples.
 - **They cover the calls that return.** `quote` and `look_ahead` are proved to end, but it isn't proved that they never panic. The indexes, sums and lookups that the compiler can't prove safe are checked at run time. Tests try damaged input, and a family with the largest amounts of data.
 - **They're about one quote.** That a family who use just what was expected are told the same on a later day is only tested, on two thousand random families, and on a thousand for the months ahead.
-- **Two rules about passing gifts on are only tested,** each on a thousand or more random families. One is that where some gift data is used, no more is billed for gifts than that, so no megabyte is billed twice. The other is that the member who switches, if a gift came back to them, draws on it just as before for their usage, and doesn't make up a cut from their own data.
-- **Three things about the months ahead are only tested.** Who runs out and when, and which gifts fall short, are compared with the model below on over a thousand random families. That an outlook is refused as too large only if a bill or a total really is, is tested by examples.
-- **With `gifts_roll_over`, the gifts in a member's rollover are only proved to be within the limits above.** Those fix the figure unless some gift came from rollover or a loan. Then the exact figure is only tested, by comparing it with the model below on 1,500 random families. That the option changes nothing else in a quote, such as each member's share of the bill, is tested on a thousand.
-- **They rely on definitions** of what a ledger should hold, in src/books.stet and src/runs.stet, and at the ends of the other modules. Those could misstate a rule. So tests also compare quotes with a separate model that handles one megabyte at a time, on over two thousand random families of one to eight, in months of 1 to 31 days.
+- **Two rules about passing gifts on are only tested,** each on a thousand or more random families. One is that no more is billed for gifts than was used of them, so no megabyte is billed twice. The other is about a gift that came back to the member who switches: their usage draws on it just as before, and they don't make up what's cut from it with their own data.
+- **Three things about the months ahead are only tested.** Who runs out and when, and which gifts fall short, are compared with the model below on over a thousand random families. Examples test that an outlook isn't refused as too large when its bills and totals would fit.
+- **With `gifts_roll_over`, it's only tested that rollover or a loan that was given away never rolls over.** Once any gift comes from either, the limits above leave room for a wrong figure: a megabyte could roll over twice, or a plan's data could lapse. The bills ahead and the advice depend on that figure. It's compared with the model below on 1,500 random families.
+- **It's only tested that `gifts_roll_over` changes nothing else in a quote,** such as each member's share of the bill, on a thousand random families.
+- **They rely on definitions** of what a ledger should hold, in src/books.stet and src/runs.stet, and at the ends of the other modules. Those could misstate a rule. So tests also compare quotes with a separate model that handles one megabyte at a time, on over two thousand random families. Most have two to four members and a month of up to 7 days, and the rest have up to eight members and 31 days.
 
-A family of 100 with 10,000 gifts takes under half a second. The time grows with the square of one member's gifts: 20,000 between two members take about 3 seconds. Looking 12 months ahead with as many regular gifts takes about a second for that family of 100, and 15 to 45 seconds for those two members, whether or not gifts roll over.
+A family of 100 with 10,000 gifts takes under half a second. The time grows with the square of one member's gifts: 20,000 between two members take about 3 seconds. Looking 12 months ahead with as many regular gifts takes about a second for that family of 100, and from 15 seconds to about a minute for those two members, whether or not gifts roll over.
