@@ -9,6 +9,16 @@ pub fn within(loans: [Loan], next_month_mb: Mb) -> List<Loan> {
   claim result.sum(loan => loan.mb) == min(loans.sum(loan => loan.mb), next_month_mb)
 
   in_order = loans.sorted_by(loan => loan.day)
+
+  // This is the claim's order. Keep the step: without it, the proof is found in this project but
+  // not in a caller's, which then can't be released.
+  proof stable_sorts_agree(
+    in_order,
+    loans.sorted_by(loan => loan.day),
+    loans,
+    (a, b) => a.day < b.day,
+  )
+
   var honored = List<Loan>(), room = next_month_mb
   for at, loan in in_order {
     invariant honored == cut_to(in_order[..at], next_month_mb)
