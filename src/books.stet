@@ -117,6 +117,25 @@ pub spec fn Book.left_mb(self, source: Source) -> Int {
   range_list(0, @left.size).sum(at => if @allowances[at].source == source { @left[at] } else { 0 })
 }
 
+// What's left, and with `through`, what usage took after that day too.
+pub spec fn Book.unused_mb(self, source: Source, through: Day?) -> Int {
+  claim result >= 0
+
+  @left_mb(source) + if through is some(day) { @used_after(source, day) } else { 0 }
+}
+
+pub spec fn Book.used_after(self, source: Source, day: Day) -> Int {
+  @entries.sum(
+    entry => if entry.need.purpose is :usage
+        and entry.need.day > day
+        and @source_of(entry) == source {
+      entry.mb
+    } else {
+      0
+    }
+  )
+}
+
 pub spec fn Book.plans_left_mb(self) -> Int { @left_mb(:old_plan) + @left_mb(:new_plan) }
 
 // What's left of the gifts that last through `last_day`.

@@ -34,7 +34,7 @@ pub fn spent_by_switch(account: Account, day: Day) -> List<Spent> {
   claim if recorded.backs_every_gift() { succeeds } else { fails :gift_never_backed(_, _) }
   claim if succeeds { can_replay(account, none, result) }
   claim if succeeds {
-    Run.as_recorded(account.as_of(max(account.today, day))).spends(result)
+    Run.as_recorded(account.as_of(max(account.today, day))).spends(result, none)
   }
 
   // Whatever is expected, what has really been used stays.
@@ -58,7 +58,9 @@ fn spent_of_gifts(account: Account) -> List<Spent> {
   proved require account.is_valid()
   spec run = Run.as_recorded(account)
   claim if run.backs_every_gift() { succeeds } else { fails :gift_never_backed(_, _) }
-  claim if succeeds { run.spends(result) and can_replay(account, none, result) }
+  claim if succeeds {
+    run.spends(result, none) and can_replay(account, none, result)
+  }
 
   month = replay(account, none, whole_gifts(account))
   for number, backing in month.backings {

@@ -130,3 +130,14 @@ test "last month's loan is repaid first, and billed if the allowance has become 
     "day 1: 10 of excess for usage",
   ]
 }
+
+test "what was spent by an earlier day is followed through further gifts too" {
+  gifts = [
+    Gift { day: 2, from: "Ann", to: "Ben", mb: 1_000 },
+    Gift { day: 4, from: "Ben", to: "Cy", mb: 1_200 },  // It has 900 MB of Ann's gift.
+  ]
+  account = Account { ..family(using([]), using([(3, 100)]), using([(5, 300), (7, 800)])), gifts }
+  month = replay(account, none, whole_gifts(account))
+  (day, first_mb, second_mb) = each((2, 0, 0), (3, 100, 0), (6, 400, 300), (7, 1_000, 1_100))
+  expect follow_gifts(account, month, through: day).map(each => each.mb) == [first_mb, second_mb]
+}

@@ -204,40 +204,42 @@ pub spec fn Run.gift_parts(self, number: Int) -> [Part] {
 }
 
 // What's left of a gift in the end, and the unspent parts of it in the gifts from this point on.
-pub spec fn Run.unspent_mb(self, number: Int, day: Int, next: Int) -> Int {
+// With `through`, here and below, the usage after that day spends nothing.
+pub spec fn Run.unspent_mb(self, number: Int, day: Int, next: Int, through: Day?) -> Int {
   require 0 <= number < @account.gifts.size and @has_point(day, next)
   decreases (@account.today + 1 - day, @account.gifts.size - next, 1)
   claim result >= 0
 
   if day > @account.today {
-    return @final_book(@account.gifts[number].to).left_mb(:gift(number))
+    return @final_book(@account.gifts[number].to).unused_mb(:gift(number), through)
   }
 
-  if next == @account.gifts.size { return @unspent_mb(number, day + 1, 0) }
-  later = @unspent_mb(number, day, next + 1)
+  if next == @account.gifts.size { return @unspent_mb(number, day + 1, 0, through) }
+  later = @unspent_mb(number, day, next + 1, through)
   if @account.gifts[next].day != day { return later }
-  later + unspent_from(@gift_parts(next), :gift(number), @spent_mb(next))
+  later + unspent_from(@gift_parts(next), :gift(number), @spent_mb(next, through))
 }
 
 // A gift is spent unless its recipient still has it, or has passed it on and it's unspent there.
-pub spec fn Run.spent_mb(self, number: Int) -> Int {
+pub spec fn Run.spent_mb(self, number: Int, through: Day?) -> Int {
   require 0 <= number < @account.gifts.size
   decreases (@account.today + 1 - @account.gifts[number].day, @account.gifts.size - number, 0)
 
   gift = @account.gifts[number]
-  gift.mb - @unspent_mb(number, gift.day, number + 1)
+  gift.mb - @unspent_mb(number, gift.day, number + 1, through)
 }
 
 // For each gift, `spent` has just what this run spends of it and of each of its parts.
-pub spec fn Run.spends(self, spent: [Spent]) -> Bool {
-  spent.size == @account.gifts.size and every number, each in spent { @spends_gift(number, each) }
+pub spec fn Run.spends(self, spent: [Spent], through: Day?) -> Bool {
+  spent.size == @account.gifts.size
+    and every number, each in spent { @spends_gift(number, each, through) }
 }
 
-pub spec fn Run.spends_gift(self, number: Int, spent: Spent) -> Bool {
+pub spec fn Run.spends_gift(self, number: Int, spent: Spent, through: Day?) -> Bool {
   require 0 <= number < @account.gifts.size
 
   drawn = @gift_parts(number)
-  spent.mb == @spent_mb(number)
+  spent.mb == @spent_mb(number, through)
     and spent.parts.size == drawn.size
     and every at, part in spent.parts {
       part.source == drawn[at].source
@@ -245,7 +247,8 @@ pub spec fn Run.spends_gift(self, number: Int, spent: Spent) -> Bool {
         and part.unspent_mb == unspent_part(drawn, at, spent.mb)
         and if part.source is :gift(earlier) {
           earlier < @account.gifts.size
-            and part.cushion_mb == @unspent_mb(earlier, @account.gifts[number].day, number + 1)
+            and part.cushion_mb
+              == @unspent_mb(earlier, @account.gifts[number].day, number + 1, through)
         } else {
           part.cushion_mb == 0
         }

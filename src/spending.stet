@@ -6,7 +6,7 @@ import ./proofs/chains
 import ./proofs/grants
 import ./replays { Replay }
 import ./runs { Run }
-import ./units { Mb }
+import ./units { Day, Mb }
 
 // How much of a gift is spent, and what the gift was drawn from, in order.
 pub data Spent { mb: Mb, parts: List<Part> = [] }
@@ -24,33 +24,40 @@ pub data Part {
 }
 
 // `month` is a replay of the account. What's withdrawn from a gift is neither spent nor unspent.
-pub fn follow_gifts(account: Account, month: Replay) -> List<Spent> {
+// With `through`, the usage after that day spends nothing.
+pub fn follow_gifts(account: Account, month: Replay, through: Day? = none) -> List<Spent> {
   proved require account.is_valid()
   spec run = Run.as_recorded(account)
-  claim if is_as_recorded(month, account) { run.spends(result) }
+  claim if is_as_recorded(month, account) { run.spends(result, through) }
   claim result.size == account.gifts.size
   claim every from_plan: Bool {
     result.sum(each => own_unspent(each.parts, from_plan)) <= month.given_mb(from_plan)
   }
 
-  var unspent = still_held(account, month)
+  var unspent = still_held(account, month, through)
   drawn = parts_of_gifts(account, month)
   var spent = List.filled(account.gifts.size, Spent { mb: 0 })
 
   // Data only goes into later gifts, so going backward, a gift's unspent total is complete by the
   // time that it's reached.
   for day in reverse 1..account.today + 1 {
-    invariant if is_as_recorded(month, account) { is_followed(run, day, 0, spent, unspent) }
+    invariant if is_as_recorded(month, account) {
+      is_followed(run, through, day, 0, spent, unspent)
+    }
+
     invariant is_within(spent, drawn)
 
     for number, gift in reverse account.gifts {
-      invariant if is_as_recorded(month, account) { is_followed(run, day, number, spent, unspent) }
+      invariant if is_as_recorded(month, account) {
+        is_followed(run, through, day, number, spent, unspent)
+      }
+
       invariant is_within(spent, drawn)
 
       if gift.day != day { continue }
       kept_mb = gift.mb - month.backings[number].withdrawn_mb
       spent[number] = spend_in_order(drawn[number], kept_mb - unspent[number], unspent)
-      prove if is_as_recorded(month, account) { run.spends_gift(number, spent[number]) }
+      prove if is_as_recorded(month, account) { run.spends_gift(number, spent[number], through) }
       add_unspent(edit unspent, spent[number].parts)
     }
   }
@@ -58,14 +65,14 @@ pub fn follow_gifts(account: Account, month: Replay) -> List<Spent> {
   spent
 }
 
-// Returns how much of each gift its recipient has neither used nor passed on.
-fn still_held(account: Account, month: Replay) -> List<Mb> {
+// Returns how much of each gift its recipient has neither passed on nor used, or used by `through`.
+fn still_held(account: Account, month: Replay, through: Day?) -> List<Mb> {
   proved require account.is_valid()
   spec run = Run.as_recorded(account)
   claim result.size == account.gifts.size
   claim if is_as_recorded(month, account) {
     every number, gift in account.gifts {
-      result[number] == run.final_book(gift.to).left_mb(:gift(number))
+      result[number] == run.final_book(gift.to).unused_mb(:gift(number), through)
     }
   }
 
@@ -74,19 +81,24 @@ fn still_held(account: Account, month: Replay) -> List<Mb> {
     invariant if is_as_recorded(month, account) {
       every number, gift in account.gifts {
         held[number]
-          == if _rest.has(gift.to) { 0 } else { run.final_book(gift.to).left_mb(:gift(number)) }
+          == if _rest.has(gift.to) {
+            0
+          } else {
+            run.final_book(gift.to).unused_mb(:gift(number), through)
+          }
       }
     }
 
     prove if is_as_recorded(month, account) {
       every number, gift in account.gifts {
-        gift.to == name or ledger.book().left_mb(:gift(number)) == 0
+        gift.to == name or ledger.book().unused_mb(:gift(number), through) == 0
       }
     } by {
       grants.has_only_recorded_allowances(run, name, account.today + 1, 0)
     }
 
     add_held(edit held, ledger)
+    if through is some(day) { add_used_after(edit held, ledger, day) }
   }
 
   held
@@ -100,6 +112,27 @@ fn add_held(edit held: List<Mb>, ledger: Ledger) {
 
   for at, allowance in ledger.allowances {
     if allowance.source is :gift(number) { held[number] += ledger.left[at] }
+  }
+}
+
+fn add_used_after(edit held: List<Mb>, ledger: Ledger, day: Day) {
+  claim held.size == (old held).size
+  claim every number, mb in held {
+    mb == (old held)[number] + ledger.book().used_after(:gift(number), day)
+  }
+
+  for done, entry in ledger.entries {
+    invariant held.size == (old held).size
+    invariant every number, mb in held {
+      mb
+        == (old held)[number]
+          + Book { ..ledger.book(), entries: ledger.entries[..done] }.used_after(:gift(number), day)
+    }
+
+    if entry.need.purpose is not :usage or entry.need.day <= day { continue }
+    if entry.allowance is some(at) and ledger.allowances[at].source is :gift(number) {
+      held[number] += entry.mb
+    }
   }
 }
 
@@ -271,12 +304,19 @@ spec fn is_as_recorded(month: Replay, account: Account) -> Bool {
 }
 
 // The gifts from this point on have been followed.
-spec fn is_followed(run: Run, day: Int, next: Int, spent: [Spent], unspent: [Mb]) -> Bool {
+spec fn is_followed(
+  run: Run,
+  through: Day?,
+  day: Int,
+  next: Int,
+  spent: [Spent],
+  unspent: [Mb],
+) -> Bool {
   run.has_point(day, next)
     and spent.size == run.account.gifts.size
     and unspent.size == spent.size
-    and (every number, mb in unspent { mb == run.unspent_mb(number, day, next) })
+    and (every number, mb in unspent { mb == run.unspent_mb(number, day, next, through) })
     and every number, each in spent {
-      run.is_made(number, day, next) or run.spends_gift(number, each)
+      run.is_made(number, day, next) or run.spends_gift(number, each, through)
     }
 }

@@ -64,41 +64,42 @@ proof fn has_same_parts(a: Run, b: Run, number: Int) {
   has_same_book(a, b, a.account.gifts[number].from, a.account.gifts[number].day, number)
 }
 
-proof fn has_same_unspent(a: Run, b: Run, number: Int, day: Int, next: Int) {
+proof fn has_same_unspent(a: Run, b: Run, number: Int, day: Int, next: Int, through: Day?) {
   require run_alike(a, b) and 0 <= number < a.account.gifts.size and a.has_point(day, next)
   decreases (a.account.today + 1 - day, a.account.gifts.size - next)
-  claim a.unspent_mb(number, day, next) == b.unspent_mb(number, day, next)
+  claim a.unspent_mb(number, day, next, through) == b.unspent_mb(number, day, next, through)
 
   if day > a.account.today {
     has_same_book(a, b, a.account.gifts[number].to, day, 0)
   } else if next == a.account.gifts.size {
-    has_same_unspent(a, b, number, day + 1, 0)
+    has_same_unspent(a, b, number, day + 1, 0, through)
   } else {
-    has_same_unspent(a, b, number, day, next + 1)
-    has_same_unspent(a, b, next, day, next + 1)
+    has_same_unspent(a, b, number, day, next + 1, through)
+    has_same_unspent(a, b, next, day, next + 1, through)
   }
 }
 
-proof fn spends_gift_alike(a: Run, b: Run, number: Int, one: Spent, other: Spent) {
+proof fn spends_gift_alike(a: Run, b: Run, number: Int, one: Spent, other: Spent, through: Day?) {
   require run_alike(a, b) and 0 <= number < a.account.gifts.size
-  require a.spends_gift(number, one) and b.spends_gift(number, other)
+  require a.spends_gift(number, one, through) and b.spends_gift(number, other, through)
   claim one == other
 
   day = a.account.gifts[number].day
   has_same_parts(a, b, number)
   prove every earlier in 0..a.account.gifts.size {
-    a.unspent_mb(earlier, day, number + 1) == b.unspent_mb(earlier, day, number + 1)
+    a.unspent_mb(earlier, day, number + 1, through)
+      == b.unspent_mb(earlier, day, number + 1, through)
   } by {
-    has_same_unspent(a, b, earlier, day, number + 1)
+    has_same_unspent(a, b, earlier, day, number + 1, through)
   }
 }
 
-proof fn spends_alike(a: Run, b: Run, one: [Spent], other: [Spent]) {
-  require run_alike(a, b) and a.spends(one) and b.spends(other)
+proof fn spends_alike(a: Run, b: Run, one: [Spent], other: [Spent], through: Day?) {
+  require run_alike(a, b) and a.spends(one, through) and b.spends(other, through)
   claim one == other
 
   prove every number, each in one { each == other[number] } by {
-    spends_gift_alike(a, b, number, each, other[number])
+    spends_gift_alike(a, b, number, each, other[number], through)
   }
 }
 
@@ -138,7 +139,7 @@ proof fn spent_alike(a: Account, b: Account, day: Day) {
   last = max(a.today, day)
   forecasts_alike(a, b, last)
   if spent_by_switch(a, day) returns one and spent_by_switch(b, day) returns other {
-    spends_alike(Run.as_recorded(a.as_of(last)), Run.as_recorded(b.as_of(last)), one, other)
+    spends_alike(Run.as_recorded(a.as_of(last)), Run.as_recorded(b.as_of(last)), one, other, none)
   }
 }
 

@@ -78,7 +78,9 @@ pub proof fn unspent_is_left(run: Run, number: Size, day: Int, next: Int) {
   decreases (run.account.today + 1 - day, run.account.gifts.size - next)
 
   spec name = run.account.gifts[number].to
-  claim 0 <= run.unspent_mb(number, day, next) <= run.book(name, day, next).left_mb(:gift(number))
+  claim 0
+    <= run.unspent_mb(number, day, next, none)
+    <= run.book(name, day, next).left_mb(:gift(number))
 
   account = run.account
   if day > account.today { return }
@@ -92,7 +94,7 @@ pub proof fn unspent_is_left(run: Run, number: Size, day: Int, next: Int) {
     gift = account.gifts[next]
     if gift.day == day {
       draws_on_earlier_gifts(run, next)
-      unspent_was_taken(run.gift_parts(next), :gift(number), run.spent_mb(next))
+      unspent_was_taken(run.gift_parts(next), :gift(number), run.spent_mb(next, none))
       if gift.from == name {
         draw_takes_parts(book, run.gift_need(next), gift.mb, :gift(number))
       }
@@ -120,14 +122,14 @@ pub proof fn cut_is_as_replayed(run: Run, number: Int, count: Int, backings: [Ba
 
 // The parts record just the unspent amounts that the run gives them.
 pub proof fn sums_unspent(run: Run, number: Int, spent: Spent) {
-  require 0 <= number < run.account.gifts.size and run.spends_gift(number, spent)
+  require 0 <= number < run.account.gifts.size and run.spends_gift(number, spent, none)
   claim every source: Source {
     recorded_unspent(spent.parts, source) == unspent_from(run.gift_parts(number), source, spent.mb)
   }
 }
 
 pub proof fn spent_fits(run: Run, number: Int, spent: Spent) {
-  require 0 <= number < run.account.gifts.size and run.spends_gift(number, spent)
+  require 0 <= number < run.account.gifts.size and run.spends_gift(number, spent, none)
   claim fits_gift(run.account, number, spent)
 
   gift = run.account.gifts[number]
@@ -244,7 +246,7 @@ proof fn used_and_left(run: Run, name: Str, number: Size, day: Int, next: Int) {
   spec book = run.book(name, day, next)
   spec total = book.used_mb(:gift(number)) + book.left_mb(:gift(number))
   claim if run.is_made(number, day, next) and run.account.gifts[number].to == name {
-    limit = run.spent_mb(number) + run.unspent_mb(number, day, next)
+    limit = run.spent_mb(number, none) + run.unspent_mb(number, day, next, none)
     total <= limit
       and if spends_nothing_from(run, run.account.gifts[number].day, number + 1) { total == limit }
   } else {
@@ -260,7 +262,7 @@ proof fn used_and_left(run: Run, name: Str, number: Size, day: Int, next: Int) {
     gift = account.gifts[next - 1]
     if gift.day == day {
       draws_on_earlier_gifts(run, next - 1)
-      unspent_was_taken(run.gift_parts(next - 1), :gift(number), run.spent_mb(next - 1))
+      unspent_was_taken(run.gift_parts(next - 1), :gift(number), run.spent_mb(next - 1, none))
       if gift.from == name {
         draw_records_parts(before, run.gift_need(next - 1), gift.mb, number)
         draw_takes_parts(before, run.gift_need(next - 1), gift.mb, :gift(number))
@@ -289,7 +291,7 @@ proof fn grant_adds_left(book: Book, granted: Allowance, source: Source) {
 // Whatever has been used of a gift before `day` counts as spent.
 pub proof fn used_is_spent(run: Run, name: Str, day: Int, spent: [Spent]) {
   require is_recorded(run) and run.account.members.has(name) and run.has_point(day, 0)
-  require run.spends(spent)
+  require run.spends(spent, none)
   claim run.book(name, day, 0).uses_at_most(spent)
 
   prove every number, each in spent {
@@ -318,6 +320,6 @@ pub proof fn unused_is_unspent(run: Run, day: Int, next: Int) {
 
 pub spec fn spends_nothing_from(run: Run, day: Int, next: Int) -> Bool {
   every number, _ in run.account.gifts {
-    run.is_made(number, day, next) or run.spent_mb(number) == 0
+    run.is_made(number, day, next) or run.spent_mb(number, none) == 0
   }
 }

@@ -19,7 +19,7 @@ pub spec fn is_bystander(run: Run, later: Account, name: Str) -> Bool {
     and run.change?.member != name
     and forecasts.continues(later, run.account)
     and Run.as_recorded(later).backs_every_gift()
-    and Run.as_recorded(later).spends(run.spent)
+    and Run.as_recorded(later).spends(run.spent, none)
 }
 
 // For each gift, how much is withdrawn, and how much of that can fall on what its recipient still
@@ -35,7 +35,7 @@ spec fn trim_at(run: Run, whole: Run, day: Int, next: Int) -> Trim {
   numbers = range_list(0, run.account.gifts.size)
   Trim {
     withdrawn: numbers.map(number => run.withdrawn_mb(number)),
-    cushion: numbers.map(number => whole.unspent_mb(number, day, next)),
+    cushion: numbers.map(number => whole.unspent_mb(number, day, next, none)),
   }
 }
 
@@ -226,7 +226,9 @@ proof fn whole_holds_cushions(run: Run, whole: Run, name: Str, day: Int, next: I
 
   grants.has_only_recorded_allowances(whole, name, day, next)
   prove every at, allowance in book.allowances {
-    if allowance.source is :gift(number) { whole.unspent_mb(number, day, next) <= book.left[at] }
+    if allowance.source is :gift(number) {
+      whole.unspent_mb(number, day, next, none) <= book.left[at]
+    }
   } by {
     if allowance.source is :gift(number) { chains.unspent_is_left(whole, number, day, next) }
   }
@@ -270,7 +272,7 @@ proof fn gives_the_rest(run: Run, later: Account, name: Str, day: Int, number: I
   mb = run.account.gifts[number].mb
   whole_holds_cushions(run, whole, name, day, number)
   whole_holds_cushions(run, whole, name, day, number + 1)
-  prove whole.spends_gift(number, run.spent[number])
+  prove whole.spends_gift(number, run.spent[number], none)
   chains.sums_unspent(whole, number, run.spent[number])
   cut_is_of_parts(run, trim, number, parts.size)
   prove whole.book(name, day, number + 1) == whole.book(name, day, number).draw(need, mb).book
@@ -300,14 +302,14 @@ proof fn watches_gift(run: Run, later: Account, name: Str, day: Int, number: Int
   chains.draws_on_earlier_gifts(whole, number)
   prove every allowance in whole.book(name, day, number).allowances {
     if allowance.source is :gift(held) {
-      whole.unspent_mb(held, day, number) == whole.unspent_mb(held, day, number + 1)
+      whole.unspent_mb(held, day, number, none) == whole.unspent_mb(held, day, number + 1, none)
     }
   }
 
   trim = trim_at(run, whole, day, number + 1)
   prove is_trimmed(run.book(name, day, number), whole.book(name, day, number), trim, [])
-  prove whole.spends_gift(number, run.spent[number])
-  prove run.withdrawn_mb(number) <= whole.unspent_mb(number, day, number + 1)
+  prove whole.spends_gift(number, run.spent[number], none)
+  prove run.withdrawn_mb(number) <= whole.unspent_mb(number, day, number + 1, none)
   prove whole.withdrawn_mb(number) == 0
 }
 
