@@ -10,7 +10,7 @@ import ./plans { Plan }
 import ./projections { Choice, DayAhead, Month, Projection, ShortGift }
 import ./quotes { Comparison, UnbackedGift, quote }
 import ./replays { Backing, Replay, replay }
-import ./spending { Spent }
+import ./spending { Spending, Spent }
 import ./statements { Statement }
 import ./units { Day, Mb, Money }
 
@@ -499,7 +499,7 @@ fn when_switching(account: Account, change: Change) -> Account {
 }
 
 fn without_switch(account: Account) -> Replay {
-  replay(account, none, account.gifts.map(gift => Spent { mb: gift.mb }))
+  replay(account, none, Spending { gifts: account.gifts.map(gift => Spent { mb: gift.mb }) })
 }
 
 // Each entry that draws on a gift: the gift's number, what it's drawn for, and how much.

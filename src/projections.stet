@@ -4,7 +4,7 @@ import ./months { Ahead, AheadRefusal, RegularGift }
 import ./quotes { cost, statements_for, statements_of, total_rollover }
 import ./replays { Backing, Replay, replay, spent_by_switch }
 import ./runs { Run, can_open, can_replay, own_allowances }
-import ./spending { Spent }
+import ./spending { Spending, Spent }
 import ./statements { Statement }
 import ./units { Day, Mb, Money, Price }
 
@@ -51,7 +51,7 @@ pub fn project(account: Account, change: Change, ahead: Ahead, choice: Choice) -
     result.months[0].describes(
       account.at_month_end(),
       choice.made_this_month(change),
-      spent_by_switch(account, choice.day(change)),
+      spent_by_switch(account, change.member, choice.day(change)),
     )
   }
 
@@ -102,17 +102,25 @@ fn this_month(account: Account, change: Change, choice: Choice) -> Month {
     result.describes(
       account.at_month_end(),
       choice.made_this_month(change),
-      spent_by_switch(account, choice.day(change)),
+      spent_by_switch(account, change.member, choice.day(change)),
     )
   }
 
   forecast = account.at_month_end()
   with_gifts = account.gifts_roll_over
   Month(match choice {
-    :switch_on(day) =>
-      statements_for(forecast, Change { ..change, day }, spent_by_switch(account, day), with_gifts)
-    :wait | :no_switch =>
-      statements_for(forecast, none, spent_by_switch(account, change.day), with_gifts)
+    :switch_on(day) => statements_for(
+      forecast,
+      Change { ..change, day },
+      spent_by_switch(account, change.member, day),
+      with_gifts,
+    )
+    :wait | :no_switch => statements_for(
+      forecast,
+      none,
+      spent_by_switch(account, change.member, change.day),
+      with_gifts,
+    )
   })
 }
 
@@ -132,7 +140,7 @@ fn month_ahead(expected: Account) -> (Month, Replay) {
   }
 
   // No gift counts as spent, so what its giver can't back is left out, and not billed.
-  replayed = replay(expected, none, expected.gifts.map(_ => Spent { mb: 0 }))
+  replayed = replay(expected, none, Spending { gifts: expected.gifts.map(_ => Spent { mb: 0 }) })
   prove every name, ledger in replayed.ledgers { ledger.book().granted_mb(:loan) == 0 } by {
     prove every allowance in own_allowances(expected, name, none) { allowance.source != :loan }
     prove every allowance in ledger.allowances { allowance.source != :loan }
@@ -141,7 +149,7 @@ fn month_ahead(expected: Account) -> (Month, Replay) {
   spec run = Run {
     account: expected,
     change: none,
-    spent: expected.gifts.map(_ => Spent { mb: 0 }),
+    spent: Spending { gifts: expected.gifts.map(_ => Spent { mb: 0 }) },
   }
 
   // The rule for the family's rollover is about the run's books, and these ledgers have them.
@@ -209,7 +217,7 @@ internal spec fn Choice.made_by_next_month(self, change: Change) -> Change? {
 }
 
 // Every member has the statement of their own ledger, and the bill is the sum of them.
-internal spec fn Month.describes(self, account: Account, change: Change?, spent: [Spent]) -> Bool {
+internal spec fn Month.describes(self, account: Account, change: Change?, spent: Spending) -> Bool {
   if not can_replay(account, change, spent) { return false }
   run = Run { account, change, spent }
   @members.keys() == account.members.keys()
@@ -222,7 +230,7 @@ internal spec fn Month.describes(self, account: Account, change: Change?, spent:
 
 // In a month ahead, nobody switches, and no gift counts as spent.
 internal spec fn Month.is_ahead(self, expected: Account) -> Bool {
-  @describes(expected, none, expected.gifts.map(_ => Spent { mb: 0 }))
+  @describes(expected, none, Spending { gifts: expected.gifts.map(_ => Spent { mb: 0 }) })
 }
 
 // The family rolls over no more than this month's plans granted, and unless gifts roll over, that

@@ -8,7 +8,7 @@ import ./proofs/totals
 import ./replays { Backing, Replay, replay, spent_by_switch }
 import ./rollovers { gift_rollover }
 import ./runs { Run, allows_rollover, can_open, can_replay }
-import ./spending { Spent }
+import ./spending { Spending }
 import ./statements { Statement, bill_cents, statement }
 import ./units { Day, Money, Price }
 
@@ -47,12 +47,12 @@ pub fn quote(account: Account, change: Change) -> Quote {
   claim if succeeds { makes_sense(account, change) }
   claim if makes_sense(account, change) and fails {
     fails :bill_too_large
-      and (not bills_fit(account, change, spent_by_switch(account, change.day))
+      and (not bills_fit(account, change, spent_by_switch(account, change.member, change.day))
         or any day in 1..account.days + 1 {
           not bills_fit(
             account.at_month_end(),
             Change { ..change, day },
-            spent_by_switch(account, day),
+            spent_by_switch(account, change.member, day),
           )
         })
   }
@@ -62,7 +62,7 @@ pub fn quote(account: Account, change: Change) -> Quote {
   claim if succeeds {
     result.revised.settles_gifts(
       account,
-      spent_by_switch(account, change.day),
+      spent_by_switch(account, change.member, change.day),
       account.today + 1,
       0,
     )
@@ -96,14 +96,14 @@ pub fn quote(account: Account, change: Change) -> Quote {
   claim if succeeds {
     every number, gift in account.gifts {
       gift.from == change.member
-        or result.revised.is_only_cut(number, spent_by_switch(account, change.day))
+        or result.revised.is_only_cut(number, spent_by_switch(account, change.member, change.day))
     }
   }
 
   // What the clerk reads comes from the ledgers that the rules above are about.
   claim if succeeds {
     result.revised.follows(
-      Run { account, change, spent: spent_by_switch(account, change.day) },
+      Run { account, change, spent: spent_by_switch(account, change.member, change.day) },
       account.today + 1,
       0,
     )
@@ -117,7 +117,7 @@ pub fn quote(account: Account, change: Change) -> Quote {
     result.so_far.describes(
       account,
       change,
-      spent_by_switch(account, change.day),
+      spent_by_switch(account, change.member, change.day),
       with_gifts: false,
     )
   }
@@ -126,14 +126,18 @@ pub fn quote(account: Account, change: Change) -> Quote {
     result.month_end.describes(
       account.at_month_end(),
       change,
-      spent_by_switch(account, change.day),
+      spent_by_switch(account, change.member, change.day),
       with_gifts: account.gifts_roll_over,
     )
   }
 
   claim if succeeds {
     every option in result.remaining_days {
-      option.describes(account.at_month_end(), change, spent_by_switch(account, option.day))
+      option.describes(
+        account.at_month_end(),
+        change,
+        spent_by_switch(account, change.member, option.day),
+      )
     }
   }
 
@@ -157,7 +161,7 @@ pub fn quote(account: Account, change: Change) -> Quote {
   account.check()
   account.check_change(change)
 
-  spent = spent_by_switch(account, change.day)
+  spent = spent_by_switch(account, change.member, change.day)
   forecast = account.at_month_end()
   remaining_days = price_days(account, change)
   prove if change.day >= account.today {
@@ -170,7 +174,7 @@ pub fn quote(account: Account, change: Change) -> Quote {
   spec later = account.as_of(max(account.today, change.day))
   proof forecasts.backs_the_same(account, later)
   prove if Run.as_recorded(later).uses_no_gift() {
-    every each in spent { each.mb == 0 }
+    every each in spent.gifts { each.mb == 0 }
   } by {
     chains.unused_is_unspent(Run.as_recorded(later), 1, 0)
   }
@@ -217,20 +221,28 @@ fn price_days(account: Account, change: Change) -> List<SwitchDay> {
 
   claim if succeeds {
     every option in result {
-      option.describes(account.at_month_end(), change, spent_by_switch(account, option.day))
+      option.describes(
+        account.at_month_end(),
+        change,
+        spent_by_switch(account, change.member, option.day),
+      )
     }
   }
 
   claim if fails {
     fails :bill_too_large and any day in account.today..account.days + 1 {
-      not bills_fit(account.at_month_end(), Change { ..change, day }, spent_by_switch(account, day))
+      not bills_fit(
+        account.at_month_end(),
+        Change { ..change, day },
+        spent_by_switch(account, change.member, day),
+      )
     }
   }
 
   forecast = account.at_month_end()
   var options = List<SwitchDay>()
   for day in account.today..account.days + 1 {
-    spent = spent_by_switch(account, day)
+    spent = spent_by_switch(account, change.member, day)
     options.push(SwitchDay {
       day,
       cost: cost(statements_for(forecast, Change { ..change, day }, spent, with_gifts: false)),
@@ -255,7 +267,7 @@ fn unbacked_gifts(gifts: [Gift], backings: [Backing]) -> List<UnbackedGift> {
   unbacked
 }
 
-fn compare(account: Account, change: Change, spent: [Spent], with_gifts: Bool) -> Comparison {
+fn compare(account: Account, change: Change, spent: Spending, with_gifts: Bool) -> Comparison {
   proved require can_replay(account, change, spent)
   claim if succeeds { result.describes(account, change, spent, with_gifts) }
   claim if fails {
@@ -294,7 +306,7 @@ fn compare(account: Account, change: Change, spent: [Spent], with_gifts: Bool) -
 pub fn statements_for(
   account: Account,
   change: Change?,
-  spent: [Spent],
+  spent: Spending,
   with_gifts: Bool,
 ) -> Map<Text, Statement> {
   proved require can_replay(account, change, spent)
@@ -409,11 +421,11 @@ pub spec fn makes_sense(account: Account, change: Change) -> Bool {
 }
 
 // The family's bill fits in a Price with the change and without it.
-pub spec fn bills_fit(account: Account, change: Change, spent: [Spent]) -> Bool {
+pub spec fn bills_fit(account: Account, change: Change, spent: Spending) -> Bool {
   bill_fits(account, none, spent) and bill_fits(account, change, spent)
 }
 
-spec fn bill_fits(account: Account, change: Change?, spent: [Spent]) -> Bool {
+spec fn bill_fits(account: Account, change: Change?, spent: Spending) -> Bool {
   not can_replay(account, change, spent)
     or Run { account, change, spent }.family_cents() <= Int.max_value()
 }
@@ -423,7 +435,7 @@ internal spec fn Comparison.describes(
   self,
   account: Account,
   change: Change,
-  spent: [Spent],
+  spent: Spending,
   with_gifts: Bool,
 ) -> Bool {
   if not can_replay(account, change, spent) { return false }
@@ -452,7 +464,7 @@ internal spec fn SwitchDay.describes(
   self,
   forecast: Account,
   change: Change,
-  spent: [Spent],
+  spent: Spending,
 ) -> Bool {
   moved = Change { member: change.member, plan: change.plan, day: @day }
   can_replay(forecast, moved, spent)

@@ -11,7 +11,7 @@ import ./proofs/needs
 import ./runs {
   Run, can_open, can_replay, fits_gift, from_loans, from_rollover, opening_book, own_allowances,
 }
-import ./spending { Part, Spent, follow_gifts }
+import ./spending { Part, Spending, Spent, spending_in }
 import ./units { Day, Mb }
 
 pub data Replay {
@@ -26,40 +26,45 @@ pub data Backing {
   withdrawn_mb: Mb = 0,  // Neither backed nor spent, so whoever holds it loses it.
 }
 
-// Returns how much of each gift a switch on `day` can't take back. That's what is spent by today,
-// or for a later switch, what's expected to be spent by the end of its day.
-pub fn spent_by_switch(account: Account, day: Day) -> List<Spent> {
+// Returns how much of each gift the member's switch on `day` can't take back, and what's spare of
+// their rollover. That goes by today, or for a later switch, by what's expected through its day.
+pub fn spent_by_switch(account: Account, member: Str, day: Day) -> Spending {
   proved require account.is_valid() and day <= account.days
   spec recorded = Run.as_recorded(account)
   claim if recorded.backs_every_gift() { succeeds } else { fails :gift_never_backed(_, _) }
   claim if succeeds { can_replay(account, none, result) }
   claim if succeeds {
-    Run.as_recorded(account.as_of(max(account.today, day))).spends(result, none)
+    run = Run.as_recorded(account.as_of(max(account.today, day)))
+    run.spends(result.gifts, none) and run.spares(member, result)
   }
 
   // Whatever is expected, what has really been used stays.
   claim if succeeds {
-    every name, _ in account.members { recorded.final_book(name).uses_at_most(result) }
+    every name, _ in account.members { recorded.final_book(name).uses_at_most(result.gifts) }
   }
 
   later = account.as_of(max(account.today, day))
   proof forecasts.backs_the_same(account, later)
-  spent = spent_of_gifts(later)
-  prove every name, _ in account.members { recorded.final_book(name).uses_at_most(spent) } by {
+  spent = spent_of_gifts(later, member)
+  prove every name, _ in account.members {
+    recorded.final_book(name).uses_at_most(spent.gifts)
+  } by {
     forecasts.has_same_past(account, later, name, account.today + 1, 0)
-    chains.used_is_spent(Run.as_recorded(later), name, account.today + 1, spent)
+    chains.used_is_spent(Run.as_recorded(later), name, account.today + 1, spent.gifts)
   }
 
   spent
 }
 
 // Returns how much of each gift has been used by anyone that it reached, with no change of plan.
-fn spent_of_gifts(account: Account) -> List<Spent> {
+fn spent_of_gifts(account: Account, member: Str) -> Spending {
   proved require account.is_valid()
   spec run = Run.as_recorded(account)
   claim if run.backs_every_gift() { succeeds } else { fails :gift_never_backed(_, _) }
   claim if succeeds {
-    run.spends(result, none) and can_replay(account, none, result)
+    run.spends(result.gifts, none)
+      and run.spares(member, result)
+      and can_replay(account, none, result)
   }
 
   month = replay(account, none, whole_gifts(account))
@@ -70,8 +75,8 @@ fn spent_of_gifts(account: Account) -> List<Spent> {
     }
   }
 
-  spent = follow_gifts(account, month)
-  prove every number, each in spent { fits_gift(account, number, each) } by {
+  spent = spending_in(account, month, member)
+  prove every number, each in spent.gifts { fits_gift(account, number, each) } by {
     chains.spent_fits(run, number, each)
   }
 
@@ -79,11 +84,13 @@ fn spent_of_gifts(account: Account) -> List<Spent> {
 }
 
 // With every gift counted as spent, a replay withdraws nothing.
-fn whole_gifts(account: Account) -> List<Spent> { account.gifts.map(gift => Spent { mb: gift.mb }) }
+fn whole_gifts(account: Account) -> Spending {
+  Spending { gifts: account.gifts.map(gift => Spent { mb: gift.mb }) }
+}
 
 // Assigns the gifts and usage of every recorded day. `spent` says how much of each gift its
 // recipient keeps whatever happens, and which of its parts can be cut.
-pub fn replay(account: Account, change: Change?, spent: [Spent]) -> Replay {
+pub fn replay(account: Account, change: Change?, spent: Spending) -> Replay {
   proved require can_replay(account, change, spent)
   spec run = Run { account, change, spent }
 
@@ -187,9 +194,9 @@ fn opening_ledger(account: Account, name: Str, change: Change?) -> Ledger {
   ledger
 }
 
-fn Replay.give(edit self, account: Account, number: Size, spent: [Spent]) {
-  require number < account.gifts.size and number < spent.size
-  proved require fits_gift(account, number, spent[number])
+fn Replay.give(edit self, account: Account, number: Size, spent: Spending) {
+  require number < account.gifts.size and number < spent.gifts.size
+  proved require fits_gift(account, number, spent.gifts[number])
   proved require @covers_usage(account, account.gifts[number].day - 1)
   proved require @settles_gifts(account, spent, account.gifts[number].day, number)
   claim @covers_usage(account, account.gifts[number].day - 1)
@@ -208,7 +215,7 @@ fn Replay.give(edit self, account: Account, number: Size, spent: [Spent]) {
 
   // The giver doesn't make up what's cut. The gifts that it's cut from have shrunk by as much, so
   // this draws just what it would have from the rest of their data.
-  cut_mb = cut_from(spent[number].parts, @backings)
+  cut_mb = cut_from(spent.gifts[number].parts, @backings)
   prove every change: Change? {
     if can_replay(account, change, spent)
         and @follows(Run { account, change, spent }, gift.day, number) {
@@ -218,14 +225,14 @@ fn Replay.give(edit self, account: Account, number: Size, spent: [Spent]) {
     chains.cut_is_as_replayed(
       Run { account, change, spent },
       number,
-      spent[number].parts.size,
+      spent.gifts[number].parts.size,
       @backings,
     )
   }
 
   edit giver = @ledger(gift.from)
   backed_mb = giver.draw(need, gift.mb - cut_mb)
-  kept_mb = max(backed_mb, spent[number].mb)
+  kept_mb = max(backed_mb, spent.gifts[number].mb)
   billed_mb = kept_mb - backed_mb
   giver.bill(need, billed_mb)
 
@@ -365,7 +372,7 @@ spec fn covers(ledger: Ledger, usage: [Mb], last_day: Int) -> Bool {
 internal spec fn Replay.settles_gifts(
   self,
   account: Account,
-  spent: [Spent],
+  spent: Spending,
   day: Int,
   next: Int,
 ) -> Bool {
@@ -378,8 +385,8 @@ internal spec fn Replay.settles_gifts(
   }
 }
 
-spec fn Replay.is_settled(self, account: Account, number: Size, spent: [Spent]) -> Bool {
-  if number >= account.gifts.size or number >= @backings.size or number >= spent.size {
+spec fn Replay.is_settled(self, account: Account, number: Size, spent: Spending) -> Bool {
+  if number >= account.gifts.size or number >= @backings.size or number >= spent.gifts.size {
     return false
   }
 
@@ -387,8 +394,8 @@ spec fn Replay.is_settled(self, account: Account, number: Size, spent: [Spent]) 
   backing = @backings[number]
   kept = backing.backed_mb + backing.billed_mb
   kept + backing.withdrawn_mb == gift.mb
-    and kept >= spent[number].mb
-    and (backing.billed_mb == 0 or kept == spent[number].mb)
+    and kept >= spent.gifts[number].mb
+    and (backing.billed_mb == 0 or kept == spent.gifts[number].mb)
     and @has_cost(account, number, backing)
     and @ledgers.get(gift.to) is some(recipient)
     and any allowance in recipient.allowances {
@@ -400,9 +407,9 @@ spec fn Replay.is_settled(self, account: Account, number: Size, spent: [Spent]) 
 }
 
 // Nothing is billed for the gift, and all that's withdrawn from it is what its parts lost.
-internal spec fn Replay.is_only_cut(self, number: Size, spent: [Spent]) -> Bool {
+internal spec fn Replay.is_only_cut(self, number: Size, spent: Spending) -> Bool {
   @backings.get(number) is some(backing)
-    and spent.get(number) is some(gift)
+    and spent.gifts.get(number) is some(gift)
     and backing.billed_mb == 0
     and backing.withdrawn_mb
       == gift.parts.sum(part => part.loses(withdrawn_from(part.source, @backings)))

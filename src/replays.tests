@@ -1,9 +1,11 @@
 import ./accounts { Gift, Member, Rollover }
 import ./loans { Loan }
 import ./samples { downgrade, family, using }
+import ./spares { Lot }
+import ./spending { follow_gifts }
 
 fn revised(account: Account, change: Change?) -> Replay {
-  replay(account, change, spent_of_gifts(account))
+  replay(account, change, spent_of_gifts(account, "Ann"))
 }
 
 // A line for each of a member's entries.
@@ -92,7 +94,7 @@ test "a gift can't make rollover last longer" {
 test "a gift that the old plan couldn't have backed is refused" {
   gift = Gift { day: 2, from: "Ann", to: "Ben", mb: 1_000 }
   account = Account { ..family(using([(1, 2_001)])), gifts: [gift] }
-  expect spent_of_gifts(account) fails :gift_never_backed(_, 999)
+  expect spent_of_gifts(account, "Ann") fails :gift_never_backed(_, 999)
 }
 
 test "the refusal names the impossible gift, wherever it's listed" {
@@ -103,7 +105,7 @@ test "the refusal names the impossible gift, wherever it's listed" {
   ]
   gifts.insert(each(0..3), impossible)
   account = Account { ..family(using([(1, 2_001)])), gifts }
-  expect spent_of_gifts(account) fails :gift_never_backed(Gift { mb: 1_000, .. }, 990)
+  expect spent_of_gifts(account, "Ann") fails :gift_never_backed(Gift { mb: 1_000, .. }, 990)
 }
 
 test "a loan is drawn last, and not before its day" {
@@ -140,4 +142,16 @@ test "what was spent by an earlier day is followed through further gifts too" {
   month = replay(account, none, whole_gifts(account))
   (day, first_mb, second_mb) = each((2, 0, 0), (3, 100, 0), (6, 400, 300), (7, 1_000, 1_100))
   expect follow_gifts(account, month, through: day).map(each => each.mb) == [first_mb, second_mb]
+}
+
+test "rollover is spare if it's unused by today, or by the day of a later switch" {
+  rollover = [
+    Rollover { mb: 500 },
+    Rollover { mb: 40, expires: 3 },
+    Rollover { mb: 90, expires: 8 },
+  ]
+  account = family(Member { ..using([(2, 50)]), rollover, expected_daily_mb: 100 })
+  (day, mb) = each((5, 500), (20, 500), (23, 200))
+  expect spent_by_switch(account, "Ann", day).spare
+    == [Lot { at: 2, expires: 8, mb: 80 }, Lot { at: 0, expires: 30, mb }]
 }

@@ -10,7 +10,7 @@ fn rolled(account: Account, gifts: List<Gift>, change: Change? = none) -> List<I
   var idle = Account { ..account, gifts }
   for _, edit member in idle.members { member.expected_daily_mb = 0 }
   forecast = idle.at_month_end()
-  month = replay(forecast, change, spent_by_switch(idle, change?.day else 1))
+  month = replay(forecast, change, spent_by_switch(idle, "Ann", change?.day else 1))
   gift_rollover(forecast, month).values()
 }
 

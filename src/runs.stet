@@ -5,22 +5,23 @@ import ./accounts { Account, Change, Rollover }
 import ./books { Book, Draw }
 import ./ledger { Allowance, Need }
 import ./loans { Loan, cut_to }
-import ./spending { Part, Spent, unspent_from, unspent_part }
+import ./spares { unused_by, unused_on }
+import ./spending { Part, Spending, Spent, unspent_from, unspent_part }
 import ./statements { Statement, bill_cents }
-import ./units { Day }
+import ./units { Day, Mb }
 
 // The inputs of one replay.
-pub spec data Run { account: Account, change: Change?, spent: [Spent] }
+pub spec data Run { account: Account, change: Change?, spent: Spending }
   where can_replay(account, change, spent)
 
 pub spec fn can_open(account: Account, change: Change?) -> Bool {
   account.is_valid() and if change is some(asked) { asked.day <= account.days }
 }
 
-pub spec fn can_replay(account: Account, change: Change?, spent: [Spent]) -> Bool {
+pub spec fn can_replay(account: Account, change: Change?, spent: Spending) -> Bool {
   can_open(account, change)
-    and spent.size == account.gifts.size
-    and every number, _ in account.gifts { fits_gift(account, number, spent[number]) }
+    and spent.gifts.size == account.gifts.size
+    and every number, _ in account.gifts { fits_gift(account, number, spent.gifts[number]) }
 }
 
 // What's spent and what's unspent fit in the gift, and it was drawn only from earlier gifts.
@@ -39,7 +40,11 @@ pub spec fn fits_gift(account: Account, number: Int, spent: Spent) -> Bool {
 pub spec fn Run.as_recorded(account: Account) -> Run {
   require account.is_valid()
 
-  Run { account, change: none, spent: account.gifts.map(gift => Spent { mb: gift.mb }) }
+  Run {
+    account,
+    change: none,
+    spent: Spending { gifts: account.gifts.map(gift => Spent { mb: gift.mb }) },
+  }
 }
 
 // A member's rollover, their share of each plan, and the loans that next month's plan can repay.
@@ -109,7 +114,7 @@ pub spec fn Run.book(self, name: Str, day: Int, next: Int) -> Book {
 
   if name == gift.to { return before.with_grant(@gift_allowance(number)) }
   if name != gift.from { return before }
-  billed_mb = max(@spent[number].mb - @backed_mb(number), 0)
+  billed_mb = max(@spent.gifts[number].mb - @backed_mb(number), 0)
   @gift_draw(number).book.with_bill(@gift_need(number), billed_mb)
 }
 
@@ -132,7 +137,7 @@ pub spec fn Run.withdrawn_mb(self, number: Int) -> Int {
   decreases (@account.gifts[number].day, number, 5, 0)
   claim 0 <= result <= @account.gifts[number].mb
 
-  @account.gifts[number].mb - max(@backed_mb(number), @spent[number].mb)
+  @account.gifts[number].mb - max(@backed_mb(number), @spent.gifts[number].mb)
 }
 
 pub spec fn Run.backed_mb(self, number: Int) -> Int {
@@ -157,19 +162,19 @@ pub spec fn Run.gift_draw(self, number: Int) -> Draw {
 pub spec fn Run.cut_mb(self, number: Int) -> Int {
   require 0 <= number < @account.gifts.size
   decreases (@account.gifts[number].day, number, 2, 0)
-  claim 0 <= result <= @account.gifts[number].mb - @spent[number].mb
+  claim 0 <= result <= @account.gifts[number].mb - @spent.gifts[number].mb
 
-  @cut_among(number, @spent[number].parts.size)
+  @cut_among(number, @spent.gifts[number].parts.size)
 }
 
 // The same, for its first `count` parts.
 pub spec fn Run.cut_among(self, number: Int, count: Int) -> Int {
-  require 0 <= number < @account.gifts.size and 0 <= count <= @spent[number].parts.size
+  require 0 <= number < @account.gifts.size and 0 <= count <= @spent.gifts[number].parts.size
   decreases (@account.gifts[number].day, number, 1, count)
-  claim 0 <= result <= @spent[number].parts[..count].sum(part => part.unspent_mb)
+  claim 0 <= result <= @spent.gifts[number].parts[..count].sum(part => part.unspent_mb)
 
   if count == 0 { return 0 }
-  part = @spent[number].parts[count - 1]
+  part = @spent.gifts[number].parts[count - 1]
   :gift(earlier) = part.source else return @cut_among(number, count - 1)
   @cut_among(number, count - 1) + part.loses(@withdrawn_mb(earlier))
 }
@@ -253,6 +258,23 @@ pub spec fn Run.spends_gift(self, number: Int, spent: Spent, through: Day?) -> B
           part.cushion_mb == 0
         }
     }
+}
+
+// `spent` has the rollover that the member leaves unused in this run, and how much of each gift is
+// spent by the days when it expires.
+pub spec fn Run.spares(self, name: Str, spent: Spending) -> Bool {
+  @account.members.has(name)
+    and spent.spare == unused_by(@final_book(name), @account.days)
+    and spent.by_day.size == @account.days
+    and every at, each in spent.by_day { @spends_by(name, at + 1, each) }
+}
+
+pub spec fn Run.spends_by(self, name: Str, day: Int, spent: [Mb]) -> Bool {
+  if not @account.members.has(name) { return false }
+  book = @final_book(name)
+  if unused_on(book, day, book.allowances.size).size == 0 { return spent.size == 0 }
+  spent.size == @account.gifts.size
+    and every number, mb in spent { mb == @spent_mb(number, Day.of(day)) }
 }
 
 pub spec fn Run.has_statement(self, name: Str, statement: Statement, with_gifts: Bool) -> Bool {

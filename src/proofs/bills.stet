@@ -3,7 +3,7 @@ import ../accounts { Account, Change, Member }
 import ../quotes { quote }
 import ../replays { spent_by_switch }
 import ../runs { Run, own_allowances }
-import ../spending { Spent }
+import ../spending { Spending, Spent }
 import ../units { Day }
 
 // The accounts are the same, except perhaps in whether gifts roll over.
@@ -43,18 +43,20 @@ proof fn has_same_gift(a: Run, b: Run, number: Int) {
 
   gift = a.account.gifts[number]
   has_same_book(a, b, gift.from, gift.day, number)
-  has_same_cut(a, b, number, a.spent[number].parts.size)
+  has_same_cut(a, b, number, a.spent.gifts[number].parts.size)
 }
 
 proof fn has_same_cut(a: Run, b: Run, number: Int, count: Int) {
   require run_alike(a, b) and 0 <= number < a.account.gifts.size
-  require 0 <= count <= a.spent[number].parts.size
+  require 0 <= count <= a.spent.gifts[number].parts.size
   decreases (a.account.gifts[number].day, number, 1, count)
   claim a.cut_among(number, count) == b.cut_among(number, count)
 
   if count == 0 { return }
   has_same_cut(a, b, number, count - 1)
-  if a.spent[number].parts[count - 1].source is :gift(earlier) { has_same_gift(a, b, earlier) }
+  if a.spent.gifts[number].parts[count - 1].source is :gift(earlier) {
+    has_same_gift(a, b, earlier)
+  }
 }
 
 proof fn has_same_parts(a: Run, b: Run, number: Int) {
@@ -103,6 +105,20 @@ proof fn spends_alike(a: Run, b: Run, one: [Spent], other: [Spent], through: Day
   }
 }
 
+proof fn spares_alike(a: Run, b: Run, name: Str, one: Spending, other: Spending) {
+  require run_alike(a, b) and a.spares(name, one) and b.spares(name, other)
+  claim one.spare == other.spare and one.by_day == other.by_day
+
+  has_same_book(a, b, name, a.account.today + 1, 0)
+  prove every at, each in one.by_day { each == other.by_day[at] } by {
+    prove every number, gift in a.account.gifts {
+      a.spent_mb(number, Day.of(at + 1)) == b.spent_mb(number, Day.of(at + 1))
+    } by {
+      has_same_unspent(a, b, number, gift.day, number + 1, Day.of(at + 1))
+    }
+  }
+}
+
 proof fn costs_alike(a: Run, b: Run) {
   require run_alike(a, b)
   claim every name, _ in a.account.members { a.final_book(name) == b.final_book(name) }
@@ -130,35 +146,43 @@ proof fn has_one_forecast(recorded: Member, one: Member, other: Member) {
   claim one == other
 }
 
-proof fn spent_alike(a: Account, b: Account, day: Day) {
+proof fn spent_alike(a: Account, b: Account, name: Str, day: Day) {
   require are_alike(a, b) and a.is_valid() and day <= a.days
-  claim if spent_by_switch(a, day) returns one and spent_by_switch(b, day) returns other {
+  claim if spent_by_switch(a, name, day) returns one
+      and spent_by_switch(b, name, day) returns other {
     one == other
   }
 
   last = max(a.today, day)
   forecasts_alike(a, b, last)
-  if spent_by_switch(a, day) returns one and spent_by_switch(b, day) returns other {
-    spends_alike(Run.as_recorded(a.as_of(last)), Run.as_recorded(b.as_of(last)), one, other, none)
+  if spent_by_switch(a, name, day) returns one and spent_by_switch(b, name, day) returns other {
+    spends_alike(
+      Run.as_recorded(a.as_of(last)),
+      Run.as_recorded(b.as_of(last)),
+      one.gifts,
+      other.gifts,
+      none,
+    )
+    spares_alike(Run.as_recorded(a.as_of(last)), Run.as_recorded(b.as_of(last)), name, one, other)
   }
 }
 
 // With the switch on any day or with none, the family's bill for the month is the same.
-proof fn bills_alike(a: Account, b: Account, change: Change?, day: Day) {
+proof fn bills_alike(a: Account, b: Account, change: Change?, name: Str, day: Day) {
   require are_alike(a, b) and a.is_valid() and day <= a.days
   require if change is some(asked) { asked.day <= a.days }
-  claim if spent_by_switch(a, day) returns one
-      and spent_by_switch(b, day) returns other
+  claim if spent_by_switch(a, name, day) returns one
+      and spent_by_switch(b, name, day) returns other
       and a.at_month_end() returns first
       and b.at_month_end() returns second {
     Run { account: first, change, spent: one }.family_cents()
       == Run { account: second, change, spent: other }.family_cents()
   }
 
-  spent_alike(a, b, day)
+  spent_alike(a, b, name, day)
   forecasts_alike(a, b, a.days)
-  if spent_by_switch(a, day) returns one
-      and spent_by_switch(b, day) returns other
+  if spent_by_switch(a, name, day) returns one
+      and spent_by_switch(b, name, day) returns other
       and a.at_month_end() returns first
       and b.at_month_end() returns second {
     costs_alike(
@@ -180,21 +204,23 @@ pub proof fn quotes_have_same_bills(account: Account, change: Change) {
   claim if quote(off, change) returns without and quote(on, change) returns answer {
     every at, option in answer.remaining_days {
       // These are calls that the two quotes have made.
-      if spent_by_switch(off, option.day) returns _ and spent_by_switch(on, option.day) returns _ {
+      if spent_by_switch(off, change.member, option.day) returns _
+          and spent_by_switch(on, change.member, option.day) returns _ {
         without.remaining_days.get(at) == option
       }
     }
   }
 
   if quote(off, change) returns without and quote(on, change) returns answer {
-    bills_alike(off, on, none, change.day)
-    bills_alike(off, on, change, change.day)
+    bills_alike(off, on, none, change.member, change.day)
+    bills_alike(off, on, change, change.member, change.day)
     prove every at, option in answer.remaining_days {
-      if spent_by_switch(off, option.day) returns _ and spent_by_switch(on, option.day) returns _ {
+      if spent_by_switch(off, change.member, option.day) returns _
+          and spent_by_switch(on, change.member, option.day) returns _ {
         without.remaining_days.get(at) == option
       }
     } by {
-      bills_alike(off, on, Change { ..change, day: option.day }, option.day)
+      bills_alike(off, on, Change { ..change, day: option.day }, change.member, option.day)
     }
   }
 }

@@ -10,7 +10,7 @@ import ./grants
 // Every gift arrives whole, as in `Run.as_recorded`.
 pub spec fn is_recorded(run: Run) -> Bool {
   every number, gift in run.account.gifts {
-    run.spent[number].mb == gift.mb and run.cut_mb(number) == 0
+    run.spent.gifts[number].mb == gift.mb and run.cut_mb(number) == 0
   }
 }
 
@@ -104,7 +104,7 @@ pub proof fn unspent_is_left(run: Run, number: Size, day: Int, next: Int) {
 
 // The cut can be read from the backings of the earlier gifts.
 pub proof fn cut_is_as_replayed(run: Run, number: Int, count: Int, backings: [Backing]) {
-  require 0 <= number < run.account.gifts.size and 0 <= count <= run.spent[number].parts.size
+  require 0 <= number < run.account.gifts.size and 0 <= count <= run.spent.gifts[number].parts.size
   require backings.size == run.account.gifts.size
   require every earlier, backing in backings {
     if run.is_made(earlier, run.account.gifts[number].day, number) {
@@ -113,7 +113,7 @@ pub proof fn cut_is_as_replayed(run: Run, number: Int, count: Int, backings: [Ba
   }
 
   decreases count
-  claim run.cut_among(number, count) == run.spent[number].parts[..count].sum(
+  claim run.cut_among(number, count) == run.spent.gifts[number].parts[..count].sum(
     part => part.loses(withdrawn_from(part.source, backings))
   )
 

@@ -19,7 +19,7 @@ pub spec fn is_bystander(run: Run, later: Account, name: Str) -> Bool {
     and run.change?.member != name
     and forecasts.continues(later, run.account)
     and Run.as_recorded(later).backs_every_gift()
-    and Run.as_recorded(later).spends(run.spent, none)
+    and Run.as_recorded(later).spends(run.spent.gifts, none)
 }
 
 // For each gift, how much is withdrawn, and how much of that can fall on what its recipient still
@@ -247,11 +247,11 @@ spec fn is_trimmed_at(run: Run, later: Account, name: Str, day: Int, next: Int) 
 }
 
 proof fn cut_is_of_parts(run: Run, trim: Trim, number: Int, count: Int) {
-  require 0 <= number < run.account.gifts.size and 0 <= count <= run.spent[number].parts.size
+  require 0 <= number < run.account.gifts.size and 0 <= count <= run.spent.gifts[number].parts.size
   require trim.withdrawn.size == run.account.gifts.size
   require every earlier, mb in trim.withdrawn { mb == run.withdrawn_mb(earlier) }
   decreases count
-  claim run.cut_among(number, count) == trim.cut(run.spent[number].parts[..count])
+  claim run.cut_among(number, count) == trim.cut(run.spent.gifts[number].parts[..count])
 
   if count > 0 { cut_is_of_parts(run, trim, number, count - 1) }
 }
@@ -267,13 +267,13 @@ proof fn gives_the_rest(run: Run, later: Account, name: Str, day: Int, number: I
 
   whole = Run.as_recorded(later)
   trim = trim_at(run, whole, day, number + 1)
-  parts = run.spent[number].parts
+  parts = run.spent.gifts[number].parts
   need = run.gift_need(number)
   mb = run.account.gifts[number].mb
   whole_holds_cushions(run, whole, name, day, number)
   whole_holds_cushions(run, whole, name, day, number + 1)
-  prove whole.spends_gift(number, run.spent[number], none)
-  chains.sums_unspent(whole, number, run.spent[number])
+  prove whole.spends_gift(number, run.spent.gifts[number], none)
+  chains.sums_unspent(whole, number, run.spent.gifts[number])
   cut_is_of_parts(run, trim, number, parts.size)
   prove whole.book(name, day, number + 1) == whole.book(name, day, number).draw(need, mb).book
   prove are_parts(parts, whole.gift_parts(number), need, trim)
@@ -308,7 +308,7 @@ proof fn watches_gift(run: Run, later: Account, name: Str, day: Int, number: Int
 
   trim = trim_at(run, whole, day, number + 1)
   prove is_trimmed(run.book(name, day, number), whole.book(name, day, number), trim, [])
-  prove whole.spends_gift(number, run.spent[number], none)
+  prove whole.spends_gift(number, run.spent.gifts[number], none)
   prove run.withdrawn_mb(number) <= whole.unspent_mb(number, day, number + 1, none)
   prove whole.withdrawn_mb(number) == 0
 }
@@ -380,7 +380,7 @@ pub proof fn gift_is_only_cut(run: Run, later: Account, number: Size, month: Rep
   gift = run.account.gifts[number]
   is_only_trimmed(run, later, gift.from, gift.day, number)
   gives_the_rest(run, later, gift.from, gift.day, number)
-  chains.cut_is_as_replayed(run, number, run.spent[number].parts.size, month.backings)
+  chains.cut_is_as_replayed(run, number, run.spent.gifts[number].parts.size, month.backings)
 }
 
 proof fn has_same_totals(trimmed: Book, whole: Book, source: Source) {
