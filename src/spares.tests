@@ -1,0 +1,71 @@
+// Gifts that are backed by their giver's spare rollover.
+import ./accounts { Account, Gift, Rollover }
+import ./quotes { Quote, quote }
+import ./replays { Backing }
+import ./samples { steady, to_modest }
+import ./units { Day, Mb }
+
+// Ann has 2,000 MB of rollover that expires on day 9, and gave Ben 4,000 MB on day 5. The switch
+// leaves her 2,700 MB of her old plan. Nobody expects to use more data.
+fn after_gift(usage: [(Str, Day, Mb)], members: Size = 2) -> Account {
+  var account = steady(List.filled(members, 0))
+  for _, edit member in account.members { member.expected_daily_mb = 0 }
+  for (name, day, mb) in usage { account.members[name].usage[day - 1] = mb }
+  account.members["Ann"].rollover = [Rollover { mb: 2_000, expires: 9 }]
+  Account { ..account, gifts: [Gift { day: 5, from: "Ann", to: "Ben", mb: 4_000 }] }
+}
+
+// A line for each of Ann's entries.
+fn story(answer: Quote) -> List<Text> {
+  ledger = answer.revised.ledgers["Ann"]
+  ledger.entries.map(entry => {
+    source = if entry.allowance is some(at) { "{ledger.allowances[at].source}" } else { "excess" }
+    "{entry.mb} of {source} for {entry.need.purpose}"
+  })
+}
+
+test "a spent gift is backed by rollover that would have lapsed" {
+  answer = quote(after_gift([("Ben", 6, 4_000)]), to_modest)
+  expect answer.unbacked_gifts.is_empty()
+  expect answer.month_end.cost_after == 36 and answer.cheapest.day == 10
+  expect story(answer) == ["2700 of old_plan for gift(0)", "1300 of rollover for gift(0)"]
+}
+
+test "rollover backs only what was spent by its last day" {
+  (in_time_mb, billed_mb, bill) = each((500, 800, 44), (0, 1_300, 49))
+  answer = quote(after_gift([("Ben", 9, in_time_mb), ("Ben", 10, 4_000 - in_time_mb)]), to_modest)
+  expect answer.revised.backings == [Backing { backed_mb: 4_000 - billed_mb, billed_mb }]
+  expect answer.month_end.cost_after.units == bill * 100
+}
+
+test "rollover that the giver has used isn't spare" {
+  answer = quote(after_gift([("Ben", 6, 4_000), ("Ann", 7, 1_600)]), to_modest)
+  expect story(answer).last() == "1600 of rollover for usage"
+  expect answer.revised.backings == [Backing { backed_mb: 3_100, billed_mb: 900 }]
+  expect answer.month_end.cost_after == 45
+}
+
+test "rollover doesn't back what would be withdrawn" {
+  answer = quote(after_gift([("Ben", 6, 3_000)]), to_modest)
+  expect answer.revised.backings == [Backing { backed_mb: 3_000, withdrawn_mb: 1_000 }]
+  expect answer.month_end.cost_after == 36
+}
+
+test "what's spent by the rollover's last day is judged through further gifts" {
+  var account = after_gift([("Cy", 8, 800), ("Cy", 10, 3_200)], members: 3)
+  account.gifts.push(Gift { day: 6, from: "Ben", to: "Cy", mb: 4_000 })
+  answer = quote(account, to_modest)
+  expect answer.revised.backings
+    == [Backing { backed_mb: 3_500, billed_mb: 500 }, Backing { backed_mb: 4_000 }]
+  expect answer.month_end.cost_after == 51
+}
+
+test "the giver has that much less rollover for the days to come" {
+  var account = after_gift([("Ben", 6, 4_000)])
+  account.members["Ann"].rollover[0].expires = 15
+  account.members["Ann"].expected_daily_mb = 200
+  answer = quote(account, to_modest)
+  expect answer.so_far.members["Ann"].after.excess_mb == 0 and answer.unbacked_gifts.is_empty()
+  expect answer.month_end.members["Ann"].after.excess_mb == 1_200
+  expect answer.month_end.cost_after == 48
+}
