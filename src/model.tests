@@ -29,13 +29,20 @@ data Model {
   backings: Map<Int, Backing> = Map(),
   drawn: List<Given> = [],  // In the order drawn.
   cut: Set<Given> = Set(),
+  spare: List<Megabyte> = [],  // The spare rollover that hasn't backed a gift yet.
 }
 
 // The `nth` megabyte of a gift, and the earlier gift that it came from, if any.
 data Given { gift: Int, nth: Int, from: Int?, kind: Kind }
 
-// What became of the gifts when nobody switched.
-data History { held: List<Int>, spent: List<Int>, drawn: List<Given> }
+// What became of the gifts and the rollover by the end of `day`, when nobody switched.
+data History {
+  day: Int,
+  held: List<Int>,
+  spent: List<Int>,
+  drawn: List<Given>,
+  spare: List<Megabyte>,
+}
 
 fn Model.plan(self, name: Str, day: Int) -> Plan {
   if @change is some(change) and change.member == name and day >= change.day { return change.plan }
@@ -93,7 +100,7 @@ fn Model.open(edit self, name: Str, member: Member) {
 // Each megabyte that was passed on comes from the same gift as with no switch, unless it's cut.
 fn Model.give(edit self, number: Int, gift: Gift, history: History?) {
   expires = gift.expires else @account.days
-  var backing = Backing {}
+  var backing = Backing {}, from_spare = 0
   for nth in 0..gift.mb {
     given = history?.drawn.first_where(each => each.gift == number and each.nth == nth)
     is_cut = given is some(each) and @cut.has(each)
@@ -101,8 +108,14 @@ fn Model.give(edit self, number: Int, gift: Gift, history: History?) {
       backing.backed_mb += 1
       @drawn.push(Given { gift: number, nth, from: taken.gift, kind: taken.kind })
     } else if not is_cut and history is some(past) and nth < past.spent[number] {
-      backing.billed_mb += 1
-      @excess.push((gift.from, gift.day))
+      if @take_spare(number, from_spare, past) {
+        from_spare += 1
+        backing.backed_mb += 1
+        @drawn.push(Given { gift: number, nth, from: none, kind: :rollover })
+      } else {
+        backing.billed_mb += 1
+        @excess.push((gift.from, gift.day))
+      }
     } else {
       backing.withdrawn_mb += 1
       continue
@@ -117,6 +130,20 @@ fn Model.give(edit self, number: Int, gift: Gift, history: History?) {
   }
 }
 
+// Takes the giver's spare megabyte that expires soonest, among those by whose last day more of the
+// gift was spent than the `taken` that spare rollover already backs.
+fn Model.take_spare(edit self, number: Int, taken: Int, history: History) -> Bool {
+  spare = @spare
+      .filter(mb => mb.owner == @account.gifts[number].from)
+      .sorted_by(mb => mb.expires)
+      .first_where(mb => taken < spent_by(@account, number, min(mb.expires, history.day)))
+    else return false
+
+  _ = @spare.remove(@spare.find(spare) else panic("it was just found"))
+  _ = @unused.remove(@unused.find(spare) else panic("a switch leaves spare rollover unused"))
+  true
+}
+
 // Withdraws the last megabyte of a gift that was passed on and isn't spent.
 fn Model.cut_one(edit self, number: Int, history: History) {
   given = history.drawn.last_where(
@@ -126,7 +153,7 @@ fn Model.cut_one(edit self, number: Int, history: History) {
 }
 
 fn run(account: Account, change: Change?, history: History?, last_day: Int) -> Model {
-  var model = Model { account, change }
+  var model = Model { account, change, spare: history?.spare else [] }
   for name, member in account.members { model.open(name, member) }
   for day in 1..=last_day {
     for number, gift in account.gifts {
@@ -153,10 +180,16 @@ fn as_recorded(account: Account) -> Model { run(account, none, none, account.tod
 fn spent_through(account: Account, day: Int) -> History {
   model = run(account, none, none, day)
   History {
+    day,
     held: List.filled_by(account.gifts.size, at => model.unused.count(mb => mb.gift == at)),
     spent: List.filled_by(account.gifts.size, at => model.spent(at)),
     drawn: model.drawn,
+    spare: model.unused.filter(mb => mb.kind is :rollover),
   }
+}
+
+fn spent_by(account: Account, number: Int, day: Int) -> Int {
+  run(account, none, none, day).spent(number)
 }
 
 // What the recipient used, and what they passed on among the megabytes that are spent.
@@ -232,6 +265,8 @@ data Shape {
   max_gifts: Int where 0 <= it <= 24 = 6,
   max_daily_mb: Int where 0 <= it <= 5 = 5,
   gifts_roll_over: Bool = false,
+  // The member who switches downgrades, has used little, gives most, and has more rollover.
+  has_spare: Bool = false,
 }
 
 // Gives families of every size in turn.
@@ -277,8 +312,8 @@ fn random_case(seed: Int, shape: Shape) -> (Account, Change) {
   var rng = random.new(seed)
   names = all_names[..shape.members]
   days = 1 + rng.below(shape.max_days)
-  today = 1 + rng.below(days)
-  change = Change {
+  today = 1 + if shape.has_spare { max(rng.below(days), rng.below(days)) } else { rng.below(days) }
+  var change = Change {
     member: names[rng.below(names.size)],
     plan: random_plan(edit rng),
     day: 1 + rng.below(days),
@@ -289,11 +324,28 @@ fn random_case(seed: Int, shape: Shape) -> (Account, Change) {
     account.members[name] = random_member(edit rng, days, today, shape)
   }
 
+  if shape.has_spare {
+    edit member = account.members[change.member]
+    for edit mb in member.usage { mb /= 5 }
+    member.expected_daily_mb = rng.below(8)
+    for _ in 0..3 {
+      member.rollover.push(Rollover { mb: rng.below(7), expires: 1 + rng.below(days) })
+    }
+
+    change.plan.mb /= 8
+    change.day = min(change.day, 1 + rng.below(days))
+  }
+
   if names.size == 1 { return (account, change) }
 
   for _ in 0..rng.below(shape.max_gifts + 1) {
     day = 1 + rng.below(today)
-    giver = rng.below(names.size)
+    giver = if shape.has_spare and rng.below(2) == 0 {
+      names.find(change.member) else panic("it's one of them")
+    } else {
+      rng.below(names.size)
+    }
+
     account.gifts.push(Gift {
       day,
       from: names[giver],
@@ -843,4 +895,110 @@ test "the families whose gifts roll over reach the cases that matter" {
 
   // Rollover, plans and loans are each held at first hand, and after being passed on.
   expect origins.size == 6 and origins.all((_, count) => count >= 30) and changed_by_switch >= 30
+}
+
+// Gives families who make many gifts, and whose member who switches has rollover to spare.
+fn with_spare(seed: Int) -> Shape {
+  Shape {
+    members: 2 + seed % 2,
+    max_days: 10,
+    max_gifts: 16,
+    gifts_roll_over: seed % 5 < 2,
+    has_spare: true,
+  }
+}
+
+test "a quote agrees with the model when the giver has spare rollover" {
+  seed = each(20_000..22_000)
+  (account, change) = random_case(seed, with_spare(seed))
+  expect_agreement(account, change)
+}
+
+test "the months ahead agree with the model when the giver has spare rollover" {
+  seed = each(16_000..16_300)
+  (account, change) = random_case(seed, with_spare(seed))
+  expect_same_outlook(account, change, random_ahead(seed, account))
+}
+
+// What a gift has drawn from data that expires by the end of `day`.
+fn expiring_by(ledger: Ledger, number: Size, day: Int) -> Int {
+  ledger.entries.sum(
+    entry => if entry.need.purpose == :gift(number)
+        and entry.allowance is some(at)
+        and ledger.allowances[at].expires <= day {
+      entry.mb
+    } else {
+      0
+    }
+  )
+}
+
+test "nobody is billed for a gift while rollover that could have backed it goes unused" {
+  seed = each(17_000..18_000)
+  (account, change) = random_case(seed, with_spare(seed))
+  later = when_switching(account, change)
+  month = quote(later, change).revised
+  for number, gift in account.gifts {
+    if month.backings[number].billed_mb == 0 { continue }
+    ledger = month.ledgers[gift.from]
+    for at, allowance in ledger.allowances {
+      if allowance.source is not :rollover or ledger.left[at] == 0 { continue }
+      expect expiring_by(ledger, number, allowance.expires)
+        == spent_by(later, number, min(allowance.expires, later.today))
+    }
+  }
+}
+
+test "nothing backs gift data that was spent after it expired, or that's still unspent" {
+  seed = each(18_000..19_000)
+  (account, change) = random_case(seed, with_spare(seed))
+  month = quote(account, change).revised
+  last_day = max(account.today, change.day)
+  for number, gift in account.gifts {
+    for day in 1..(gift.expires else account.days) {
+      backed_mb = expiring_by(month.ledgers[gift.from], number, day)
+      expect backed_mb == 0 or backed_mb <= spent_by(account, number, min(day, last_day))
+    }
+  }
+}
+
+test "spare rollover changes nothing that's withdrawn, and nobody else's statement" {
+  seed = each(15_000..16_000)
+  (account, change) = random_case(seed, with_spare(seed))
+  answer = quote(account, change)
+  history = History { ..spent_through(account, max(account.today, change.day)), spare: [] }
+  without = run(account, change, history, account.days)
+  for number, backing in answer.revised.backings {
+    expect backing.withdrawn_mb == without.backings[number].withdrawn_mb
+    expect backing.billed_mb <= without.backings[number].billed_mb
+  }
+
+  for name, impact in answer.month_end.members {
+    expect name == change.member or impact.after == without.closing_statement(name)
+  }
+}
+
+test "the families with spare rollover reach the cases that matter" {
+  var saved = 0, still_billed = 0, too_late = 0, shared = 0, passed_on = 0, used_later = 0
+  for seed in 20_000..22_000 {
+    (account, change) = random_case(seed, with_spare(seed))
+    history = spent_through(account, max(account.today, change.day))
+    model = run(account, change, history, account.days)
+    without = run(account, change, History { ..history, spare: [] }, account.days)
+    helped = without.backings.keys()
+      .filter(number => model.backings[number].billed_mb < without.backings[number].billed_mb)
+    if helped.is_empty() { continue }
+
+    saved += 1
+    if helped.any(number => model.backings[number].billed_mb > 0) {
+      still_billed += 1
+      if model.spare.any(mb => mb.owner == change.member) { too_late += 1 }
+    }
+
+    if helped.size > 1 { shared += 1 }
+    if helped.any(number => history.drawn.any(each => each.from == number)) { passed_on += 1 }
+    if model.used != without.used { used_later += 1 }
+  }
+
+  expect [saved, still_billed, too_late, shared, passed_on, used_later].all(count => count >= 30)
 }
