@@ -1,6 +1,6 @@
 // What the carrier has recorded of a family's month, and the change that they're asking about.
 import json { Json }
-import ./ledger { Need }
+import ./ledger { Need, Source }
 import ./loans { Loan }
 import ./plans { Plan, Schedule, Switch }
 import ./units { Day, Mb }
@@ -205,13 +205,14 @@ internal spec fn Account.plans_of(self, name: Str, change: Change?) -> Schedule 
 }
 
 // The need is for a recorded day's usage, a gift that this member made, or last month's loans.
-internal spec fn Account.records(self, name: Str, need: Need) -> Bool {
+// Only rollover can back a gift without lasting as long.
+internal spec fn Account.records(self, name: Str, need: Need, source: Source?) -> Bool {
   match need.purpose {
     :usage => need.until == need.day <= @today
     :gift(number) => @gifts.get(number) is some(gift)
       and gift.from == name
       and need.day == gift.day
-      and need.until == (gift.expires else @days)
+      and (need.until == (gift.expires else @days) or source == :rollover)
     :repayment => need.day == 1 and need.until == @days
   }
 }

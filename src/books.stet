@@ -87,6 +87,10 @@ pub spec fn Book.can_give(self, at: Int, need: Need) -> Bool {
     and need.until <= @allowances[at].expires
 }
 
+pub spec fn Book.has_rollover(self, at: Int, mb: Mb) -> Bool {
+  0 <= at < @allowances.size and @allowances[at].source is :rollover and mb <= @left[at]
+}
+
 // The data that expires soonest is drawn first. Ties go by the kind of data, and then by its age.
 pub spec fn Book.comes_before(self, first: Int, second: Int) -> Bool {
   require 0 <= first < @allowances.size and 0 <= second < @allowances.size

@@ -46,14 +46,23 @@ internal spec fn Ledger.book(self) -> Book {
   Book { allowances: @allowances, left: @left, entries: @entries }
 }
 
+// The needs are the same, but for how long their data has to last.
+internal spec fn Need.is_like(self, other: Need) -> Bool {
+  @purpose == other.purpose and @day == other.day
+}
+
 // All that has been drawn or billed for a need.
 internal spec fn Ledger.covered(self, need: Need) -> Int {
-  @entries.sum(entry => if entry.need == need { entry.mb } else { 0 })
+  @entries.sum(entry => if entry.need.is_like(need) { entry.mb } else { 0 })
 }
 
 // The part of that which was billed.
 internal spec fn Ledger.billed(self, need: Need) -> Int {
-  @entries.sum(entry => if entry.need == need and entry.allowance is none { entry.mb } else { 0 })
+  @entries.sum(entry => if entry.need.is_like(need) and entry.allowance is none {
+    entry.mb
+  } else {
+    0
+  })
 }
 
 internal spec fn Ledger.has_data_for(self, need: Need) -> Bool {
@@ -117,7 +126,7 @@ internal fn Ledger.draw(edit self, need: Need, mb: Mb) -> Mb {
   claim result <= mb and @allowances == old @allowances
   claim if result < mb { not @has_data_for(need) }
   claim every other: Need {
-    @covered(other) == (old self).covered(other) + if other == need { result } else { 0 }
+    @covered(other) == (old self).covered(other) + if other.is_like(need) { result } else { 0 }
   }
 
   claim every other: Need { @billed(other) == (old self).billed(other) }
@@ -136,6 +145,23 @@ internal fn Ledger.draw(edit self, need: Need, mb: Mb) -> Mb {
   drawn
 }
 
+// Draws `mb` from the rollover at position `at`, out of its turn.
+internal fn Ledger.draw_rollover(edit self, at: Size, need: Need, mb: Mb) {
+  require at < @allowances.size and @allowances[at].source is :rollover and mb <= @left[at]
+  require @allowances[at].granted <= need.day and need.until <= @allowances[at].expires
+  claim @book() == (old self).book().with_entry(need, at, mb)
+  claim @allowances == old @allowances
+  claim every other: Need {
+    @covered(other) == (old self).covered(other) + if other.is_like(need) { mb } else { 0 }
+  }
+
+  claim every other: Need { @billed(other) == (old self).billed(other) }
+  claim every other: Need { (old self).has_data_for(other) or not @has_data_for(other) }
+
+  @left[at] -= mb
+  @entries.push(Entry { need, mb, allowance: at })
+}
+
 // Bills data as excess.
 internal fn Ledger.bill(edit self, need: Need, mb: Mb) {
   // Nobody is billed while they have data that they could use.
@@ -143,7 +169,7 @@ internal fn Ledger.bill(edit self, need: Need, mb: Mb) {
   claim @book() == (old self).book().with_bill(need, mb)
   claim @allowances == old @allowances
   claim every other: Need {
-    added = if other == need { mb } else { 0 }
+    added = if other.is_like(need) { mb } else { 0 }
     @covered(other) == (old self).covered(other) + added
       and @billed(other) == (old self).billed(other) + added
   }
@@ -156,10 +182,12 @@ internal fn Ledger.cover(edit self, need: Need, mb: Mb) {
   claim @book() == (old self).book().with_cover(need, mb)
   claim @allowances == old @allowances
   claim every other: Need {
-    @covered(other) == (old self).covered(other) + if other == need { mb } else { 0 }
+    @covered(other) == (old self).covered(other) + if other.is_like(need) { mb } else { 0 }
   }
 
-  claim every other: Need { other == need or @billed(other) == (old self).billed(other) }
+  claim every other: Need {
+    other.is_like(need) or @billed(other) == (old self).billed(other)
+  }
 
   drawn = @draw(need, mb)
   @bill(need, mb - drawn)

@@ -11,6 +11,7 @@ import ./proofs/needs
 import ./runs {
   Run, can_open, can_replay, fits_gift, from_loans, from_rollover, opening_book, own_allowances,
 }
+import ./spares { Lot, back_gift }
 import ./spending { Part, Spending, Spent, spending_in }
 import ./units { Day, Mb }
 
@@ -118,19 +119,19 @@ pub fn replay(account: Account, change: Change?, spent: Spending) -> Replay {
     }
   }
 
-  var month = open_month(account, change)
+  var month = open_month(account, change), spare = copy spent.spare
   for day in 1..account.today + 1 {
     // Each day begins with the usage and the gifts of the earlier days assigned, and no others.
     invariant month.covers_usage(account, day - 1)
     invariant month.settles_gifts(account, spent, day, 0)
-    invariant month.follows(run, day, 0)
+    invariant month.follows(run, day, 0) and spare == run.spare(day, 0)
 
     for number, gift in account.gifts {
       invariant month.covers_usage(account, day - 1)
       invariant month.settles_gifts(account, spent, day, number)
-      invariant month.follows(run, day, number)
+      invariant month.follows(run, day, number) and spare == run.spare(day, number)
 
-      if gift.day == day { month.give(account, number, spent) }
+      if gift.day == day { month.give(account, change, number, spent, edit spare) }
     }
 
     month.use_data(account, day)
@@ -194,20 +195,25 @@ fn opening_ledger(account: Account, name: Str, change: Change?) -> Ledger {
   ledger
 }
 
-fn Replay.give(edit self, account: Account, number: Size, spent: Spending) {
+// `spare` is what earlier gifts have left of the spare rollover of the member who switches.
+fn Replay.give(
+  edit self,
+  account: Account,
+  change: Change?,
+  number: Size,
+  spent: Spending,
+  edit spare: List<Lot>,
+) {
   require number < account.gifts.size and number < spent.gifts.size
-  proved require fits_gift(account, number, spent.gifts[number])
-  proved require @covers_usage(account, account.gifts[number].day - 1)
-  proved require @settles_gifts(account, spent, account.gifts[number].day, number)
-  claim @covers_usage(account, account.gifts[number].day - 1)
-  claim @settles_gifts(account, spent, account.gifts[number].day, number + 1)
-  claim @ledgers.keys() == (old @ledgers).keys()
-  claim every change: Change? {
-    if can_replay(account, change, spent)
-        and (old self).follows(Run { account, change, spent }, account.gifts[number].day, number) {
-      @follows(Run { account, change, spent }, account.gifts[number].day, number + 1)
-    }
-  }
+  proved require can_replay(account, change, spent)
+  spec run = Run { account, change, spent }
+  spec day = account.gifts[number].day
+  proved require @covers_usage(account, day - 1) and @settles_gifts(account, spent, day, number)
+  proved require @follows(run, day, number) and spare == run.spare(day, number)
+  claim @covers_usage(account, day - 1)
+  claim @settles_gifts(account, spent, day, number + 1)
+  claim @follows(run, day, number + 1)
+  claim spare == run.spare(day, number + 1)
 
   gift = account.gifts[number]
   expires = gift.expires else account.days
@@ -216,23 +222,15 @@ fn Replay.give(edit self, account: Account, number: Size, spent: Spending) {
   // The giver doesn't make up what's cut. The gifts that it's cut from have shrunk by as much, so
   // this draws just what it would have from the rest of their data.
   cut_mb = cut_from(spent.gifts[number].parts, @backings)
-  prove every change: Change? {
-    if can_replay(account, change, spent)
-        and @follows(Run { account, change, spent }, gift.day, number) {
-      cut_mb == Run { account, change, spent }.cut_mb(number)
-    }
-  } by {
-    chains.cut_is_as_replayed(
-      Run { account, change, spent },
-      number,
-      spent.gifts[number].parts.size,
-      @backings,
-    )
-  }
+  proof chains.cut_is_as_replayed(run, number, spent.gifts[number].parts.size, @backings)
 
   edit giver = @ledger(gift.from)
-  backed_mb = giver.draw(need, gift.mb - cut_mb)
+  var backed_mb = giver.draw(need, gift.mb - cut_mb)
   kept_mb = max(backed_mb, spent.gifts[number].mb)
+  if backed_mb < kept_mb and change?.member == gift.from {
+    backed_mb += back_gift(edit giver, edit spare, number, gift.day, kept_mb - backed_mb, spent)
+  }
+
   billed_mb = kept_mb - backed_mb
   giver.bill(need, billed_mb)
 
@@ -314,7 +312,7 @@ internal spec fn Replay.follows(self, run: Run, day: Int, next: Int) -> Bool {
     })
     and every number, _ in run.account.gifts {
       if run.is_made(number, day, next) {
-        @backings[number].backed_mb == run.backed_mb(number)
+        @backings[number].backed_mb == run.lasting_mb(number) + run.from_spare_mb(number)
           and @backings[number].withdrawn_mb == run.withdrawn_mb(number)
       }
     }
@@ -351,7 +349,9 @@ spec fn bills_only_records(ledger: Ledger, account: Account, name: Str) -> Bool 
   account.members.get(name) is some(member)
     and ledger.book().repaid_mb() == member.owed_mb
     and ledger.book().bills_only_without_data()
-    and every entry in ledger.entries { account.records(name, entry.need) }
+    and every entry in ledger.entries {
+      account.records(name, entry.need, ledger.book().source_of(entry))
+    }
 }
 
 internal spec fn Replay.covers_usage(self, account: Account, last_day: Int) -> Bool {

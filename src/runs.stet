@@ -5,7 +5,7 @@ import ./accounts { Account, Change, Rollover }
 import ./books { Book, Draw }
 import ./ledger { Allowance, Need }
 import ./loans { Loan, cut_to }
-import ./spares { unused_by, unused_on }
+import ./spares { Lot, Shortfall, unused_by, unused_on }
 import ./spending { Part, Spending, Spent, unspent_from, unspent_part }
 import ./statements { Statement, bill_cents }
 import ./units { Day, Mb }
@@ -114,8 +114,64 @@ pub spec fn Run.book(self, name: Str, day: Int, next: Int) -> Book {
 
   if name == gift.to { return before.with_grant(@gift_allowance(number)) }
   if name != gift.from { return before }
-  billed_mb = max(@spent.gifts[number].mb - @backed_mb(number), 0)
-  @gift_draw(number).book.with_bill(@gift_need(number), billed_mb)
+  drawn = @gift_draw(number).book
+  if not @takes_spare(number) {
+    return drawn.with_bill(@gift_need(number), @short_mb(number))
+  }
+
+  lots = @spare(day, number)
+  @shortfall(number)
+    .drawn(drawn, lots, lots.size)
+    .with_bill(@gift_need(number), @short_mb(number) - @from_spare_mb(number))
+}
+
+// What earlier gifts have left of the spare rollover.
+pub spec fn Run.spare(self, day: Int, next: Int) -> [Lot] {
+  require @has_point(day, next)
+  decreases (day, next, 0, 0)
+
+  if next == 0 {
+    return if day == 1 { @spent.spare } else { @spare(day - 1, @account.gifts.size) }
+  }
+
+  number = next - 1
+  before = @spare(day, number)
+  if @account.gifts[number].day != day or not @takes_spare(number) { return before }
+  @shortfall(number).leaves(before)
+}
+
+// How much of a gift spare rollover backs.
+pub spec fn Run.from_spare_mb(self, number: Int) -> Int {
+  require 0 <= number < @account.gifts.size
+  decreases (@account.gifts[number].day, number, 7, 0)
+  claim 0 <= result <= @short_mb(number)
+
+  if not @takes_spare(number) { return 0 }
+  lots = @spare(@account.gifts[number].day, number)
+  @shortfall(number).backed_mb(lots, lots.size)
+}
+
+// The spare rollover is that of the member who switches.
+pub spec fn Run.takes_spare(self, number: Int) -> Bool {
+  require 0 <= number < @account.gifts.size
+  decreases (@account.gifts[number].day, number, 6, 0)
+
+  @change?.member == @account.gifts[number].from and @short_mb(number) > 0
+}
+
+pub spec fn Run.shortfall(self, number: Int) -> Shortfall {
+  require 0 <= number < @account.gifts.size
+  decreases (@account.gifts[number].day, number, 6, 0)
+
+  Shortfall { number, day: @account.gifts[number].day, mb: @short_mb(number), spent: @spent }
+}
+
+// What's spent of a gift, and isn't backed by data that lasts as long.
+pub spec fn Run.short_mb(self, number: Int) -> Mb {
+  require 0 <= number < @account.gifts.size
+  decreases (@account.gifts[number].day, number, 5, 0)
+
+  max(@spent.gifts[number].mb - @lasting_mb(number), 0)
 }
 
 pub spec fn Run.gift_allowance(self, number: Int) -> Allowance {
@@ -131,16 +187,17 @@ pub spec fn Run.gift_allowance(self, number: Int) -> Allowance {
   }
 }
 
-// The recipient keeps what was backed or what was spent, whichever is more.
+// The recipient keeps what lasting data backs or what was spent, whichever is more.
 pub spec fn Run.withdrawn_mb(self, number: Int) -> Int {
   require 0 <= number < @account.gifts.size
   decreases (@account.gifts[number].day, number, 5, 0)
   claim 0 <= result <= @account.gifts[number].mb
 
-  @account.gifts[number].mb - max(@backed_mb(number), @spent.gifts[number].mb)
+  @account.gifts[number].mb - max(@lasting_mb(number), @spent.gifts[number].mb)
 }
 
-pub spec fn Run.backed_mb(self, number: Int) -> Int {
+// How much of a gift is backed by data that lasts as long.
+pub spec fn Run.lasting_mb(self, number: Int) -> Int {
   require 0 <= number < @account.gifts.size
   decreases (@account.gifts[number].day, number, 4, 0)
   claim 0 <= result <= @account.gifts[number].mb

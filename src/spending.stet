@@ -282,6 +282,12 @@ fn add_unspent(edit unspent: List<Mb>, parts: [Part]) {
 
 // The rest of this file defines the terms that the claims use.
 
+// How much of a gift was spent by the last day of a spare lot.
+internal spec fn Spending.mb_by(self, number: Int, day: Day) -> Int {
+  spent = @by_day.get(day - 1) else return 0
+  spent.get(number) else 0
+}
+
 // What this part loses when `withdrawn_mb` is withdrawn from the gift that it came from.
 internal spec fn Part.loses(self, withdrawn_mb: Int) -> Int {
   min(max(withdrawn_mb - @cushion_mb, 0), @unspent_mb)

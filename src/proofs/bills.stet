@@ -23,6 +23,7 @@ proof fn has_same_book(a: Run, b: Run, name: Str, day: Int, next: Int) {
   require run_alike(a, b) and a.account.members.has(name) and a.has_point(day, next)
   decreases (day, next, 0, 0)
   claim a.book(name, day, next) == b.book(name, day, next)
+  claim a.spare(day, next) == b.spare(day, next)
 
   if next > 0 {
     has_same_book(a, b, name, day, next - 1)
@@ -38,7 +39,7 @@ proof fn has_same_gift(a: Run, b: Run, number: Int) {
   require run_alike(a, b) and 0 <= number < a.account.gifts.size
   decreases (a.account.gifts[number].day, number, 2, 0)
   claim a.gift_draw(number) == b.gift_draw(number)
-  claim a.backed_mb(number) == b.backed_mb(number)
+  claim a.lasting_mb(number) == b.lasting_mb(number)
     and a.withdrawn_mb(number) == b.withdrawn_mb(number)
 
   gift = a.account.gifts[number]

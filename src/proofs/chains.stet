@@ -7,9 +7,9 @@ import ../spending { Part, Spent, recorded_unspent, unspent_from, unspent_part }
 import ../units { Mb }
 import ./grants
 
-// Every gift arrives whole, as in `Run.as_recorded`.
+// Nobody switches, and every gift arrives whole, as in `Run.as_recorded`.
 pub spec fn is_recorded(run: Run) -> Bool {
-  every number, gift in run.account.gifts {
+  run.change is none and every number, gift in run.account.gifts {
     run.spent.gifts[number].mb == gift.mb and run.cut_mb(number) == 0
   }
 }
@@ -97,6 +97,11 @@ pub proof fn unspent_is_left(run: Run, number: Size, day: Int, next: Int) {
       unspent_was_taken(run.gift_parts(next), :gift(number), run.spent_mb(next, none))
       if gift.from == name {
         draw_takes_parts(book, run.gift_need(next), gift.mb, :gift(number))
+        prove run.book(name, day, next + 1).left
+          == book.draw(run.gift_need(next), gift.mb).book.left
+      } else {
+        prove taken_from(run.gift_parts(next), :gift(number)) == 0
+        prove run.book(name, day, next + 1).left_mb(:gift(number)) == book.left_mb(:gift(number))
       }
     }
   }

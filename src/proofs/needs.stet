@@ -2,6 +2,7 @@
 import ../books { Book }
 import ../ledger { Need }
 import ../runs { Run, opening_book, own_allowances }
+import ../spares { Lot, Shortfall }
 import ../units { Mb }
 
 pub proof fn has_only_recorded_needs(run: Run, name: Str, day: Int, next: Int) {
@@ -11,7 +12,8 @@ pub proof fn has_only_recorded_needs(run: Run, name: Str, day: Int, next: Int) {
   spec book = run.book(name, day, next)
   claim book.repaid_mb() == run.account.members[name].owed_mb
   claim every entry in book.entries {
-    run.account.records(name, entry.need) and run.is_past(entry.need, day, next)
+    run.account.records(name, entry.need, book.source_of(entry))
+      and run.is_past(entry.need, day, next)
   }
 
   claim book.bills_only_without_data()
@@ -22,6 +24,8 @@ pub proof fn has_only_recorded_needs(run: Run, name: Str, day: Int, next: Int) {
     has_only_recorded_needs(run, name, day, number)
     mb = account.gifts[number].mb - run.cut_mb(number)
     draw_adds_entries(run.book(name, day, number), run.gift_need(number), mb)
+    lots = run.spare(day, number)
+    spare_adds_entries(run.shortfall(number), run.gift_draw(number).book, lots, lots.size)
   } else if day > 1 {
     has_only_recorded_needs(run, name, day - 1, account.gifts.size)
     draw_adds_entries(
@@ -57,4 +61,23 @@ proof fn draw_adds_entries(book: Book, need: Need, mb: Mb) {
     part = min(mb, book.left[at])
     draw_adds_entries(book.with_entry(need, at, part), need, mb - part)
   }
+}
+
+// Spare rollover adds entries for its own gift, and no bills.
+proof fn spare_adds_entries(shortfall: Shortfall, book: Book, lots: [Lot], count: Int) {
+  require 0 <= count <= lots.size
+  decreases count
+
+  spec drawn = shortfall.drawn(book, lots, count)
+  claim every entry in drawn.entries {
+    book.entries.has(entry)
+      or (entry.need.purpose == :gift(shortfall.number)
+        and entry.need.day == shortfall.day
+        and drawn.source_of(entry) == :rollover)
+  }
+
+  claim drawn.repaid_mb() == book.repaid_mb()
+  claim every at, left in drawn.left { left <= book.left[at] }
+
+  if count > 0 { spare_adds_entries(shortfall, book, lots, count - 1) }
 }
