@@ -71,6 +71,20 @@ family 0 | with_option | awk '{
 expect_line "m0 70,000,000,000 MB rolls over 69,000,000,000 MB rolls over"
 expect_line "m0 month 2, day 3 month 2, day 1 month 2, day 3"
 
+# m0 has a spare lot for each day, and makes all 10,000 gifts, which the others use on day 1.
+# The switch leaves only the lots to back them, and those hold 3,000,000 MB.
+family 1000000000 | awk '{
+  for (day = 1; day <= 30; day++)
+    lots = lots sprintf("%s{\"mb\": 100000, \"expires\": %d}", day > 1 ? "," : "", day)
+  sub(/"usage": \[1000000000\]/, "\"usage\": [0], \"rollover\": [" lots "]")
+  gsub(/"to": "m0"/, "\"to\": \"m1\"")
+  gsub(/"from": "m[0-9]*"/, "\"from\": \"m0\"")
+  print
+}' > spare.json
+"$PROGRAM" spare.json --ledger > report
+expect_line "m0 0 MB 7,000,000 MB 7000.00"
+expect_line "m0 1 gift to m1 1,000 MB rollover through day 30"
+
 code=0
 echo '{}' | "$PROGRAM" 2> error || code=$?
 [ "$code" = 1 ] || { echo "bad input exited with $code"; exit 1; }
