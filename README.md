@@ -60,6 +60,14 @@ The input has an `account` and a `change`, as in [examples/family.json](examples
 | ahead | `months`, the lengths of the next 1 to 12 billing months, and `gifts`?, the regular gifts |
 | regular gift | `day`, `from`, `to`, `mb` |
 
+### Gifts and spare rollover
+
+A gift is backed by data that lasts as long as it does. If a switch leaves too little of that, what the giver would be billed is first backed by their spare rollover. That's rollover that they'd leave unused through today, or through the day of a later switch, even if it has lapsed.
+
+If Ann's gift of 4,000 MB is all spent and her old plan's share is 2,700 MB, rollover that expired on day 9 backs the other 1,300 MB, so long as that much of the gift was spent by day 9. If only 500 MB was, she's billed for 800 MB. The rollover never backs what would be withdrawn.
+
+Only rollover serves in this way. A gift that the giver received, and that expires sooner than their own, doesn't, so they can be billed while it lapses unused.
+
 ### Gifts that roll over
 
 What's left of a gift is lost when the month ends, unless the account has `"gifts_roll_over": true`. It's false if it's left out, and any value but true or false is refused.
@@ -75,7 +83,7 @@ If Ann gives Ben 500 MB of her rollover and 2,000 MB of her plan, and he uses 30
 
 ## The library
 
-Add it to your project with `stet add DIR carrier/allowance`, where DIR is this folder, and call `quote`. [allowance.stet](allowance.stet) lists the types. `quote` does no input or output, and fails with a `Refusal` if the records contradict each other.
+Add it to your project with `stet add DIR carrier/allowance`, where DIR is this folder, and call `quote`. [allowance.stet](allowance.stet) lists the types. `quote` does no input or output, and fails with a `Refusal` if the records contradict each other. Your first `stet prove` or `stet release` proves the claims that your calls rely on, which takes about half a minute.
 
 ```stet
 import carrier/allowance { Account, Change, Member, Plan, quote }
@@ -111,8 +119,9 @@ These are proved for every quote that's returned, for a family of any size. The 
 
 - Every megabyte of usage comes from exactly one allowance or is billed as excess, and no allowance gives out more than it holds.
 - A member's allowances are their recorded rollover, their share of each plan, their loans as far as next month's plan can repay them, and the gifts made to them. Each has the size and dates that NOTES.md gives it, and there are no others.
-- Nothing is drawn from an allowance before it's granted or after it expires, and a gift is backed only by data that lasts as long as the gift does. Allowances are drawn in the order that NOTES.md gives.
-- A member pays only for their own usage, their own gifts and what they owe from last month. They're billed only when they have no data that could cover it at that point. A gift that arrives later on the same day doesn't count.
+- Nothing is drawn from an allowance before it's granted or after it expires, and a gift is backed only by data that lasts as long as the gift does, or by spare rollover. Allowances are drawn in the order that NOTES.md gives.
+- A member pays only for their own usage, their own gifts and what they owe from last month. They're billed only when they have no data that's good at that point and lasts as long as it's needed. A gift that arrives later on the same day doesn't count.
+- The member who switches isn't billed for a gift while their spare rollover could back more of it. No lot, together with those drawn before it, backs more than had been spent of that gift by the lot's last day. Those claims are on `back_gift` in src/spares.stet. That a spare lot is still there to be drawn after the switch is checked on every call, which panics if it isn't.
 - A recipient keeps the part of a gift that's spent, which is never less than they have really used. The giver is billed for as much of that part as lacks backing, and no more.
 - All of a gift counts as spent except what's still unused, whether its recipient holds it or passed it on. That's judged as if nobody switched, through today or through the day of a later switch. If nobody uses any gift's data by then, no gift is billed.
 - If withdrawn data had been passed on, it's cut from those later gifts too, in the order that NOTES.md gives.
@@ -146,9 +155,12 @@ These are proved for every quote that's returned, for a family of any size. The 
 - **They cover the calls that return.** `quote` and `look_ahead` are proved to end, but it isn't proved that they never panic. The indexes, sums and lookups that the compiler can't prove safe are checked at run time. Tests try damaged input, and a family with the largest amounts of data.
 - **They're about one quote.** That a family who use just what was expected are told the same on a later day is only tested, on two thousand random families, and on a thousand for the months ahead.
 - **Two rules about passing gifts on are only tested,** each on a thousand or more random families. One is that no more is billed for gifts than was used of them, so no megabyte is billed twice. The other is about a gift that came back to the member who switches: their usage draws on it just as before, and they don't make up what's cut from it with their own data.
+- **It's only tested that spare rollover changes nothing that's withdrawn,** and nobody else's expected bill, on a thousand random families.
+- **What spare rollover backs is limited gift by gift.** If a gift comes back and is given again, the same usage counts for both. NOTES.md has that as an open question.
 - **Three things about the months ahead are only tested.** Who runs out and when, and which gifts fall short, are compared with the model below on over a thousand random families. Examples test that an outlook isn't refused as too large when its bills and totals would fit.
 - **With `gifts_roll_over`, it's only tested that rollover or a loan that was given away never rolls over.** Once any gift comes from either, the limits above leave room for a wrong figure: a megabyte could roll over twice, or a plan's data could lapse. The bills ahead and the advice depend on that figure. It's compared with the model below on 1,500 random families.
 - **It's only tested that `gifts_roll_over` changes nothing else in a quote,** such as each member's share of the bill, on a thousand random families.
-- **They rely on definitions** of what a ledger should hold, in src/books.stet and src/runs.stet, and at the ends of the other modules. Those could misstate a rule. So tests also compare quotes with a separate model that handles one megabyte at a time, on over two thousand random families. Most have two to four members and a month of up to 7 days, and the rest have up to eight members and 31 days.
+- **They rely on definitions** of what a ledger should hold, in src/books.stet and src/runs.stet, and at the ends of the other modules. Those could misstate a rule. So tests also compare quotes with a separate model that handles one megabyte at a time, on over four thousand random families. Most have two to four members and a month of up to 10 days, and the rest have up to eight members and 31 days.
+- **That a caller can be released is only tested,** by test/release.sh, with three programs in fresh projects. Each caller proves the library's claims again, and could miss a proof that's found here.
 
-A family of 100 with 10,000 gifts takes under half a second. The time grows with the square of one member's gifts: 20,000 between two members take about 3 seconds. Looking 12 months ahead with as many regular gifts takes about a second for that family of 100, and from 15 seconds to about a minute for those two members, whether or not gifts roll over.
+A family of 100 with 10,000 gifts takes under half a second, even with spare rollover that expires on every day of the month. The time grows with the square of one member's gifts: 20,000 between two members take about 3 seconds. Looking 12 months ahead with as many regular gifts takes a second or two for that family of 100, and from 15 seconds to about a minute for those two members, whether or not gifts roll over.
