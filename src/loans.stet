@@ -21,6 +21,7 @@ pub fn within(loans: [Loan], next_month_mb: Mb) -> List<Loan> {
 
   var honored = List<Loan>(), room = next_month_mb
   for at, loan in in_order {
+    // The loans so far are cut as the claim says.
     invariant honored == cut_to(in_order[..at], next_month_mb)
     invariant honored.sum(each => each.mb) == next_month_mb - room
     invariant room == max(next_month_mb - in_order[..at].sum(each => each.mb), 0)

@@ -13,8 +13,6 @@ pub fn lots_expiring(ledger: Ledger, day: Day) -> List<Lot> {
 
   var lots = List<Lot>()
   for at, allowance in ledger.allowances {
-    invariant lots == unused_on(ledger.book(), day, at)
-
     if allowance.source is :rollover and allowance.expires == day and ledger.left[at] > 0 {
       lots.push(Lot { at, expires: day, mb: ledger.left[at] })
     }
@@ -67,13 +65,6 @@ pub fn back_gift(
     }
 
     invariant giver.book() == shortfall.drawn((old giver).book(), before, done)
-    invariant giver.allowances == old giver.allowances
-    invariant every other: Need {
-      giver.covered(other)
-          == (old giver).covered(other) + (if other.is_like(need) { backed_mb } else { 0 })
-        and giver.billed(other) == (old giver).billed(other)
-        and ((old giver).has_data_for(other) or not giver.has_data_for(other))
-    }
 
     edit lot = lots[done]
     in_time_mb = min(short_mb, spent.by_day[lot.expires - 1][number])

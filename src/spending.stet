@@ -161,14 +161,7 @@ fn add_used_after(edit held: List<Mb>, ledger: Ledger, day: Day) {
     mb == (old held)[number] + ledger.book().used_after(:gift(number), day)
   }
 
-  for done, entry in ledger.entries {
-    invariant held.size == (old held).size
-    invariant every number, mb in held {
-      mb
-        == (old held)[number]
-          + Book { ..ledger.book(), entries: ledger.entries[..done] }.used_after(:gift(number), day)
-    }
-
+  for entry in ledger.entries {
     if entry.need.purpose is not :usage or entry.need.day <= day { continue }
     if entry.allowance is some(at) and ledger.allowances[at].source is :gift(number) {
       held[number] += entry.mb

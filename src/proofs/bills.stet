@@ -80,11 +80,8 @@ proof fn has_same_unspent(a: Run, b: Run, number: Int, day: Int, next: Int, thro
     has_same_unspent(a, b, number, day, next + 1, through)
     has_same_unspent(a, b, next, day, next + 1, through)
 
-    // A fresh search doesn't find the proof without these.
+    // A fresh search doesn't find the proof without this.
     has_same_parts(a, b, next)
-    if a.account.gifts[next].day == day {
-      prove a.spent_mb(next, through) == b.spent_mb(next, through)
-    }
   }
 }
 

@@ -100,7 +100,6 @@ pub proof fn unspent_is_left(run: Run, number: Size, day: Int, next: Int) {
         prove run.book(name, day, next + 1).left
           == book.draw(run.gift_need(next), gift.mb).book.left
       } else {
-        prove taken_from(run.gift_parts(next), :gift(number)) == 0
         prove run.book(name, day, next + 1).left_mb(:gift(number)) == book.left_mb(:gift(number))
       }
     }
