@@ -83,7 +83,7 @@ If Ann gives Ben 500 MB of her rollover and 2,000 MB of her plan, and he uses 30
 
 ## The library
 
-Add it to your project with `stet add DIR carrier/allowance`, where DIR is this folder, and call `quote`. [allowance.stet](allowance.stet) lists the types. `quote` does no input or output, and fails with a `Refusal` if the records contradict each other. Your first `stet prove` or `stet release` proves the claims that your calls rely on, which takes about half a minute.
+Add it to your project with `stet add DIR carrier/allowance`, where DIR is this folder, and call `quote`. [allowance.stet](allowance.stet) lists the types. `quote` does no input or output, and fails with a `Refusal` if the records contradict each other. Your first `stet prove` or `stet release` proves the claims that your calls rely on, which can take a minute.
 
 ```stet
 import carrier/allowance { Account, Change, Member, Plan, quote }
