@@ -23,7 +23,7 @@ Here is part of the report. [examples/family.txt](examples/family.txt) has all o
       Switch on day 12, as asked                    59.20
       Switch on day 17, the cheapest remaining day  46.00
 
-The cheapest remaining day goes by this month alone. If the input has `ahead`, the JSON gains an `ahead` too, and the report ends with a section like this one, from [examples/ahead.txt](examples/ahead.txt).
+The cheapest remaining day goes by this month alone. If the input has `ahead`, this month's figures are the same, the JSON gains an `ahead` too, and the report ends with a section like this one, from [examples/ahead.txt](examples/ahead.txt).
 
     The months ahead
       The family's bill  No switch  As asked: day 10  Advised: day 21
@@ -62,9 +62,11 @@ The input has an `account` and a `change`, as in [examples/family.json](examples
 
 ### Gifts and spare rollover
 
-A gift is backed by data that lasts as long as it does. If a switch leaves too little of that, what the giver would be billed is first backed by their spare rollover. That's rollover that they'd leave unused through today, or through the day of a later switch, even if it has lapsed.
+A gift is backed by data that lasts as long as it does. If a switch leaves too little of that, the giver is billed for what was spent, and the rest is withdrawn at no cost. But what the giver would be billed is first backed by their spare rollover. That's rollover that they'd leave unused through today, or through the day of a later switch, even if it has lapsed.
 
 If Ann's gift of 4,000 MB is all spent and her old plan's share is 2,700 MB, rollover that expired on day 9 backs the other 1,300 MB, so long as that much of the gift was spent by day 9. If only 500 MB was, she's billed for 800 MB. The rollover never backs what would be withdrawn.
+
+That limit goes gift by gift. If a gift comes back and is given again, the same early usage counts for both, so more rollover can be drawn than the family had used by its last day.
 
 Only rollover serves in this way. A gift that the giver received, and that expires sooner than their own, doesn't, so they can be billed while it lapses unused.
 
@@ -156,7 +158,6 @@ These are proved for every quote that's returned, for a family of any size. The 
 - **They're about one quote.** That a family who use just what was expected are told the same on a later day is only tested, on two thousand random families, and on a thousand for the months ahead.
 - **Two rules about passing gifts on are only tested,** each on a thousand or more random families. One is that no more is billed for gifts than was used of them, so no megabyte is billed twice. The other is about a gift that came back to the member who switches: their usage draws on it just as before, and they don't make up what's cut from it with their own data.
 - **It's only tested that spare rollover changes nothing that's withdrawn,** and nobody else's expected bill, on a thousand random families.
-- **What spare rollover backs is limited gift by gift.** If a gift comes back and is given again, the same usage counts for both. NOTES.md has that as an open question.
 - **Three things about the months ahead are only tested.** Who runs out and when, and which gifts fall short, are compared with the model below on over a thousand random families. Examples test that an outlook isn't refused as too large when its bills and totals would fit.
 - **With `gifts_roll_over`, it's only tested that rollover or a loan that was given away never rolls over.** Once any gift comes from either, the limits above leave room for a wrong figure: a megabyte could roll over twice, or a plan's data could lapse. The bills ahead and the advice depend on that figure. It's compared with the model below on 1,500 random families.
 - **It's only tested that `gifts_roll_over` changes nothing else in a quote,** such as each member's share of the bill, on a thousand random families.

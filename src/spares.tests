@@ -115,7 +115,7 @@ test "a gift that was impossible on the old plan is refused, though rollover is 
   expect quote(account, to_modest) fails :gift_never_backed(_, 9_000)
 }
 
-// This is the open question in NOTES.md.
+// The owner has settled that the same early usage counts for both gifts.
 test "a gift that came back and was given again is judged by itself" {
   var account = after_gift([("Cy", 8, 1_000), ("Cy", 10, 3_700)], members: 3)
   account.gifts = [
