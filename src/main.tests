@@ -225,3 +225,25 @@ test "gifts_roll_over has to be true or false" with scenarios {
       == CommandResult { exit_code: 1, stderr: "allowance: account.gifts_roll_over: {reason}\n" }
   })
 }
+
+test "the ledger shows the part of a gift that spare rollover backs" with scenarios {
+  input = """
+    \{"account": \{"days": 30, "today": 10, "members": \{
+      "Ann": \{"plan": \{"mb": 9000, "fee": 40, "excess_per_gb": 10}, "expected_daily_mb": 0,
+        "usage": [0, 0, 0, 0, 0, 0, 0, 0, 0, 0], "rollover": [\{"mb": 2000, "expires": 9}]},
+      "Ben": \{"plan": \{"mb": 1000, "fee": 10, "excess_per_gb": 10}, "expected_daily_mb": 0,
+        "usage": [0, 0, 0, 0, 0, 4000, 0, 0, 0, 0]}},
+      "gifts": [\{"day": 5, "from": "Ann", "to": "Ben", "mb": 4000}]},
+    "change": \{"member": "Ann", "plan": \{"mb": 3000, "fee": 20, "excess_per_gb": 10}, "day": 10}}
+    """
+  with_tool(() => {
+    doc = json.parse(run_command("--json", input: input).stdout)
+    expect compact(doc.at("revised").at("ledgers").at("Ann").at("entries"))
+      == `[{"need":{"purpose":{"gift":0},"day":5,"until":30},"mb":2700,"allowance":1},`
+        + `{"need":{"purpose":{"gift":0},"day":5,"until":9},"mb":1300,"allowance":0}]`
+    expect run_command("--ledger", input: input).stdout.contains("""
+        Ann       5  gift to Ben  2,700 MB  current plan
+        Ann       5  gift to Ben  1,300 MB  rollover through day 9
+      """)
+  })
+}

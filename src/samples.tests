@@ -60,3 +60,16 @@ pub fn in_debt() -> Account {
 }
 
 pub const to_dearer_excess = Change { ..to_modest, plan: Plan { ..modest, excess_per_gb: 12 } }
+
+// Adds usage to an account. Each item has a member, a day, and what they used on it.
+pub fn with_usage(take account: Account, usage: [(Str, Day, Mb)]) -> Account {
+  for (name, day, mb) in usage { account.members[name].usage[day - 1] = mb }
+  account
+}
+
+// A steady family who have used only what's listed, and expect to use no more.
+pub fn idle(usage: [(Str, Day, Mb)] = [], members: Size = 2) -> Account {
+  var account = steady(List.filled(members, 0))
+  for _, edit member in account.members { member.expected_daily_mb = 0 }
+  with_usage(account, usage)
+}
