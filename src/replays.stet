@@ -11,8 +11,8 @@ import ./proofs/needs
 import ./runs {
   Run, can_open, can_replay, fits_gift, from_loans, from_rollover, opening_book, own_allowances,
 }
-import ./spares { Lot, back_gift }
-import ./spending { Part, Spending, Spent, spending_in }
+import ./spares { Lot, back_gift, spare_lots }
+import ./spending { Part, Spending, Spent, follow_gifts }
 import ./units { Day, Mb }
 
 pub data Replay {
@@ -36,7 +36,7 @@ pub fn spent_by_switch(account: Account, member: Str, day: Day) -> Spending {
   claim if succeeds { can_replay(account, none, result) }
   claim if succeeds {
     run = Run.as_recorded(account.as_of(max(account.today, day)))
-    run.spends(result.gifts, none) and run.spares(member, result)
+    run.spends(result.gifts, none) and run.leaves_spare(member, result.spare)
   }
 
   // Whatever is expected, what has really been used stays.
@@ -64,7 +64,7 @@ fn spent_of_gifts(account: Account, member: Str) -> Spending {
   claim if run.backs_every_gift() { succeeds } else { fails :gift_never_backed(_, _) }
   claim if succeeds {
     run.spends(result.gifts, none)
-      and run.spares(member, result)
+      and run.leaves_spare(member, result.spare)
       and can_replay(account, none, result)
   }
 
@@ -76,7 +76,11 @@ fn spent_of_gifts(account: Account, member: Str) -> Spending {
     }
   }
 
-  spent = spending_in(account, month, member)
+  spent = Spending {
+    gifts: follow_gifts(account, month),
+    spare: spare_lots(account, month, member),
+  }
+
   prove every number, each in spent.gifts { fits_gift(account, number, each) } by {
     chains.spent_fits(run, number, each)
   }
@@ -228,7 +232,7 @@ fn Replay.give(
   var backed_mb = giver.draw(need, gift.mb - cut_mb)
   kept_mb = max(backed_mb, spent.gifts[number].mb)
   if backed_mb < kept_mb and change?.member == gift.from {
-    backed_mb += back_gift(edit giver, edit spare, number, gift.day, kept_mb - backed_mb, spent)
+    backed_mb += back_gift(edit giver, edit spare, number, gift.day, kept_mb - backed_mb)
   }
 
   billed_mb = kept_mb - backed_mb

@@ -1,8 +1,6 @@
 import ./accounts { Gift, Member, Rollover }
 import ./loans { Loan }
 import ./samples { downgrade, family, using }
-import ./spares { Lot }
-import ./spending { follow_gifts }
 
 fn revised(account: Account, change: Change?) -> Replay {
   replay(account, change, spent_of_gifts(account, "Ann"))
@@ -152,6 +150,6 @@ test "rollover is spare if it's unused by today, or by the day of a later switch
   ]
   account = family(Member { ..using([(2, 50)]), rollover, expected_daily_mb: 100 })
   (day, mb) = each((5, 500), (20, 500), (23, 200))
-  expect spent_by_switch(account, "Ann", day).spare
-    == [Lot { at: 2, expires: 8, mb: 80 }, Lot { at: 0, expires: 30, mb }]
+  lots = spent_by_switch(account, "Ann", day).spare
+  expect lots.map(lot => (lot.at, lot.expires, lot.mb)) == [(2, 8, 80), (0, 30, mb)]
 }

@@ -5,7 +5,7 @@ import ./accounts { Account, Change, Rollover }
 import ./books { Book, Draw }
 import ./ledger { Allowance, Need }
 import ./loans { Loan, cut_to }
-import ./spares { Lot, Shortfall, unused_by, unused_on }
+import ./spares { Lot, Shortfall, unused_by }
 import ./spending { Part, Spending, Spent, unspent_from, unspent_part }
 import ./statements { Statement, bill_cents }
 import ./units { Day, Mb }
@@ -163,7 +163,7 @@ pub spec fn Run.shortfall(self, number: Int) -> Shortfall {
   require 0 <= number < @account.gifts.size
   decreases (@account.gifts[number].day, number, 6, 0)
 
-  Shortfall { number, day: @account.gifts[number].day, mb: @short_mb(number), spent: @spent }
+  Shortfall { number, day: @account.gifts[number].day, mb: @short_mb(number) }
 }
 
 // What's spent of a gift, and isn't backed by data that lasts as long.
@@ -317,21 +317,23 @@ pub spec fn Run.spends_gift(self, number: Int, spent: Spent, through: Day?) -> B
     }
 }
 
-// `spent` has the rollover that the member leaves unused in this run, and how much of each gift is
-// spent by the days when it expires.
-pub spec fn Run.spares(self, name: Str, spent: Spending) -> Bool {
+// `lots` are all of the rollover that the member leaves unused in this run, in order.
+pub spec fn Run.leaves_spare(self, name: Str, lots: [Lot]) -> Bool {
   @account.members.has(name)
-    and spent.spare == unused_by(@final_book(name), @account.days)
-    and spent.by_day.size == @account.days
-    and every at, each in spent.by_day { @spends_by(name, at + 1, each) }
+    and lots.map(lot => Int(lot.at)) == unused_by(@final_book(name), @account.days)
+    and every lot in lots { @describes_lot(name, lot) }
 }
 
-pub spec fn Run.spends_by(self, name: Str, day: Int, spent: [Mb]) -> Bool {
+// The lot has what's left of its allowance, and what this run spends of each gift by its last day.
+pub spec fn Run.describes_lot(self, name: Str, lot: Lot) -> Bool {
   if not @account.members.has(name) { return false }
   book = @final_book(name)
-  if unused_on(book, day, book.allowances.size).size == 0 { return spent.size == 0 }
-  spent.size == @account.gifts.size
-    and every number, mb in spent { mb == @spent_mb(number, Day.of(day)) }
+  spent = lot.spent_in_time.value
+  lot.at < book.allowances.size
+    and lot.expires == book.allowances[lot.at].expires
+    and lot.mb == book.left[lot.at]
+    and spent.size == @account.gifts.size
+    and every number, mb in spent { mb == @spent_mb(number, lot.expires) }
 }
 
 pub spec fn Run.has_statement(self, name: Str, statement: Statement, with_gifts: Bool) -> Bool {

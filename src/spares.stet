@@ -1,24 +1,61 @@
 // The rollover that a member would leave unused, which can back a gift that they'd be billed for.
+import ./accounts { Account }
 import ./books { Book }
 import ./ledger { Ledger, Need }
-import ./spending { Spending }
+import ./replays { Replay }
+import ./runs { Run }
+import ./spending { follow_gifts, is_as_recorded }
 import ./units { Day, Mb }
 
-// What's spare of the rollover at position `at` in its member's ledger.
-pub data Lot { at: Size, expires: Day, mb: Mb }
+// What's spare of one item of a member's rollover.
+pub data Lot {
+  at: Size,  // Its position in the member's ledger.
+  expires: Day,
+  mb: Mb,
 
-// Returns what's unused of the rollover whose last day is `day`.
-pub fn lots_expiring(ledger: Ledger, day: Day) -> List<Lot> {
-  claim result == unused_on(ledger.book(), day, ledger.allowances.size)
+  // How much of each gift was spent by the day `expires`, which limits what the lot can back. Lots
+  // that expire together share one list, since it has a figure for every gift in the account.
+  spent_in_time: Frozen<List<Mb>>,
+}
 
+// Returns the rollover that `name` leaves unused in `month`, which is a replay of the account. The
+// lot that expires soonest is first.
+pub fn spare_lots(account: Account, month: Replay, name: Str) -> List<Lot> {
+  proved require account.is_valid()
+  spec run = Run.as_recorded(account)
+  claim if is_as_recorded(month, account) { run.leaves_spare(name, result) }
+
+  ledger = month.ledger(name)
   var lots = List<Lot>()
-  for at, allowance in ledger.allowances {
-    if allowance.source is :rollover and allowance.expires == day and ledger.left[at] > 0 {
-      lots.push(Lot { at, expires: day, mb: ledger.left[at] })
+  for day in 1..account.days + 1 {
+    invariant lots.map(lot => Int(lot.at)) == unused_by(ledger.book(), day - 1)
+    invariant if is_as_recorded(month, account) {
+      every lot in lots { run.describes_lot(name, lot) }
     }
+
+    positions = unused_rollover(ledger, day)
+    if positions.is_empty() { continue }
+
+    spent_in_time = Frozen.of(follow_gifts(account, month, through: day).map(spent => spent.mb))
+    lots.append(positions.map(at => Lot { at, expires: day, mb: ledger.left[at], spent_in_time }))
   }
 
   lots
+}
+
+// Returns the positions of the rollover whose last day is `day`, and that isn't used up.
+fn unused_rollover(ledger: Ledger, day: Day) -> List<Size> {
+  claim result.map(at => Int(at)) == unused_on(ledger.book(), day, ledger.allowances.size)
+  claim every at in result { ledger.allowances.get(at)?.expires == day }
+
+  var positions = List<Size>()
+  for at, allowance in ledger.allowances {
+    if allowance.source is :rollover and allowance.expires == day and ledger.left[at] > 0 {
+      positions.push(at)
+    }
+  }
+
+  positions
 }
 
 // Backs as much of `short_mb` as it can from `lots`, and returns how much that was. That's what the
@@ -29,22 +66,21 @@ pub fn back_gift(
   number: Size,
   day: Day,
   short_mb: Mb,
-  spent: Spending,
 ) -> Mb {
   spec before = old lots
-  spec shortfall = Shortfall { number, day, mb: short_mb, spent }
+  spec shortfall = Shortfall { number, day, mb: short_mb }
   spec need = Need { purpose: :gift(number), day, until: day }
   claim lots.size == before.size
   claim result <= short_mb and result == given_mb(before, lots, lots.size)
 
   // No lot, together with those before it, backs more than had been spent by its last day.
   claim every at, lot in lots {
-    lot.mb == before[at].mb or given_mb(before, lots, at + 1) <= spent.mb_by(number, lot.expires)
+    lot.mb == before[at].mb or given_mb(before, lots, at + 1) <= lot.limit_mb(number)
   }
 
   // Nothing is left to bill while a lot could have backed more.
   claim result == short_mb or every at, lot in lots {
-    lot.mb == 0 or given_mb(before, lots, at + 1) >= spent.mb_by(number, lot.expires)
+    lot.mb == 0 or given_mb(before, lots, at + 1) >= lot.limit_mb(number)
   }
 
   claim result == shortfall.backed_mb(before, before.size) and lots == shortfall.leaves(before)
@@ -67,7 +103,7 @@ pub fn back_gift(
     invariant giver.book() == shortfall.drawn((old giver).book(), before, done)
 
     edit lot = lots[done]
-    in_time_mb = min(short_mb, spent.by_day[lot.expires - 1][number])
+    in_time_mb = min(short_mb, lot.spent_in_time.value[number])
     mb = min(lot.mb, in_time_mb - backed_mb)
     if mb <= 0 { continue }
 
@@ -83,8 +119,11 @@ pub fn back_gift(
 
 // The rest of this file defines the terms that the claims use.
 
+// How much of the gift `number` was spent by the lot's last day.
+pub spec fn Lot.limit_mb(self, number: Int) -> Int { @spent_in_time.value.get(number) else 0 }
+
 // What a giver would be billed for the gift `number`, which they made on `day`.
-pub spec data Shortfall { number: Size, day: Day, mb: Mb, spent: Spending }
+pub spec data Shortfall { number: Size, day: Day, mb: Mb }
 
 // How much of it the first `count` lots back.
 pub spec fn Shortfall.backed_mb(self, lots: [Lot], count: Int) -> Int {
@@ -94,7 +133,7 @@ pub spec fn Shortfall.backed_mb(self, lots: [Lot], count: Int) -> Int {
   if count == 0 { return 0 }
   lot = lots[count - 1]
   earlier = @backed_mb(lots, count - 1)
-  max(earlier, min(earlier + lot.mb, min(@mb, @spent.mb_by(@number, lot.expires))))
+  max(earlier, min(earlier + lot.mb, min(@mb, lot.limit_mb(@number))))
 }
 
 pub spec fn Shortfall.share(self, lots: [Lot], at: Int) -> Mb {
@@ -143,14 +182,14 @@ proof fn adds_up(shortfall: Shortfall, lots: [Lot], count: Int) {
   if count > 0 { adds_up(shortfall, lots, count - 1) }
 }
 
-// What's left of each rollover that expires by `day`, with the one that expires soonest first.
-pub spec fn unused_by(book: Book, day: Int) -> [Lot] {
+// The positions of the unused rollover that expires by `day`, with the soonest to expire first.
+pub spec fn unused_by(book: Book, day: Int) -> [Int] {
   if day <= 0 { return [] }
   unused_by(book, day - 1) + unused_on(book, day, book.allowances.size)
 }
 
 // The same for just that day, among the first `count` allowances.
-pub spec fn unused_on(book: Book, day: Int, count: Int) -> [Lot] {
+pub spec fn unused_on(book: Book, day: Int, count: Int) -> [Int] {
   require 0 <= count <= book.allowances.size
 
   if count == 0 { return [] }
@@ -161,5 +200,5 @@ pub spec fn unused_on(book: Book, day: Int, count: Int) -> [Lot] {
     return earlier
   }
 
-  earlier + [Lot { at: Size.of(at) else 0, expires: allowance.expires, mb: book.left[at] }]
+  earlier + [at]
 }

@@ -6,17 +6,13 @@ import ./proofs/chains
 import ./proofs/grants
 import ./replays { Replay }
 import ./runs { Run }
-import ./spares { Lot, lots_expiring, unused_by }
+import ./spares { Lot }
 import ./units { Day, Mb }
 
 // What becomes of the gifts, and of one member's rollover, if nobody switches.
 pub data Spending {
   gifts: List<Spent>,
   spare: List<Lot> = [],  // The lot that expires soonest is first.
-
-  // For each day on which a spare lot expires, how much of each gift was spent by then. It starts
-  // at day 1, and the other days' lists are empty.
-  by_day: List<List<Mb>> = [],
 }
 
 // How much of a gift is spent, and what the gift was drawn from, in order.
@@ -32,35 +28,6 @@ pub data Part {
   // If the source is an earlier gift, this much of it is withdrawn before any of this part is.
   // That's what its recipient still holds, and the unspent parts of it in their later gifts.
   cushion_mb: Mb = 0,
-}
-
-// `month` is a replay of the account, and `name` is the member whose spare rollover is wanted.
-pub fn spending_in(account: Account, month: Replay, name: Str) -> Spending {
-  proved require account.is_valid()
-  spec run = Run.as_recorded(account)
-  claim if is_as_recorded(month, account) {
-    run.spends(result.gifts, none) and run.spares(name, result)
-  }
-
-  ledger = month.ledger(name)
-  var spare = List<Lot>(), by_day = List<List<Mb>>()
-  for day in 1..account.days + 1 {
-    invariant by_day.size == day - 1 and spare == unused_by(ledger.book(), day - 1)
-    invariant if is_as_recorded(month, account) {
-      every at, spent in by_day { run.spends_by(name, at + 1, spent) }
-    }
-
-    lots = lots_expiring(ledger, day)
-    if lots.is_empty() {
-      by_day.push([])
-    } else {
-      by_day.push(follow_gifts(account, month, through: day).map(spent => spent.mb))
-    }
-
-    spare.append(lots)
-  }
-
-  Spending { gifts: follow_gifts(account, month), spare, by_day }
 }
 
 // `month` is a replay of the account. What's withdrawn from a gift is neither spent nor unspent.
@@ -275,12 +242,6 @@ fn add_unspent(edit unspent: List<Mb>, parts: [Part]) {
 
 // The rest of this file defines the terms that the claims use.
 
-// How much of a gift was spent by the last day of a spare lot.
-internal spec fn Spending.mb_by(self, number: Int, day: Day) -> Int {
-  spent = @by_day.get(day - 1) else return 0
-  spent.get(number) else 0
-}
-
 // What this part loses when `withdrawn_mb` is withdrawn from the gift that it came from.
 internal spec fn Part.loses(self, withdrawn_mb: Int) -> Int {
   min(max(withdrawn_mb - @cushion_mb, 0), @unspent_mb)
@@ -338,7 +299,7 @@ spec fn Part.is_divided(self, drawn: [Part], at: Int, spent_mb: Int, unspent: [M
     }
 }
 
-spec fn is_as_recorded(month: Replay, account: Account) -> Bool {
+pub spec fn is_as_recorded(month: Replay, account: Account) -> Bool {
   account.is_valid() and month.follows(Run.as_recorded(account), account.today + 1, 0)
 }
 

@@ -3,7 +3,8 @@ import ../accounts { Account, Change, Member }
 import ../quotes { quote }
 import ../replays { spent_by_switch }
 import ../runs { Run, own_allowances }
-import ../spending { Spending, Spent }
+import ../spares { Lot }
+import ../spending { Spent }
 import ../units { Day }
 
 // The accounts are the same, except perhaps in whether gifts roll over.
@@ -109,16 +110,16 @@ proof fn spends_alike(a: Run, b: Run, one: [Spent], other: [Spent], through: Day
   }
 }
 
-proof fn spares_alike(a: Run, b: Run, name: Str, one: Spending, other: Spending) {
-  require run_alike(a, b) and a.spares(name, one) and b.spares(name, other)
-  claim one.spare == other.spare and one.by_day == other.by_day
+proof fn spares_alike(a: Run, b: Run, name: Str, one: [Lot], other: [Lot]) {
+  require run_alike(a, b) and a.leaves_spare(name, one) and b.leaves_spare(name, other)
+  claim one == other
 
   has_same_book(a, b, name, a.account.today + 1, 0)
-  prove every at, each in one.by_day { each == other.by_day[at] } by {
+  prove every at, lot in one { lot == other[at] } by {
     prove every number, gift in a.account.gifts {
-      a.spent_mb(number, Day.of(at + 1)) == b.spent_mb(number, Day.of(at + 1))
+      a.spent_mb(number, lot.expires) == b.spent_mb(number, lot.expires)
     } by {
-      has_same_unspent(a, b, number, gift.day, number + 1, Day.of(at + 1))
+      has_same_unspent(a, b, number, gift.day, number + 1, lot.expires)
     }
   }
 }
@@ -167,7 +168,13 @@ proof fn spent_alike(a: Account, b: Account, name: Str, day: Day) {
       other.gifts,
       none,
     )
-    spares_alike(Run.as_recorded(a.as_of(last)), Run.as_recorded(b.as_of(last)), name, one, other)
+    spares_alike(
+      Run.as_recorded(a.as_of(last)),
+      Run.as_recorded(b.as_of(last)),
+      name,
+      one.spare,
+      other.spare,
+    )
   }
 }
 
