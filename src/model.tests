@@ -2,6 +2,7 @@
 // handles one megabyte at a time, and calls nothing of the library's.
 import random
 import ./accounts { Account, Change, Gift, Member, Rollover }
+import ./baselines { Baseline }
 import ./ledger { Entry, Ledger, Purpose }
 import ./loans { Loan }
 import ./months { Ahead, RegularGift }
@@ -10,7 +11,7 @@ import ./plans { Plan }
 import ./projections { Choice, DayAhead, Month, Projection, ShortGift }
 import ./quotes { Comparison, UnbackedGift, quote }
 import ./replays { Backing, Replay, replay }
-import ./spending { Spending, Spent }
+import ./spending { Spent }
 import ./statements { Statement }
 import ./units { Day, Mb, Money }
 
@@ -551,7 +552,7 @@ fn when_switching(account: Account, change: Change) -> Account {
 }
 
 fn without_switch(account: Account) -> Replay {
-  replay(account, none, Spending { gifts: account.gifts.map(gift => Spent { mb: gift.mb }) })
+  replay(account, none, Baseline { spent: account.gifts.map(gift => Spent { mb: gift.mb }) })
 }
 
 // Each entry that draws on a gift: the gift's number, what it's drawn for, and how much.

@@ -1,10 +1,11 @@
 // Follows one choice through this month and the months ahead.
 import ./accounts { Account, Change }
+import ./baselines { Baseline, baseline_for }
 import ./months { Ahead, AheadRefusal, RegularGift }
 import ./quotes { cost, statements_for, statements_of, total_rollover }
-import ./replays { Backing, Replay, replay, spent_by_switch }
+import ./replays { Backing, Replay, replay }
 import ./runs { Run, can_open, can_replay, own_allowances }
-import ./spending { Spending, Spent }
+import ./spending { Spent }
 import ./statements { Statement }
 import ./units { Day, Mb, Money, Price }
 
@@ -51,7 +52,7 @@ pub fn project(account: Account, change: Change, ahead: Ahead, choice: Choice) -
     result.months[0].describes(
       account.at_month_end(),
       choice.made_this_month(change),
-      spent_by_switch(account, change.member, choice.day(change)),
+      baseline_for(account, change.member, choice.day(change)),
     )
   }
 
@@ -102,7 +103,7 @@ fn this_month(account: Account, change: Change, choice: Choice) -> Month {
     result.describes(
       account.at_month_end(),
       choice.made_this_month(change),
-      spent_by_switch(account, change.member, choice.day(change)),
+      baseline_for(account, change.member, choice.day(change)),
     )
   }
 
@@ -112,15 +113,11 @@ fn this_month(account: Account, change: Change, choice: Choice) -> Month {
     :switch_on(day) => statements_for(
       forecast,
       Change { ..change, day },
-      spent_by_switch(account, change.member, day),
+      baseline_for(account, change.member, day),
       with_gifts,
     )
-    :wait | :no_switch => statements_for(
-      forecast,
-      none,
-      spent_by_switch(account, change.member, change.day),
-      with_gifts,
-    )
+    :wait | :no_switch =>
+      statements_for(forecast, none, baseline_for(account, change.member, change.day), with_gifts)
   })
 }
 
@@ -140,7 +137,7 @@ fn month_ahead(expected: Account) -> (Month, Replay) {
   }
 
   // No gift counts as spent, so what its giver can't back is left out, and not billed.
-  replayed = replay(expected, none, Spending { gifts: expected.gifts.map(_ => Spent { mb: 0 }) })
+  replayed = replay(expected, none, Baseline { spent: expected.gifts.map(_ => Spent { mb: 0 }) })
   prove every name, ledger in replayed.ledgers { ledger.book().granted_mb(:loan) == 0 } by {
     prove every allowance in own_allowances(expected, name, none) { allowance.source != :loan }
     prove every allowance in ledger.allowances { allowance.source != :loan }
@@ -149,7 +146,7 @@ fn month_ahead(expected: Account) -> (Month, Replay) {
   spec run = Run {
     account: expected,
     change: none,
-    spent: Spending { gifts: expected.gifts.map(_ => Spent { mb: 0 }) },
+    baseline: Baseline { spent: expected.gifts.map(_ => Spent { mb: 0 }) },
   }
 
   // The rule for the family's rollover is about the run's books, and these ledgers have them.
@@ -217,9 +214,14 @@ internal spec fn Choice.made_by_next_month(self, change: Change) -> Change? {
 }
 
 // Every member has the statement of their own ledger, and the bill is the sum of them.
-internal spec fn Month.describes(self, account: Account, change: Change?, spent: Spending) -> Bool {
-  if not can_replay(account, change, spent) { return false }
-  run = Run { account, change, spent }
+internal spec fn Month.describes(
+  self,
+  account: Account,
+  change: Change?,
+  baseline: Baseline,
+) -> Bool {
+  if not can_replay(account, change, baseline) { return false }
+  run = Run { account, change, baseline }
   @members.keys() == account.members.keys()
     and @bill.units == run.family_cents()
     and (not account.gifts_roll_over or run.rolls_over(total_rollover(@members)))
@@ -230,7 +232,7 @@ internal spec fn Month.describes(self, account: Account, change: Change?, spent:
 
 // In a month ahead, nobody switches, and no gift counts as spent.
 internal spec fn Month.is_ahead(self, expected: Account) -> Bool {
-  @describes(expected, none, Spending { gifts: expected.gifts.map(_ => Spent { mb: 0 }) })
+  @describes(expected, none, Baseline { spent: expected.gifts.map(_ => Spent { mb: 0 }) })
 }
 
 // The family rolls over no more than this month's plans granted, and unless gifts roll over, that

@@ -1,14 +1,14 @@
 // The library's entry point. `quote` says what a plan change would do, and changes nothing.
 import json { Json }
 import ./accounts { Account, Change, Gift, Refusal }
+import ./baselines { Baseline, baseline_for }
 import ./proofs/chains
 import ./proofs/forecasts
 import ./proofs/others
 import ./proofs/totals
-import ./replays { Backing, Replay, replay, spent_by_switch }
+import ./replays { Backing, Replay, replay }
 import ./rollovers { gift_rollover }
 import ./runs { Run, allows_rollover, can_open, can_replay }
-import ./spending { Spending }
 import ./statements { Statement, bill_cents, statement }
 import ./units { Day, Money, Price }
 
@@ -47,12 +47,12 @@ pub fn quote(account: Account, change: Change) -> Quote {
   claim if succeeds { makes_sense(account, change) }
   claim if makes_sense(account, change) and fails {
     fails :bill_too_large
-      and (not bills_fit(account, change, spent_by_switch(account, change.member, change.day))
+      and (not bills_fit(account, change, baseline_for(account, change.member, change.day))
         or any day in 1..account.days + 1 {
           not bills_fit(
             account.at_month_end(),
             Change { ..change, day },
-            spent_by_switch(account, change.member, day),
+            baseline_for(account, change.member, day),
           )
         })
   }
@@ -62,7 +62,7 @@ pub fn quote(account: Account, change: Change) -> Quote {
   claim if succeeds {
     result.revised.settles_gifts(
       account,
-      spent_by_switch(account, change.member, change.day),
+      baseline_for(account, change.member, change.day),
       account.today + 1,
       0,
     )
@@ -96,14 +96,14 @@ pub fn quote(account: Account, change: Change) -> Quote {
   claim if succeeds {
     every number, gift in account.gifts {
       gift.from == change.member
-        or result.revised.is_only_cut(number, spent_by_switch(account, change.member, change.day))
+        or result.revised.is_only_cut(number, baseline_for(account, change.member, change.day))
     }
   }
 
   // What the clerk reads comes from the ledgers that the rules above are about.
   claim if succeeds {
     result.revised.follows(
-      Run { account, change, spent: spent_by_switch(account, change.member, change.day) },
+      Run { account, change, baseline: baseline_for(account, change.member, change.day) },
       account.today + 1,
       0,
     )
@@ -117,7 +117,7 @@ pub fn quote(account: Account, change: Change) -> Quote {
     result.so_far.describes(
       account,
       change,
-      spent_by_switch(account, change.member, change.day),
+      baseline_for(account, change.member, change.day),
       with_gifts: false,
     )
   }
@@ -126,7 +126,7 @@ pub fn quote(account: Account, change: Change) -> Quote {
     result.month_end.describes(
       account.at_month_end(),
       change,
-      spent_by_switch(account, change.member, change.day),
+      baseline_for(account, change.member, change.day),
       with_gifts: account.gifts_roll_over,
     )
   }
@@ -136,7 +136,7 @@ pub fn quote(account: Account, change: Change) -> Quote {
       option.describes(
         account.at_month_end(),
         change,
-        spent_by_switch(account, change.member, option.day),
+        baseline_for(account, change.member, option.day),
       )
     }
   }
@@ -161,20 +161,20 @@ pub fn quote(account: Account, change: Change) -> Quote {
   account.check()
   account.check_change(change)
 
-  spent = spent_by_switch(account, change.member, change.day)
+  baseline = baseline_for(account, change.member, change.day)
   forecast = account.at_month_end()
   remaining_days = price_days(account, change)
   prove if change.day >= account.today {
     asked = remaining_days[change.day - account.today]
-    asked.cost.units == Run { account: forecast, change, spent }.family_cents()
+    asked.cost.units == Run { account: forecast, change, baseline }.family_cents()
   }
 
-  revised = replay(account, change, spent)
-  spec run = Run { account, change, spent }
+  revised = replay(account, change, baseline)
+  spec run = Run { account, change, baseline }
   spec later = account.as_of(max(account.today, change.day))
   proof forecasts.backs_the_same(account, later)
   prove if Run.as_recorded(later).uses_no_gift() {
-    every each in spent.gifts { each.mb == 0 }
+    every each in baseline.spent { each.mb == 0 }
   } by {
     chains.unused_is_unspent(Run.as_recorded(later), 1, 0)
   }
@@ -188,22 +188,27 @@ pub fn quote(account: Account, change: Change) -> Quote {
   }
 
   prove every number, gift in account.gifts {
-    if gift.from != change.member { revised.is_only_cut(number, spent) }
+    if gift.from != change.member { revised.is_only_cut(number, baseline) }
   } by {
     others.gift_is_only_cut(run, later, number, revised)
   }
 
-  so_far = compare(account, change, spent, with_gifts: false)
+  so_far = compare(account, change, baseline, with_gifts: false)
   prove every name, impact in so_far.members {
     if name != change.member { impact.after == impact.before }
   } by {
     others.has_recorded_statement(run, later, name, impact.after)
-    others.has_recorded_statement(Run { account, change: none, spent }, later, name, impact.before)
+    others.has_recorded_statement(
+      Run { account, change: none, baseline },
+      later,
+      name,
+      impact.before,
+    )
   }
 
   Quote {
     so_far,
-    month_end: compare(forecast, change, spent, with_gifts: account.gifts_roll_over),
+    month_end: compare(forecast, change, baseline, with_gifts: account.gifts_roll_over),
     unbacked_gifts: unbacked_gifts(account.gifts, revised.backings),
     remaining_days,
     cheapest: remaining_days.min_by(option => option.cost) else panic("today is in the month"),
@@ -224,7 +229,7 @@ fn price_days(account: Account, change: Change) -> List<SwitchDay> {
       option.describes(
         account.at_month_end(),
         change,
-        spent_by_switch(account, change.member, option.day),
+        baseline_for(account, change.member, option.day),
       )
     }
   }
@@ -234,7 +239,7 @@ fn price_days(account: Account, change: Change) -> List<SwitchDay> {
       not bills_fit(
         account.at_month_end(),
         Change { ..change, day },
-        spent_by_switch(account, change.member, day),
+        baseline_for(account, change.member, day),
       )
     }
   }
@@ -242,10 +247,10 @@ fn price_days(account: Account, change: Change) -> List<SwitchDay> {
   forecast = account.at_month_end()
   var options = List<SwitchDay>()
   for day in account.today..account.days + 1 {
-    spent = spent_by_switch(account, change.member, day)
+    baseline = baseline_for(account, change.member, day)
     options.push(SwitchDay {
       day,
-      cost: cost(statements_for(forecast, Change { ..change, day }, spent, with_gifts: false)),
+      cost: cost(statements_for(forecast, Change { ..change, day }, baseline, with_gifts: false)),
     })
   }
 
@@ -267,15 +272,15 @@ fn unbacked_gifts(gifts: [Gift], backings: [Backing]) -> List<UnbackedGift> {
   unbacked
 }
 
-fn compare(account: Account, change: Change, spent: Spending, with_gifts: Bool) -> Comparison {
-  proved require can_replay(account, change, spent)
-  claim if succeeds { result.describes(account, change, spent, with_gifts) }
+fn compare(account: Account, change: Change, baseline: Baseline, with_gifts: Bool) -> Comparison {
+  proved require can_replay(account, change, baseline)
+  claim if succeeds { result.describes(account, change, baseline, with_gifts) }
   claim if fails {
-    fails :bill_too_large and not bills_fit(account, change, spent)
+    fails :bill_too_large and not bills_fit(account, change, baseline)
   }
 
-  unchanged = statements_for(account, none, spent, with_gifts)
-  changed = statements_for(account, change, spent, with_gifts)
+  unchanged = statements_for(account, none, baseline, with_gifts)
+  changed = statements_for(account, change, baseline, with_gifts)
   var members = Map<Text, Impact>()
   for name, before in unchanged {
     // The members are added in the account's order, each with their own two statements.
@@ -306,11 +311,11 @@ fn compare(account: Account, change: Change, spent: Spending, with_gifts: Bool) 
 pub fn statements_for(
   account: Account,
   change: Change?,
-  spent: Spending,
+  baseline: Baseline,
   with_gifts: Bool,
 ) -> Map<Text, Statement> {
-  proved require can_replay(account, change, spent)
-  spec run = Run { account, change, spent }
+  proved require can_replay(account, change, baseline)
+  spec run = Run { account, change, baseline }
   claim if succeeds { result.keys() == account.members.keys() }
   claim if succeeds {
     every name, each in result { run.has_statement(name, each, with_gifts) }
@@ -323,7 +328,7 @@ pub fn statements_for(
     fails :bill_too_large and run.family_cents() > Int.max_value()
   }
 
-  statements_of(replay(account, change, spent), account, change, with_gifts)
+  statements_of(replay(account, change, baseline), account, change, with_gifts)
 }
 
 // `month` is a replay of this account and change.
@@ -421,13 +426,13 @@ pub spec fn makes_sense(account: Account, change: Change) -> Bool {
 }
 
 // The family's bill fits in a Price with the change and without it.
-pub spec fn bills_fit(account: Account, change: Change, spent: Spending) -> Bool {
-  bill_fits(account, none, spent) and bill_fits(account, change, spent)
+pub spec fn bills_fit(account: Account, change: Change, baseline: Baseline) -> Bool {
+  bill_fits(account, none, baseline) and bill_fits(account, change, baseline)
 }
 
-spec fn bill_fits(account: Account, change: Change?, spent: Spending) -> Bool {
-  not can_replay(account, change, spent)
-    or Run { account, change, spent }.family_cents() <= Int.max_value()
+spec fn bill_fits(account: Account, change: Change?, baseline: Baseline) -> Bool {
+  not can_replay(account, change, baseline)
+    or Run { account, change, baseline }.family_cents() <= Int.max_value()
 }
 
 // Every member is shown, with their own figures from the month without the change and with it.
@@ -435,12 +440,12 @@ internal spec fn Comparison.describes(
   self,
   account: Account,
   change: Change,
-  spent: Spending,
+  baseline: Baseline,
   with_gifts: Bool,
 ) -> Bool {
-  if not can_replay(account, change, spent) { return false }
-  before = Run { account, change: none, spent }
-  after = Run { account, change, spent }
+  if not can_replay(account, change, baseline) { return false }
+  before = Run { account, change: none, baseline }
+  after = Run { account, change, baseline }
   @members.keys() == account.members.keys()
     and @cost_before.units == before.family_cents()
     and @cost_after.units == after.family_cents()
@@ -464,11 +469,11 @@ internal spec fn SwitchDay.describes(
   self,
   forecast: Account,
   change: Change,
-  spent: Spending,
+  baseline: Baseline,
 ) -> Bool {
   moved = Change { member: change.member, plan: change.plan, day: @day }
-  can_replay(forecast, moved, spent)
-    and @cost.units == Run { account: forecast, change: moved, spent }.family_cents()
+  can_replay(forecast, moved, baseline)
+    and @cost.units == Run { account: forecast, change: moved, baseline }.family_cents()
 }
 
 // The gifts that aren't wholly backed, in the account's order, each with its own backing.

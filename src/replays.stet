@@ -1,18 +1,16 @@
 // Runs a family's month from its first day, as if the revised allowances had been granted all
 // along.
-import ./accounts { Account, Change, Refusal }
+import ./accounts { Account, Change }
+import ./baselines { Baseline }
 import ./books { Book }
 import ./ledger { Allowance, Ledger, Need, Source, repayment, usage_on }
 import ./loans
 import ./proofs/chains
-import ./proofs/forecasts
 import ./proofs/grants
 import ./proofs/needs
-import ./runs {
-  Run, can_open, can_replay, fits_gift, from_loans, from_rollover, opening_book, own_allowances,
-}
-import ./spares { Lot, back_gift, spare_lots }
-import ./spending { Part, Spending, Spent, follow_gifts }
+import ./runs { Run, can_open, can_replay, from_loans, from_rollover, opening_book, own_allowances }
+import ./spares { Lot, back_gift }
+import ./spending { Part }
 import ./units { Day, Mb }
 
 pub data Replay {
@@ -23,81 +21,15 @@ pub data Replay {
 // How a gift's megabytes divide.
 pub data Backing {
   backed_mb: Mb = 0,     // Drawn from the giver's allowances.
-  billed_mb: Mb = 0,     // Not backed but already spent, so the giver pays for it as excess.
-  withdrawn_mb: Mb = 0,  // Neither backed nor spent, so whoever holds it loses it.
+  billed_mb: Mb = 0,     // Not backed but already baseline, so the giver pays for it as excess.
+  withdrawn_mb: Mb = 0,  // Neither backed nor baseline, so whoever holds it loses it.
 }
 
-// Returns how much of each gift the member's switch on `day` can't take back, and what's spare of
-// their rollover. That goes by today, or for a later switch, by what's expected through its day.
-pub fn spent_by_switch(account: Account, member: Str, day: Day) -> Spending {
-  proved require account.is_valid() and day <= account.days
-  spec recorded = Run.as_recorded(account)
-  claim if recorded.backs_every_gift() { succeeds } else { fails :gift_never_backed(_, _) }
-  claim if succeeds { can_replay(account, none, result) }
-  claim if succeeds {
-    run = Run.as_recorded(account.as_of(max(account.today, day)))
-    run.spends(result.gifts, none) and run.leaves_spare(member, result.spare)
-  }
-
-  // Whatever is expected, what has really been used stays.
-  claim if succeeds {
-    every name, _ in account.members { recorded.final_book(name).uses_at_most(result.gifts) }
-  }
-
-  later = account.as_of(max(account.today, day))
-  proof forecasts.backs_the_same(account, later)
-  spent = spent_of_gifts(later, member)
-  prove every name, _ in account.members {
-    recorded.final_book(name).uses_at_most(spent.gifts)
-  } by {
-    forecasts.has_same_past(account, later, name, account.today + 1, 0)
-    chains.used_is_spent(Run.as_recorded(later), name, account.today + 1, spent.gifts)
-  }
-
-  spent
-}
-
-// Returns how much of each gift has been used by anyone that it reached, with no change of plan.
-fn spent_of_gifts(account: Account, member: Str) -> Spending {
-  proved require account.is_valid()
-  spec run = Run.as_recorded(account)
-  claim if run.backs_every_gift() { succeeds } else { fails :gift_never_backed(_, _) }
-  claim if succeeds {
-    run.spends(result.gifts, none)
-      and run.leaves_spare(member, result.spare)
-      and can_replay(account, none, result)
-  }
-
-  month = replay(account, none, whole_gifts(account))
-  for number, backing in month.backings {
-    // Carrying on would show a charge that comes from a wrong record, and not from the switch.
-    if backing.billed_mb > 0 {
-      fail Refusal.gift_never_backed(account.gifts[number], backing.backed_mb)
-    }
-  }
-
-  spent = Spending {
-    gifts: follow_gifts(account, month),
-    spare: spare_lots(account, month, member),
-  }
-
-  prove every number, each in spent.gifts { fits_gift(account, number, each) } by {
-    chains.spent_fits(run, number, each)
-  }
-
-  spent
-}
-
-// With every gift counted as spent, a replay withdraws nothing.
-fn whole_gifts(account: Account) -> Spending {
-  Spending { gifts: account.gifts.map(gift => Spent { mb: gift.mb }) }
-}
-
-// Assigns the gifts and usage of every recorded day. `spent` says how much of each gift its
-// recipient keeps whatever happens, and which of its parts can be cut.
-pub fn replay(account: Account, change: Change?, spent: Spending) -> Replay {
-  proved require can_replay(account, change, spent)
-  spec run = Run { account, change, spent }
+// Assigns the gifts and usage of every recorded day. The baseline says how much of each gift its
+// recipient keeps whatever happens, which of its parts can be cut, and what rollover is spare.
+pub fn replay(account: Account, change: Change?, baseline: Baseline) -> Replay {
+  proved require can_replay(account, change, baseline)
+  spec run = Run { account, change, baseline }
 
   // Each ledger holds just what runs.stet says that it should.
   claim result.follows(run, account.today + 1, 0)
@@ -106,7 +38,7 @@ pub fn replay(account: Account, change: Change?, spent: Spending) -> Replay {
   claim result.covers_usage(account, account.today)
 
   // What was spent of a gift stays the recipient's, and any shortfall falls on the giver.
-  claim result.settles_gifts(account, spent, account.today + 1, 0)
+  claim result.settles_gifts(account, baseline, account.today + 1, 0)
 
   // Nobody has an allowance, or pays for anything, that the account doesn't record.
   claim result.grants_only_records(account, change) by {
@@ -123,19 +55,19 @@ pub fn replay(account: Account, change: Change?, spent: Spending) -> Replay {
     }
   }
 
-  var month = open_month(account, change), spare = copy spent.spare
+  var month = open_month(account, change), spare = copy baseline.spare
   for day in 1..account.today + 1 {
     // Each day begins with the usage and the gifts of the earlier days assigned, and no others.
     invariant month.covers_usage(account, day - 1)
-    invariant month.settles_gifts(account, spent, day, 0)
-    invariant month.follows(run, day, 0) and spare == run.spare(day, 0)
+    invariant month.settles_gifts(account, baseline, day, 0)
+    invariant month.follows(run, day, 0) and spare == run.spare_left(day, 0)
 
     for number, gift in account.gifts {
       invariant month.covers_usage(account, day - 1)
-      invariant month.settles_gifts(account, spent, day, number)
-      invariant month.follows(run, day, number) and spare == run.spare(day, number)
+      invariant month.settles_gifts(account, baseline, day, number)
+      invariant month.follows(run, day, number) and spare == run.spare_left(day, number)
 
-      if gift.day == day { month.give(account, change, number, spent, edit spare) }
+      if gift.day == day { month.give(account, change, number, baseline, edit spare) }
     }
 
     month.use_data(account, day)
@@ -205,19 +137,19 @@ fn Replay.give(
   account: Account,
   change: Change?,
   number: Size,
-  spent: Spending,
+  baseline: Baseline,
   edit spare: List<Lot>,
 ) {
-  require number < account.gifts.size and number < spent.gifts.size
-  proved require can_replay(account, change, spent)
-  spec run = Run { account, change, spent }
+  require number < account.gifts.size and number < baseline.spent.size
+  proved require can_replay(account, change, baseline)
+  spec run = Run { account, change, baseline }
   spec day = account.gifts[number].day
-  proved require @covers_usage(account, day - 1) and @settles_gifts(account, spent, day, number)
-  proved require @follows(run, day, number) and spare == run.spare(day, number)
+  proved require @covers_usage(account, day - 1) and @settles_gifts(account, baseline, day, number)
+  proved require @follows(run, day, number) and spare == run.spare_left(day, number)
   claim @covers_usage(account, day - 1)
-  claim @settles_gifts(account, spent, day, number + 1)
+  claim @settles_gifts(account, baseline, day, number + 1)
   claim @follows(run, day, number + 1)
-  claim spare == run.spare(day, number + 1)
+  claim spare == run.spare_left(day, number + 1)
 
   gift = account.gifts[number]
   expires = gift.expires else account.days
@@ -225,12 +157,12 @@ fn Replay.give(
 
   // The giver doesn't make up what's cut. The gifts that it's cut from have shrunk by as much, so
   // this draws just what it would have from the rest of their data.
-  cut_mb = cut_from(spent.gifts[number].parts, @backings)
-  proof chains.cut_is_as_replayed(run, number, spent.gifts[number].parts.size, @backings)
+  cut_mb = cut_from(baseline.spent[number].parts, @backings)
+  proof chains.cut_is_as_replayed(run, number, baseline.spent[number].parts.size, @backings)
 
   edit giver = @ledger(gift.from)
   var backed_mb = giver.draw(need, gift.mb - cut_mb)
-  kept_mb = max(backed_mb, spent.gifts[number].mb)
+  kept_mb = max(backed_mb, baseline.spent[number].mb)
   if backed_mb < kept_mb and change?.member == gift.from {
     backed_mb += back_gift(edit giver, edit spare, number, gift.day, kept_mb - backed_mb)
   }
@@ -376,21 +308,21 @@ spec fn covers(ledger: Ledger, usage: [Mb], last_day: Int) -> Bool {
 internal spec fn Replay.settles_gifts(
   self,
   account: Account,
-  spent: Spending,
+  baseline: Baseline,
   day: Int,
   next: Int,
 ) -> Bool {
   @backings.size == account.gifts.size and every number, gift in account.gifts {
     if gift.day < day or (gift.day == day and number < next) {
-      @is_settled(account, number, spent)
+      @is_settled(account, number, baseline)
     } else {
       @has_cost(account, number, Backing {})
     }
   }
 }
 
-spec fn Replay.is_settled(self, account: Account, number: Size, spent: Spending) -> Bool {
-  if number >= account.gifts.size or number >= @backings.size or number >= spent.gifts.size {
+spec fn Replay.is_settled(self, account: Account, number: Size, baseline: Baseline) -> Bool {
+  if number >= account.gifts.size or number >= @backings.size or number >= baseline.spent.size {
     return false
   }
 
@@ -398,8 +330,8 @@ spec fn Replay.is_settled(self, account: Account, number: Size, spent: Spending)
   backing = @backings[number]
   kept = backing.backed_mb + backing.billed_mb
   kept + backing.withdrawn_mb == gift.mb
-    and kept >= spent.gifts[number].mb
-    and (backing.billed_mb == 0 or kept == spent.gifts[number].mb)
+    and kept >= baseline.spent[number].mb
+    and (backing.billed_mb == 0 or kept == baseline.spent[number].mb)
     and @has_cost(account, number, backing)
     and @ledgers.get(gift.to) is some(recipient)
     and any allowance in recipient.allowances {
@@ -411,9 +343,9 @@ spec fn Replay.is_settled(self, account: Account, number: Size, spent: Spending)
 }
 
 // Nothing is billed for the gift, and all that's withdrawn from it is what its parts lost.
-internal spec fn Replay.is_only_cut(self, number: Size, spent: Spending) -> Bool {
+internal spec fn Replay.is_only_cut(self, number: Size, baseline: Baseline) -> Bool {
   @backings.get(number) is some(backing)
-    and spent.gifts.get(number) is some(gift)
+    and baseline.spent.get(number) is some(gift)
     and backing.billed_mb == 0
     and backing.withdrawn_mb
       == gift.parts.sum(part => part.loses(withdrawn_from(part.source, @backings)))

@@ -1,6 +1,7 @@
 import ./accounts { Change, Gift, Member, Rollover }
+import ./baselines { baseline_for }
 import ./loans { Loan }
-import ./replays { replay, spent_by_switch }
+import ./replays { replay }
 import ./samples { downgrade, family, using }
 
 fn gift(day: Day, from: Text, to: Text, mb: Mb) -> Gift { Gift { day, from, to, mb } }
@@ -10,7 +11,7 @@ fn rolled(account: Account, gifts: List<Gift>, change: Change? = none) -> List<I
   var idle = Account { ..account, gifts }
   for _, edit member in idle.members { member.expected_daily_mb = 0 }
   forecast = idle.at_month_end()
-  month = replay(forecast, change, spent_by_switch(idle, "Ann", change?.day else 1))
+  month = replay(forecast, change, baseline_for(idle, "Ann", change?.day else 1))
   gift_rollover(forecast, month).values()
 }
 

@@ -2,26 +2,27 @@
 // is built. The point `(day, next)` comes after all earlier days, and after that day's gifts before
 // position `next` in the account's list.
 import ./accounts { Account, Change, Rollover }
+import ./baselines { Baseline }
 import ./books { Book, Draw }
 import ./ledger { Allowance, Need }
 import ./loans { Loan, cut_to }
 import ./spares { Lot, Shortfall, unused_by }
-import ./spending { Part, Spending, Spent, unspent_from, unspent_part }
+import ./spending { Part, Spent, unspent_from, unspent_part }
 import ./statements { Statement, bill_cents }
 import ./units { Day, Mb }
 
 // The inputs of one replay.
-pub spec data Run { account: Account, change: Change?, spent: Spending }
-  where can_replay(account, change, spent)
+pub spec data Run { account: Account, change: Change?, baseline: Baseline }
+  where can_replay(account, change, baseline)
 
 pub spec fn can_open(account: Account, change: Change?) -> Bool {
   account.is_valid() and if change is some(asked) { asked.day <= account.days }
 }
 
-pub spec fn can_replay(account: Account, change: Change?, spent: Spending) -> Bool {
+pub spec fn can_replay(account: Account, change: Change?, baseline: Baseline) -> Bool {
   can_open(account, change)
-    and spent.gifts.size == account.gifts.size
-    and every number, _ in account.gifts { fits_gift(account, number, spent.gifts[number]) }
+    and baseline.spent.size == account.gifts.size
+    and every number, _ in account.gifts { fits_gift(account, number, baseline.spent[number]) }
 }
 
 // What's spent and what's unspent fit in the gift, and it was drawn only from earlier gifts.
@@ -43,7 +44,7 @@ pub spec fn Run.as_recorded(account: Account) -> Run {
   Run {
     account,
     change: none,
-    spent: Spending { gifts: account.gifts.map(gift => Spent { mb: gift.mb }) },
+    baseline: Baseline { spent: account.gifts.map(gift => Spent { mb: gift.mb }) },
   }
 }
 
@@ -119,23 +120,23 @@ pub spec fn Run.book(self, name: Str, day: Int, next: Int) -> Book {
     return drawn.with_bill(@gift_need(number), @short_mb(number))
   }
 
-  lots = @spare(day, number)
+  lots = @spare_left(day, number)
   @shortfall(number)
     .drawn(drawn, lots, lots.size)
     .with_bill(@gift_need(number), @short_mb(number) - @from_spare_mb(number))
 }
 
 // What earlier gifts have left of the spare rollover.
-pub spec fn Run.spare(self, day: Int, next: Int) -> [Lot] {
+pub spec fn Run.spare_left(self, day: Int, next: Int) -> [Lot] {
   require @has_point(day, next)
   decreases (day, next, 0, 0)
 
   if next == 0 {
-    return if day == 1 { @spent.spare } else { @spare(day - 1, @account.gifts.size) }
+    return if day == 1 { @baseline.spare } else { @spare_left(day - 1, @account.gifts.size) }
   }
 
   number = next - 1
-  before = @spare(day, number)
+  before = @spare_left(day, number)
   if @account.gifts[number].day != day or not @takes_spare(number) { return before }
   @shortfall(number).leaves(before)
 }
@@ -147,7 +148,7 @@ pub spec fn Run.from_spare_mb(self, number: Int) -> Int {
   claim 0 <= result <= @short_mb(number)
 
   if not @takes_spare(number) { return 0 }
-  lots = @spare(@account.gifts[number].day, number)
+  lots = @spare_left(@account.gifts[number].day, number)
   @shortfall(number).backed_mb(lots, lots.size)
 }
 
@@ -171,7 +172,7 @@ pub spec fn Run.short_mb(self, number: Int) -> Mb {
   require 0 <= number < @account.gifts.size
   decreases (@account.gifts[number].day, number, 5, 0)
 
-  max(@spent.gifts[number].mb - @lasting_mb(number), 0)
+  max(@baseline.spent[number].mb - @lasting_mb(number), 0)
 }
 
 pub spec fn Run.gift_allowance(self, number: Int) -> Allowance {
@@ -193,7 +194,7 @@ pub spec fn Run.withdrawn_mb(self, number: Int) -> Int {
   decreases (@account.gifts[number].day, number, 5, 0)
   claim 0 <= result <= @account.gifts[number].mb
 
-  @account.gifts[number].mb - max(@lasting_mb(number), @spent.gifts[number].mb)
+  @account.gifts[number].mb - max(@lasting_mb(number), @baseline.spent[number].mb)
 }
 
 // How much of a gift is backed by data that lasts as long.
@@ -219,19 +220,19 @@ pub spec fn Run.gift_draw(self, number: Int) -> Draw {
 pub spec fn Run.cut_mb(self, number: Int) -> Int {
   require 0 <= number < @account.gifts.size
   decreases (@account.gifts[number].day, number, 2, 0)
-  claim 0 <= result <= @account.gifts[number].mb - @spent.gifts[number].mb
+  claim 0 <= result <= @account.gifts[number].mb - @baseline.spent[number].mb
 
-  @cut_among(number, @spent.gifts[number].parts.size)
+  @cut_among(number, @baseline.spent[number].parts.size)
 }
 
 // The same, for its first `count` parts.
 pub spec fn Run.cut_among(self, number: Int, count: Int) -> Int {
-  require 0 <= number < @account.gifts.size and 0 <= count <= @spent.gifts[number].parts.size
+  require 0 <= number < @account.gifts.size and 0 <= count <= @baseline.spent[number].parts.size
   decreases (@account.gifts[number].day, number, 1, count)
-  claim 0 <= result <= @spent.gifts[number].parts[..count].sum(part => part.unspent_mb)
+  claim 0 <= result <= @baseline.spent[number].parts[..count].sum(part => part.unspent_mb)
 
   if count == 0 { return 0 }
-  part = @spent.gifts[number].parts[count - 1]
+  part = @baseline.spent[number].parts[count - 1]
   :gift(earlier) = part.source else return @cut_among(number, count - 1)
   @cut_among(number, count - 1) + part.loses(@withdrawn_mb(earlier))
 }
@@ -292,7 +293,7 @@ pub spec fn Run.spent_mb(self, number: Int, through: Day?) -> Int {
 }
 
 // For each gift, `spent` has just what this run spends of it and of each of its parts.
-pub spec fn Run.spends(self, spent: [Spent], through: Day?) -> Bool {
+pub spec fn Run.spends_gifts(self, spent: [Spent], through: Day?) -> Bool {
   spent.size == @account.gifts.size
     and every number, each in spent { @spends_gift(number, each, through) }
 }

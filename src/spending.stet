@@ -6,14 +6,7 @@ import ./proofs/chains
 import ./proofs/grants
 import ./replays { Replay }
 import ./runs { Run }
-import ./spares { Lot }
 import ./units { Day, Mb }
-
-// What becomes of the gifts, and of one member's rollover, if nobody switches.
-pub data Spending {
-  gifts: List<Spent>,
-  spare: List<Lot> = [],  // The lot that expires soonest is first.
-}
 
 // How much of a gift is spent, and what the gift was drawn from, in order.
 pub data Spent { mb: Mb, parts: List<Part> = [] }
@@ -35,7 +28,7 @@ pub data Part {
 pub fn follow_gifts(account: Account, month: Replay, through: Day? = none) -> List<Spent> {
   proved require account.is_valid()
   spec run = Run.as_recorded(account)
-  claim if is_as_recorded(month, account) { run.spends(result, through) }
+  claim if is_as_recorded(month, account) { run.spends_gifts(result, through) }
   claim result.size == account.gifts.size
   claim every from_plan: Bool {
     result.sum(each => own_unspent(each.parts, from_plan)) <= month.given_mb(from_plan)

@@ -1,7 +1,7 @@
 // Why letting gifts roll over changes no bill for this month: no ledger depends on it.
 import ../accounts { Account, Change, Member }
+import ../baselines { baseline_for }
 import ../quotes { quote }
-import ../replays { spent_by_switch }
 import ../runs { Run, own_allowances }
 import ../spares { Lot }
 import ../spending { Spent }
@@ -17,14 +17,14 @@ spec fn are_alike(a: Account, b: Account) -> Bool {
 }
 
 spec fn run_alike(a: Run, b: Run) -> Bool {
-  are_alike(a.account, b.account) and a.change == b.change and a.spent == b.spent
+  are_alike(a.account, b.account) and a.change == b.change and a.baseline == b.baseline
 }
 
 proof fn has_same_book(a: Run, b: Run, name: Str, day: Int, next: Int) {
   require run_alike(a, b) and a.account.members.has(name) and a.has_point(day, next)
   decreases (day, next, 0, 0)
   claim a.book(name, day, next) == b.book(name, day, next)
-  claim a.spare(day, next) == b.spare(day, next)
+  claim a.spare_left(day, next) == b.spare_left(day, next)
 
   if next > 0 {
     has_same_book(a, b, name, day, next - 1)
@@ -45,18 +45,18 @@ proof fn has_same_gift(a: Run, b: Run, number: Int) {
 
   gift = a.account.gifts[number]
   has_same_book(a, b, gift.from, gift.day, number)
-  has_same_cut(a, b, number, a.spent.gifts[number].parts.size)
+  has_same_cut(a, b, number, a.baseline.spent[number].parts.size)
 }
 
 proof fn has_same_cut(a: Run, b: Run, number: Int, count: Int) {
   require run_alike(a, b) and 0 <= number < a.account.gifts.size
-  require 0 <= count <= a.spent.gifts[number].parts.size
+  require 0 <= count <= a.baseline.spent[number].parts.size
   decreases (a.account.gifts[number].day, number, 1, count)
   claim a.cut_among(number, count) == b.cut_among(number, count)
 
   if count == 0 { return }
   has_same_cut(a, b, number, count - 1)
-  if a.spent.gifts[number].parts[count - 1].source is :gift(earlier) {
+  if a.baseline.spent[number].parts[count - 1].source is :gift(earlier) {
     has_same_gift(a, b, earlier)
   }
 }
@@ -102,7 +102,7 @@ proof fn spends_gift_alike(a: Run, b: Run, number: Int, one: Spent, other: Spent
 }
 
 proof fn spends_alike(a: Run, b: Run, one: [Spent], other: [Spent], through: Day?) {
-  require run_alike(a, b) and a.spends(one, through) and b.spends(other, through)
+  require run_alike(a, b) and a.spends_gifts(one, through) and b.spends_gifts(other, through)
   claim one == other
 
   prove every number, each in one { each == other[number] } by {
@@ -153,19 +153,18 @@ proof fn has_one_forecast(recorded: Member, one: Member, other: Member) {
 
 proof fn spent_alike(a: Account, b: Account, name: Str, day: Day) {
   require are_alike(a, b) and a.is_valid() and day <= a.days
-  claim if spent_by_switch(a, name, day) returns one
-      and spent_by_switch(b, name, day) returns other {
+  claim if baseline_for(a, name, day) returns one and baseline_for(b, name, day) returns other {
     one == other
   }
 
   last = max(a.today, day)
   forecasts_alike(a, b, last)
-  if spent_by_switch(a, name, day) returns one and spent_by_switch(b, name, day) returns other {
+  if baseline_for(a, name, day) returns one and baseline_for(b, name, day) returns other {
     spends_alike(
       Run.as_recorded(a.as_of(last)),
       Run.as_recorded(b.as_of(last)),
-      one.gifts,
-      other.gifts,
+      one.spent,
+      other.spent,
       none,
     )
     spares_alike(
@@ -182,23 +181,23 @@ proof fn spent_alike(a: Account, b: Account, name: Str, day: Day) {
 proof fn bills_alike(a: Account, b: Account, change: Change?, name: Str, day: Day) {
   require are_alike(a, b) and a.is_valid() and day <= a.days
   require if change is some(asked) { asked.day <= a.days }
-  claim if spent_by_switch(a, name, day) returns one
-      and spent_by_switch(b, name, day) returns other
+  claim if baseline_for(a, name, day) returns one
+      and baseline_for(b, name, day) returns other
       and a.at_month_end() returns first
       and b.at_month_end() returns second {
-    Run { account: first, change, spent: one }.family_cents()
-      == Run { account: second, change, spent: other }.family_cents()
+    Run { account: first, change, baseline: one }.family_cents()
+      == Run { account: second, change, baseline: other }.family_cents()
   }
 
   spent_alike(a, b, name, day)
   forecasts_alike(a, b, a.days)
-  if spent_by_switch(a, name, day) returns one
-      and spent_by_switch(b, name, day) returns other
+  if baseline_for(a, name, day) returns one
+      and baseline_for(b, name, day) returns other
       and a.at_month_end() returns first
       and b.at_month_end() returns second {
     costs_alike(
-      Run { account: first, change, spent: one },
-      Run { account: second, change, spent: other },
+      Run { account: first, change, baseline: one },
+      Run { account: second, change, baseline: other },
     )
   }
 }
@@ -215,8 +214,8 @@ pub proof fn quotes_have_same_bills(account: Account, change: Change) {
   claim if quote(off, change) returns without and quote(on, change) returns answer {
     every at, option in answer.remaining_days {
       // These are calls that the two quotes have made.
-      if spent_by_switch(off, change.member, option.day) returns _
-          and spent_by_switch(on, change.member, option.day) returns _ {
+      if baseline_for(off, change.member, option.day) returns _
+          and baseline_for(on, change.member, option.day) returns _ {
         without.remaining_days.get(at) == option
       }
     }
@@ -226,8 +225,8 @@ pub proof fn quotes_have_same_bills(account: Account, change: Change) {
     bills_alike(off, on, none, change.member, change.day)
     bills_alike(off, on, change, change.member, change.day)
     prove every at, option in answer.remaining_days {
-      if spent_by_switch(off, change.member, option.day) returns _
-          and spent_by_switch(on, change.member, option.day) returns _ {
+      if baseline_for(off, change.member, option.day) returns _
+          and baseline_for(on, change.member, option.day) returns _ {
         without.remaining_days.get(at) == option
       }
     } by {

@@ -10,7 +10,7 @@ import ./grants
 // Nobody switches, and every gift arrives whole, as in `Run.as_recorded`.
 pub spec fn is_recorded(run: Run) -> Bool {
   run.change is none and every number, gift in run.account.gifts {
-    run.spent.gifts[number].mb == gift.mb and run.cut_mb(number) == 0
+    run.baseline.spent[number].mb == gift.mb and run.cut_mb(number) == 0
   }
 }
 
@@ -108,7 +108,8 @@ pub proof fn unspent_is_left(run: Run, number: Size, day: Int, next: Int) {
 
 // The cut can be read from the backings of the earlier gifts.
 pub proof fn cut_is_as_replayed(run: Run, number: Int, count: Int, backings: [Backing]) {
-  require 0 <= number < run.account.gifts.size and 0 <= count <= run.spent.gifts[number].parts.size
+  require 0 <= number < run.account.gifts.size
+    and 0 <= count <= run.baseline.spent[number].parts.size
   require backings.size == run.account.gifts.size
   require every earlier, backing in backings {
     if run.is_made(earlier, run.account.gifts[number].day, number) {
@@ -117,7 +118,7 @@ pub proof fn cut_is_as_replayed(run: Run, number: Int, count: Int, backings: [Ba
   }
 
   decreases count
-  claim run.cut_among(number, count) == run.spent.gifts[number].parts[..count].sum(
+  claim run.cut_among(number, count) == run.baseline.spent[number].parts[..count].sum(
     part => part.loses(withdrawn_from(part.source, backings))
   )
 
@@ -295,7 +296,7 @@ proof fn grant_adds_left(book: Book, granted: Allowance, source: Source) {
 // Whatever has been used of a gift before `day` counts as spent.
 pub proof fn used_is_spent(run: Run, name: Str, day: Int, spent: [Spent]) {
   require is_recorded(run) and run.account.members.has(name) and run.has_point(day, 0)
-  require run.spends(spent, none)
+  require run.spends_gifts(spent, none)
   claim run.book(name, day, 0).uses_at_most(spent)
 
   prove every number, each in spent {

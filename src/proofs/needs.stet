@@ -24,7 +24,7 @@ pub proof fn has_only_recorded_needs(run: Run, name: Str, day: Int, next: Int) {
     has_only_recorded_needs(run, name, day, number)
     mb = account.gifts[number].mb - run.cut_mb(number)
     draw_adds_entries(run.book(name, day, number), run.gift_need(number), mb)
-    lots = run.spare(day, number)
+    lots = run.spare_left(day, number)
     spare_adds_entries(run.shortfall(number), run.gift_draw(number).book, lots, lots.size)
   } else if day > 1 {
     has_only_recorded_needs(run, name, day - 1, account.gifts.size)

@@ -19,7 +19,7 @@ pub spec fn is_bystander(run: Run, later: Account, name: Str) -> Bool {
     and run.change?.member != name
     and forecasts.continues(later, run.account)
     and Run.as_recorded(later).backs_every_gift()
-    and Run.as_recorded(later).spends(run.spent.gifts, none)
+    and Run.as_recorded(later).spends_gifts(run.baseline.spent, none)
 }
 
 // For each gift, how much is withdrawn, and how much of that can fall on what its recipient still
@@ -247,11 +247,12 @@ spec fn is_trimmed_at(run: Run, later: Account, name: Str, day: Int, next: Int) 
 }
 
 proof fn cut_is_of_parts(run: Run, trim: Trim, number: Int, count: Int) {
-  require 0 <= number < run.account.gifts.size and 0 <= count <= run.spent.gifts[number].parts.size
+  require 0 <= number < run.account.gifts.size
+    and 0 <= count <= run.baseline.spent[number].parts.size
   require trim.withdrawn.size == run.account.gifts.size
   require every earlier, mb in trim.withdrawn { mb == run.withdrawn_mb(earlier) }
   decreases count
-  claim run.cut_among(number, count) == trim.cut(run.spent.gifts[number].parts[..count])
+  claim run.cut_among(number, count) == trim.cut(run.baseline.spent[number].parts[..count])
 
   if count > 0 { cut_is_of_parts(run, trim, number, count - 1) }
 }
@@ -267,13 +268,13 @@ proof fn gives_the_rest(run: Run, later: Account, name: Str, day: Int, number: I
 
   whole = Run.as_recorded(later)
   trim = trim_at(run, whole, day, number + 1)
-  parts = run.spent.gifts[number].parts
+  parts = run.baseline.spent[number].parts
   need = run.gift_need(number)
   mb = run.account.gifts[number].mb
   whole_holds_cushions(run, whole, name, day, number)
   whole_holds_cushions(run, whole, name, day, number + 1)
-  prove whole.spends_gift(number, run.spent.gifts[number], none)
-  chains.sums_unspent(whole, number, run.spent.gifts[number])
+  prove whole.spends_gift(number, run.baseline.spent[number], none)
+  chains.sums_unspent(whole, number, run.baseline.spent[number])
   cut_is_of_parts(run, trim, number, parts.size)
   prove whole.book(name, day, number + 1) == whole.book(name, day, number).draw(need, mb).book
   prove are_parts(parts, whole.gift_parts(number), need, trim)
@@ -308,7 +309,7 @@ proof fn watches_gift(run: Run, later: Account, name: Str, day: Int, number: Int
 
   trim = trim_at(run, whole, day, number + 1)
   prove is_trimmed(run.book(name, day, number), whole.book(name, day, number), trim, [])
-  prove whole.spends_gift(number, run.spent.gifts[number], none)
+  prove whole.spends_gift(number, run.baseline.spent[number], none)
   prove run.withdrawn_mb(number) <= whole.unspent_mb(number, day, number + 1, none)
   prove whole.withdrawn_mb(number) == 0
 }
@@ -374,13 +375,13 @@ pub proof fn gift_is_only_cut(run: Run, later: Account, number: Size, month: Rep
   require number < run.account.gifts.size
     and is_bystander(run, later, run.account.gifts[number].from)
   require month.follows(run, run.account.today + 1, 0)
-  require month.settles_gifts(run.account, run.spent, run.account.today + 1, 0)
-  claim month.is_only_cut(number, run.spent)
+  require month.settles_gifts(run.account, run.baseline, run.account.today + 1, 0)
+  claim month.is_only_cut(number, run.baseline)
 
   gift = run.account.gifts[number]
   is_only_trimmed(run, later, gift.from, gift.day, number)
   gives_the_rest(run, later, gift.from, gift.day, number)
-  chains.cut_is_as_replayed(run, number, run.spent.gifts[number].parts.size, month.backings)
+  chains.cut_is_as_replayed(run, number, run.baseline.spent[number].parts.size, month.backings)
 }
 
 proof fn has_same_totals(trimmed: Book, whole: Book, source: Source) {
