@@ -25,7 +25,8 @@ pub data Member {
 // Data that's left from earlier months. Without `expires`, it lasts through this one.
 pub data Rollover { mb: Mb, expires: Day? = none }
 
-// Without `expires`, a gift lasts through the month. Only data that lasts as long can back it.
+// Without `expires`, a gift lasts through the month. It's backed by data that lasts as long, or
+// after a switch by its giver's spare rollover, as far as it was spent before that expired.
 pub data Gift is Json { day: Day, from: Text, to: Text, mb: Mb, expires: Day? = none }
 
 // `day` is the first day on the new plan, and may be in the past.

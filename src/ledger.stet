@@ -46,19 +46,20 @@ internal spec fn Ledger.book(self) -> Book {
   Book { allowances: @allowances, left: @left, entries: @entries }
 }
 
-// The needs are the same, but for how long their data has to last.
-internal spec fn Need.is_like(self, other: Need) -> Bool {
+// Both needs are for the same usage, gift or repayment. `until` is left out so that all of a gift's
+// entries count toward it, including those from spare rollover, which end with their own lots.
+internal spec fn Need.has_same_cause(self, other: Need) -> Bool {
   @purpose == other.purpose and @day == other.day
 }
 
 // All that has been drawn or billed for a need.
 internal spec fn Ledger.covered(self, need: Need) -> Int {
-  @entries.sum(entry => if entry.need.is_like(need) { entry.mb } else { 0 })
+  @entries.sum(entry => if entry.need.has_same_cause(need) { entry.mb } else { 0 })
 }
 
 // The part of that which was billed.
 internal spec fn Ledger.billed(self, need: Need) -> Int {
-  @entries.sum(entry => if entry.need.is_like(need) and entry.allowance is none {
+  @entries.sum(entry => if entry.need.has_same_cause(need) and entry.allowance is none {
     entry.mb
   } else {
     0
@@ -126,7 +127,8 @@ internal fn Ledger.draw(edit self, need: Need, mb: Mb) -> Mb {
   claim result <= mb and @allowances == old @allowances
   claim if result < mb { not @has_data_for(need) }
   claim every other: Need {
-    @covered(other) == (old self).covered(other) + if other.is_like(need) { result } else { 0 }
+    @covered(other)
+      == (old self).covered(other) + if other.has_same_cause(need) { result } else { 0 }
   }
 
   claim every other: Need { @billed(other) == (old self).billed(other) }
@@ -152,7 +154,7 @@ internal fn Ledger.draw_rollover(edit self, at: Size, need: Need, mb: Mb) {
   claim @book() == (old self).book().with_entry(need, at, mb)
   claim @allowances == old @allowances
   claim every other: Need {
-    @covered(other) == (old self).covered(other) + if other.is_like(need) { mb } else { 0 }
+    @covered(other) == (old self).covered(other) + if other.has_same_cause(need) { mb } else { 0 }
   }
 
   claim every other: Need { @billed(other) == (old self).billed(other) }
@@ -169,7 +171,7 @@ internal fn Ledger.bill(edit self, need: Need, mb: Mb) {
   claim @book() == (old self).book().with_bill(need, mb)
   claim @allowances == old @allowances
   claim every other: Need {
-    added = if other.is_like(need) { mb } else { 0 }
+    added = if other.has_same_cause(need) { mb } else { 0 }
     @covered(other) == (old self).covered(other) + added
       and @billed(other) == (old self).billed(other) + added
   }
@@ -182,11 +184,11 @@ internal fn Ledger.cover(edit self, need: Need, mb: Mb) {
   claim @book() == (old self).book().with_cover(need, mb)
   claim @allowances == old @allowances
   claim every other: Need {
-    @covered(other) == (old self).covered(other) + if other.is_like(need) { mb } else { 0 }
+    @covered(other) == (old self).covered(other) + if other.has_same_cause(need) { mb } else { 0 }
   }
 
   claim every other: Need {
-    other.is_like(need) or @billed(other) == (old self).billed(other)
+    other.has_same_cause(need) or @billed(other) == (old self).billed(other)
   }
 
   drawn = @draw(need, mb)

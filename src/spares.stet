@@ -69,7 +69,6 @@ pub fn back_gift(
 ) -> Mb {
   spec before = old lots
   spec shortfall = Shortfall { number, day, mb: short_mb }
-  spec need = Need { purpose: :gift(number), day, until: day }
   claim lots.size == before.size
   claim result <= short_mb and result == given_mb(before, lots, lots.size)
 
@@ -87,8 +86,8 @@ pub fn back_gift(
   claim giver.book() == shortfall.drawn((old giver).book(), before, before.size)
   claim giver.allowances == old giver.allowances
   claim every other: Need {
-    giver.covered(other)
-        == (old giver).covered(other) + (if other.is_like(need) { result } else { 0 })
+    added = if other.purpose == :gift(number) and other.day == day { result } else { 0 }
+    giver.covered(other) == (old giver).covered(other) + added
       and giver.billed(other) == (old giver).billed(other)
       and ((old giver).has_data_for(other) or not giver.has_data_for(other))
   }
