@@ -1,8 +1,8 @@
 // Follows one choice through this month and the months ahead.
 import ./accounts { Account, Change }
 import ./baselines { Baseline, baseline_for }
+import ./families { cost, ledgers_to_statements, replay_to_statements, total_rollover }
 import ./months { Ahead, AheadRefusal, RegularGift }
-import ./quotes { cost, statements_for, statements_of, total_rollover }
 import ./replays { Backing, Replay, replay }
 import ./runs { Run, can_open, can_replay, own_allowances }
 import ./spending { Spent }
@@ -107,18 +107,9 @@ fn this_month(account: Account, change: Change, choice: Choice) -> Month {
     )
   }
 
-  forecast = account.at_month_end()
-  with_gifts = account.gifts_roll_over
-  Month(match choice {
-    :switch_on(day) => statements_for(
-      forecast,
-      Change { ..change, day },
-      baseline_for(account, change.member, day),
-      with_gifts,
-    )
-    :wait | :no_switch =>
-      statements_for(forecast, none, baseline_for(account, change.member, change.day), with_gifts)
-  })
+  made: Change? = if choice is :switch_on(day) { Change { ..change, day } } else { none }
+  baseline = baseline_for(account, change.member, made?.day else change.day)
+  Month(replay_to_statements(account.at_month_end(), made, baseline, account.gifts_roll_over))
 }
 
 fn month_ahead(expected: Account) -> (Month, Replay) {
@@ -152,7 +143,7 @@ fn month_ahead(expected: Account) -> (Month, Replay) {
   // The rule for the family's rollover is about the run's books, and these ledgers have them.
   prove replayed.ledgers.values().map(ledger => ledger.book())
     == expected.members.keys().map(name => run.final_book(name))
-  (Month(statements_of(replayed, expected, none, with_gifts: expected.gifts_roll_over)), replayed)
+  (Month(ledgers_to_statements(replayed, expected, none, expected.gifts_roll_over)), replayed)
 }
 
 fn Month.new(take members: Map<Text, Statement>) -> Month { Month { bill: cost(members), members } }

@@ -1,15 +1,14 @@
-// The library's entry point. `quote` says what a plan change would do, and changes nothing.
+// `quote` says what a plan change would do to this month, and changes nothing.
 import json { Json }
-import ./accounts { Account, Change, Gift, Refusal }
+import ./accounts { Account, Change, Gift }
 import ./baselines { Baseline, baseline_for }
+import ./families { cost, replay_to_statements, total_rollover }
 import ./proofs/chains
 import ./proofs/forecasts
 import ./proofs/others
-import ./proofs/totals
 import ./replays { Backing, Replay, replay }
-import ./rollovers { gift_rollover }
-import ./runs { Run, allows_rollover, can_open, can_replay }
-import ./statements { Statement, bill_cents, statement }
+import ./runs { Run, can_replay }
+import ./statements { Statement }
 import ./units { Day, Money, Price }
 
 pub data Quote is Json {
@@ -118,7 +117,7 @@ pub fn quote(account: Account, change: Change) -> Quote {
       account,
       change,
       baseline_for(account, change.member, change.day),
-      with_gifts: false,
+      gifts_roll_over: false,
     )
   }
 
@@ -127,7 +126,7 @@ pub fn quote(account: Account, change: Change) -> Quote {
       account.at_month_end(),
       change,
       baseline_for(account, change.member, change.day),
-      with_gifts: account.gifts_roll_over,
+      account.gifts_roll_over,
     )
   }
 
@@ -193,7 +192,7 @@ pub fn quote(account: Account, change: Change) -> Quote {
     others.gift_is_only_cut(run, later, number, revised)
   }
 
-  so_far = compare(account, change, baseline, with_gifts: false)
+  so_far = compare(account, change, baseline, gifts_roll_over: false)
   prove every name, impact in so_far.members {
     if name != change.member { impact.after == impact.before }
   } by {
@@ -208,7 +207,7 @@ pub fn quote(account: Account, change: Change) -> Quote {
 
   Quote {
     so_far,
-    month_end: compare(forecast, change, baseline, with_gifts: account.gifts_roll_over),
+    month_end: compare(forecast, change, baseline, account.gifts_roll_over),
     unbacked_gifts: unbacked_gifts(account.gifts, revised.backings),
     remaining_days,
     cheapest: remaining_days.min_by(option => option.cost) else panic("today is in the month"),
@@ -250,7 +249,9 @@ fn price_days(account: Account, change: Change) -> List<SwitchDay> {
     baseline = baseline_for(account, change.member, day)
     options.push(SwitchDay {
       day,
-      cost: cost(statements_for(forecast, Change { ..change, day }, baseline, with_gifts: false)),
+      cost: cost(
+        replay_to_statements(forecast, Change { ..change, day }, baseline, gifts_roll_over: false)
+      ),
     })
   }
 
@@ -272,15 +273,20 @@ fn unbacked_gifts(gifts: [Gift], backings: [Backing]) -> List<UnbackedGift> {
   unbacked
 }
 
-fn compare(account: Account, change: Change, baseline: Baseline, with_gifts: Bool) -> Comparison {
+fn compare(
+  account: Account,
+  change: Change,
+  baseline: Baseline,
+  gifts_roll_over: Bool,
+) -> Comparison {
   proved require can_replay(account, change, baseline)
-  claim if succeeds { result.describes(account, change, baseline, with_gifts) }
+  claim if succeeds { result.describes(account, change, baseline, gifts_roll_over) }
   claim if fails {
     fails :bill_too_large and not bills_fit(account, change, baseline)
   }
 
-  unchanged = statements_for(account, none, baseline, with_gifts)
-  changed = statements_for(account, change, baseline, with_gifts)
+  unchanged = replay_to_statements(account, none, baseline, gifts_roll_over)
+  changed = replay_to_statements(account, change, baseline, gifts_roll_over)
   var members = Map<Text, Impact>()
   for name, before in unchanged {
     // The members are added in the account's order, each with their own two statements.
@@ -305,115 +311,6 @@ fn compare(account: Account, change: Change, baseline: Baseline, with_gifts: Boo
   prove members.values().sum(impact => impact.before.rollover_mb) == total_rollover(unchanged)
   prove members.values().sum(impact => impact.after.rollover_mb) == total_rollover(changed)
   Comparison { members, cost_before: cost(unchanged), cost_after: cost(changed) }
-}
-
-// `with_gifts` says whether the rollover counts gifts. It has no effect on the bills.
-pub fn statements_for(
-  account: Account,
-  change: Change?,
-  baseline: Baseline,
-  with_gifts: Bool,
-) -> Map<Text, Statement> {
-  proved require can_replay(account, change, baseline)
-  spec run = Run { account, change, baseline }
-  claim if succeeds { result.keys() == account.members.keys() }
-  claim if succeeds {
-    every name, each in result { run.has_statement(name, each, with_gifts) }
-  }
-
-  claim if succeeds and with_gifts { run.rolls_over(total_rollover(result)) }
-
-  claim if succeeds { total_cents(result) == run.family_cents() }
-  claim if fails {
-    fails :bill_too_large and run.family_cents() > Int.max_value()
-  }
-
-  statements_of(replay(account, change, baseline), account, change, with_gifts)
-}
-
-// `month` is a replay of this account and change.
-pub fn statements_of(
-  month: Replay,
-  account: Account,
-  change: Change?,
-  with_gifts: Bool,
-) -> Map<Text, Statement> {
-  proved require can_open(account, change) and month.ledgers.keys() == account.members.keys()
-  claim if succeeds { result.keys() == account.members.keys() }
-  claim if succeeds {
-    every name, each in result {
-      each.fits(month.ledgers[name].book(), account.plans_of(name, change), with_gifts)
-    }
-  }
-
-  claim if succeeds {
-    every name, each in result {
-      each.carries_only_its_own(each.rollover_mb - month.ledgers[name].book().plans_left_mb())
-    }
-  }
-
-  claim if succeeds and with_gifts {
-    allows_rollover(
-      month.ledgers.values().map(ledger => ledger.book()),
-      account.days,
-      total_rollover(result),
-    )
-  }
-
-  // However gifts moved it about, the family rolls over no more than this month's plans granted.
-  claim if succeeds {
-    total_rollover(result) <= result.values().sum(each => each.plan_mb)
-  }
-
-  claim if fails {
-    fails :bill_too_large and any name, ledger in month.ledgers {
-      bill_cents(ledger.book(), account.plans_of(name, change)) > Int.max_value()
-    }
-  }
-
-  from_gifts = if with_gifts { gift_rollover(account, month) } else { Map<Text, Int>() }
-  var by_name = Map<Text, Statement>()
-  for name, ledger in month.ledgers {
-    invariant by_name.keys() == month.ledgers.keys()[..month.ledgers.size - _rest.size()]
-    invariant every done, each in by_name {
-      gift_mb = if with_gifts { from_gifts[done] } else { 0 }
-      each.describes(month.ledgers[done].book(), account.plans_of(done, change), gift_mb)
-        and each.carries_only_its_own(gift_mb)
-    }
-
-    gift_mb = if with_gifts { from_gifts[name] } else { 0 }
-    by_name[name] = statement(ledger, account.schedule(name, change), gift_mb)
-  }
-
-  prove if with_gifts {
-    total_rollover(by_name) <= by_name.values().sum(each => each.plan_mb)
-      and total_rollover(by_name)
-        == month.ledgers.values().sum(ledger => ledger.book().plans_left_mb())
-          + from_gifts.values().sum()
-  } by {
-    totals.adds_up(by_name.values(), month.ledgers.values(), from_gifts.values())
-  }
-
-  spec ledgers = month.ledgers.values()
-  spec books = ledgers.map(ledger => ledger.book())
-  prove books.sum(book => book.held_mb(account.days))
-    == ledgers.sum(ledger => ledger.book().held_mb(account.days))
-  prove books.sum(book => book.given_mb(from_plan: false)) == month.given_mb(from_plan: false)
-  prove books.sum(book => book.plans_left_mb())
-    == ledgers.sum(ledger => ledger.book().plans_left_mb())
-  by_name
-}
-
-pub fn cost(by_name: Map<Text, Statement>) -> Price {
-  claim if total_cents(by_name) <= Int.max_value() {
-    succeeds and result.units == total_cents(by_name)
-  } else {
-    fails :bill_too_large
-  }
-
-  var cents: i128 = 0
-  for _, member in by_name { cents += i128(member.fee.units) + member.excess_charge.units }
-  Money.units(Int.of(cents) else fail Refusal.bill_too_large)
 }
 
 // The rest of this file defines the terms that the claims use.
@@ -441,7 +338,7 @@ internal spec fn Comparison.describes(
   account: Account,
   change: Change,
   baseline: Baseline,
-  with_gifts: Bool,
+  gifts_roll_over: Bool,
 ) -> Bool {
   if not can_replay(account, change, baseline) { return false }
   before = Run { account, change: none, baseline }
@@ -449,13 +346,13 @@ internal spec fn Comparison.describes(
   @members.keys() == account.members.keys()
     and @cost_before.units == before.family_cents()
     and @cost_after.units == after.family_cents()
-    and (not with_gifts
+    and (not gifts_roll_over
       or before.rolls_over(@members.values().sum(impact => impact.before.rollover_mb)))
-    and (not with_gifts
+    and (not gifts_roll_over
       or after.rolls_over(@members.values().sum(impact => impact.after.rollover_mb)))
     and every name, impact in @members {
-      before.has_statement(name, impact.before, with_gifts)
-        and after.has_statement(name, impact.after, with_gifts)
+      before.has_statement(name, impact.before, gifts_roll_over)
+        and after.has_statement(name, impact.after, gifts_roll_over)
         and impact.shows_new_charge()
     }
 }
@@ -483,12 +380,4 @@ pub spec fn lacking_backing(gifts: [Gift], backings: [Backing]) -> [UnbackedGift
   range_list(0, gifts.size)
     .map(number => UnbackedGift { gift: gifts[number], backing: backings[number] })
     .filter(each => each.backing.backed_mb < each.gift.mb)
-}
-
-spec fn total_cents(by_name: Map<Text, Statement>) -> Int {
-  by_name.values().sum(each => each.fee.units + each.excess_charge.units)
-}
-
-pub spec fn total_rollover(by_name: Map<Text, Statement>) -> Int {
-  by_name.values().sum(each => each.rollover_mb)
 }

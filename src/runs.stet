@@ -337,9 +337,14 @@ pub spec fn Run.describes_lot(self, name: Str, lot: Lot) -> Bool {
     and every number, mb in spent { mb == @spent_mb(number, lot.expires) }
 }
 
-pub spec fn Run.has_statement(self, name: Str, statement: Statement, with_gifts: Bool) -> Bool {
+pub spec fn Run.has_statement(
+  self,
+  name: Str,
+  statement: Statement,
+  gifts_roll_over: Bool,
+) -> Bool {
   @account.members.has(name)
-    and statement.fits(@final_book(name), @account.plans_of(name, @change), with_gifts)
+    and statement.fits(@final_book(name), @account.plans_of(name, @change), gifts_roll_over)
 }
 
 // `mb` is the whole family's rollover, with gifts.

@@ -17,10 +17,10 @@ pub data Statement {
   excess_charge: Price,
 }
 
-// `gift_mb` is what rolls over of the member's gifts.
-pub fn statement(ledger: Ledger, schedule: Schedule, gift_mb: Int = 0) -> Statement {
-  claim if succeeds { result.describes(ledger.book(), schedule, gift_mb) }
-  claim if succeeds { result.carries_only_its_own(gift_mb) }
+// The rollover counts no gifts, since one ledger doesn't show where their data began.
+pub fn statement(ledger: Ledger, schedule: Schedule) -> Statement {
+  claim if succeeds { result.describes(ledger.book(), schedule, gift_mb: 0) }
+  claim if succeeds { result.carries_only_its_own(gift_mb: 0) }
   claim if fails {
     fails :bill_too_large and bill_cents(ledger.book(), schedule) > Int.max_value()
   }
@@ -32,7 +32,7 @@ pub fn statement(ledger: Ledger, schedule: Schedule, gift_mb: Int = 0) -> Statem
     plan_mb: old_mb + new_mb,
     borrowed_mb,
     excess_mb: ledger.entries.sum(entry => if entry.allowance is none { entry.mb } else { 0 }),
-    rollover_mb: old_left + new_left + gift_mb,
+    rollover_mb: old_left + new_left,
     owed_mb: borrowed_mb - borrowed_left,
     fee: fee(schedule),
     excess_charge: excess_charge(ledger, schedule),
@@ -104,6 +104,7 @@ fn nearest_cent(cents: i128, divisor: Int) -> Price {
 
 // The rest of this file defines the terms that the claims use.
 
+// `gift_mb` is what rolls over of the member's gifts.
 internal spec fn Statement.describes(self, book: Book, schedule: Schedule, gift_mb: Int) -> Bool {
   @plan_mb == book.granted_mb(:old_plan) + book.granted_mb(:new_plan)
     and @borrowed_mb == book.granted_mb(:loan)
@@ -115,10 +116,15 @@ internal spec fn Statement.describes(self, book: Book, schedule: Schedule, gift_
 }
 
 // The same, where the rollover may count up to all that's left of the gifts that last all month.
-internal spec fn Statement.fits(self, book: Book, schedule: Schedule, with_gifts: Bool) -> Bool {
+internal spec fn Statement.fits(
+  self,
+  book: Book,
+  schedule: Schedule,
+  gifts_roll_over: Bool,
+) -> Bool {
   gift_mb = @rollover_mb - book.plans_left_mb()
   @describes(book, schedule, gift_mb)
-    and 0 <= gift_mb <= if with_gifts { book.held_mb(schedule.days) } else { 0 }
+    and 0 <= gift_mb <= if gifts_roll_over { book.held_mb(schedule.days) } else { 0 }
 }
 
 // Apart from gifts, no more rolls over than this month's plans granted. No more is owed than was

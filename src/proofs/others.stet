@@ -392,8 +392,9 @@ proof fn has_same_totals(trimmed: Book, whole: Book, source: Source) {
 
 // So any statement of theirs is the recorded month's too.
 pub proof fn has_recorded_statement(run: Run, later: Account, name: Str, statement: Statement) {
-  require is_bystander(run, later, name) and run.has_statement(name, statement, with_gifts: false)
-  claim Run.as_recorded(run.account).has_statement(name, statement, with_gifts: false)
+  require is_bystander(run, later, name)
+    and run.has_statement(name, statement, gifts_roll_over: false)
+  claim Run.as_recorded(run.account).has_statement(name, statement, gifts_roll_over: false)
 
   is_unaffected(run, later, name)
   trimmed = run.final_book(name)

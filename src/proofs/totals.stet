@@ -1,7 +1,9 @@
 // Why a family rolls over no more than its plans granted, however gifts moved the data about.
 import ../books { Book, is_own }
 import ../ledger { Entry, Ledger }
+import ../replays { Replay }
 import ../statements { Statement }
+import ../units { Day }
 
 spec fn is_plan_at(book: Book, at: Int) -> Bool {
   book.allowances.get(at) is some(allowance) and is_own(allowance.source, from_plan: true)
@@ -76,4 +78,14 @@ pub proof fn adds_up(statements: [Statement], ledgers: [Ledger], gift_mbs: [Int]
     gives_only_what_it_has(ledgers[0])
     adds_up(statements[1..], ledgers[1..], gift_mbs[1..])
   }
+}
+
+// A total over the month's books is the same as one over its ledgers.
+pub proof fn books_have_same_totals(month: Replay, days: Day) {
+  spec ledgers = month.ledgers.values()
+  spec books = ledgers.map(ledger => ledger.book())
+  claim books.sum(book => book.held_mb(days)) == ledgers.sum(ledger => ledger.book().held_mb(days))
+  claim books.sum(book => book.given_mb(from_plan: false)) == month.given_mb(from_plan: false)
+  claim books.sum(book => book.plans_left_mb())
+    == ledgers.sum(ledger => ledger.book().plans_left_mb())
 }
