@@ -3,9 +3,7 @@ import json { Json }
 import ./accounts { Account, Change, Gift }
 import ./baselines { Baseline, baseline_for }
 import ./families { cost, replay_to_statements, total_rollover }
-import ./proofs/chains
-import ./proofs/forecasts
-import ./proofs/others
+import ./proofs/harms
 import ./replays { Backing, Replay, replay }
 import ./runs { Run, can_replay }
 import ./statements { Statement }
@@ -39,6 +37,8 @@ pub data SwitchDay { day: Day, cost: Price }
 
 // Fails with a Refusal if the account or the change doesn't make sense.
 pub fn quote(account: Account, change: Change) -> Quote {
+  spec its_baseline = baseline_for(account, change.member, change.day)
+  spec forecast = account.at_month_end()
   claim terminates
 
   // Records that contradict each other are refused. Any others are quoted, if the bills can be
@@ -46,25 +46,15 @@ pub fn quote(account: Account, change: Change) -> Quote {
   claim if succeeds { makes_sense(account, change) }
   claim if makes_sense(account, change) and fails {
     fails :bill_too_large
-      and (not bills_fit(account, change, baseline_for(account, change.member, change.day))
-        or any day in 1..account.days + 1 {
-          not bills_fit(
-            account.at_month_end(),
-            Change { ..change, day },
-            baseline_for(account, change.member, day),
-          )
-        })
+      and (not bills_fit(account, change, its_baseline) or any day in 1..account.days + 1 {
+        not bills_fit(forecast, Change { ..change, day }, baseline_for(account, change.member, day))
+      })
   }
 
   // Every megabyte is drawn once or billed. A spent gift stays, and its giver pays any shortfall.
   claim if succeeds { result.revised.covers_usage(account, account.today) }
   claim if succeeds {
-    result.revised.settles_gifts(
-      account,
-      baseline_for(account, change.member, change.day),
-      account.today + 1,
-      0,
-    )
+    result.revised.settles_gifts(account, its_baseline, account.today + 1, 0)
   }
 
   // If nobody uses a gift's data by the day of the switch, no gift is billed, wherever it went.
@@ -78,34 +68,17 @@ pub fn quote(account: Account, change: Change) -> Quote {
   claim if succeeds { result.revised.bills_only_records(account) }
 
   // Somebody else's change costs me nothing for the recorded days, even if I passed their gift on.
-  claim if succeeds {
-    every name, impact in result.so_far.members {
-      name == change.member or (impact.after == impact.before and impact.new_excess_charge == 0)
-    }
-  }
-
-  claim if succeeds {
-    every name, ledger in result.revised.ledgers {
-      name == change.member
-        or ledger.book().differs_only_in_gifts(Run.as_recorded(account).final_book(name))
-    }
-  }
+  claim if succeeds { result.so_far.changes_only(change.member) }
+  claim if succeeds { result.revised.keeps_own_data(account, change.member) }
 
   // A gift of mine loses only its share of what's withdrawn from the gifts that it was drawn from.
   claim if succeeds {
-    every number, gift in account.gifts {
-      gift.from == change.member
-        or result.revised.is_only_cut(number, baseline_for(account, change.member, change.day))
-    }
+    result.revised.only_cuts_gifts(account, change.member, its_baseline)
   }
 
   // What the clerk reads comes from the ledgers that the rules above are about.
   claim if succeeds {
-    result.revised.follows(
-      Run { account, change, baseline: baseline_for(account, change.member, change.day) },
-      account.today + 1,
-      0,
-    )
+    result.revised.follows(Run { account, change, baseline: its_baseline }, account.today + 1, 0)
   }
 
   claim if succeeds {
@@ -113,44 +86,22 @@ pub fn quote(account: Account, change: Change) -> Quote {
   }
 
   claim if succeeds {
-    result.so_far.describes(
-      account,
-      change,
-      baseline_for(account, change.member, change.day),
-      gifts_roll_over: false,
-    )
+    result.so_far.describes(account, change, its_baseline, gifts_roll_over: false)
   }
 
   claim if succeeds {
-    result.month_end.describes(
-      account.at_month_end(),
-      change,
-      baseline_for(account, change.member, change.day),
-      account.gifts_roll_over,
-    )
+    result.month_end.describes(forecast, change, its_baseline, account.gifts_roll_over)
   }
 
   claim if succeeds {
     every option in result.remaining_days {
-      option.describes(
-        account.at_month_end(),
-        change,
-        baseline_for(account, change.member, option.day),
-      )
+      option.describes(forecast, change, baseline_for(account, change.member, option.day))
     }
   }
 
   // Every remaining day is priced, none is cheaper than the one named, and no earlier one ties.
-  claim if succeeds {
-    result.remaining_days.size == account.days - account.today + 1
-      and every at, option in result.remaining_days { option.day == account.today + at }
-  }
-
-  claim if succeeds {
-    result.remaining_days.has(result.cheapest) and every option in result.remaining_days {
-      (result.cheapest.cost, result.cheapest.day) <= (option.cost, option.day)
-    }
-  }
+  claim if succeeds { lists_remaining_days(result.remaining_days, account) }
+  claim if succeeds { result.cheapest.is_first_of_cheapest(result.remaining_days) }
 
   // Taking the advice never costs more than switching on a remaining day that was asked for.
   claim if succeeds and change.day >= account.today {
@@ -161,53 +112,21 @@ pub fn quote(account: Account, change: Change) -> Quote {
   account.check_change(change)
 
   baseline = baseline_for(account, change.member, change.day)
-  forecast = account.at_month_end()
-  remaining_days = price_days(account, change)
-  prove if change.day >= account.today {
-    asked = remaining_days[change.day - account.today]
-    asked.cost.units == Run { account: forecast, change, baseline }.family_cents()
-  }
-
   revised = replay(account, change, baseline)
-  spec run = Run { account, change, baseline }
-  spec later = account.as_of(max(account.today, change.day))
-  proof forecasts.backs_the_same(account, later)
-  prove if Run.as_recorded(later).uses_no_gift() {
-    every each in baseline.spent { each.mb == 0 }
-  } by {
-    chains.unused_is_unspent(Run.as_recorded(later), 1, 0)
-  }
-
-  prove every name, _ in account.members {
-    if name != change.member {
-      run.final_book(name).differs_only_in_gifts(Run.as_recorded(account).final_book(name))
-    }
-  } by {
-    others.is_unaffected(run, later, name)
-  }
-
-  prove every number, gift in account.gifts {
-    if gift.from != change.member { revised.is_only_cut(number, baseline) }
-  } by {
-    others.gift_is_only_cut(run, later, number, revised)
-  }
-
   so_far = compare(account, change, baseline, gifts_roll_over: false)
-  prove every name, impact in so_far.members {
-    if name != change.member { impact.after == impact.before }
-  } by {
-    others.has_recorded_statement(run, later, name, impact.after)
-    others.has_recorded_statement(
-      Run { account, change: none, baseline },
-      later,
-      name,
-      impact.before,
-    )
+  month_end = compare(account.at_month_end(), change, baseline, account.gifts_roll_over)
+  remaining_days = price_days(account, change)
+
+  spec later = account.as_of(max(account.today, change.day))
+  proof harms.spends_no_unused_gift(later, baseline)
+  proof harms.leaves_the_others_alone(account, change, baseline, later, revised, so_far)
+  prove if change.day >= account.today {
+    remaining_days[change.day - account.today].cost == month_end.cost_after
   }
 
   Quote {
     so_far,
-    month_end: compare(forecast, change, baseline, account.gifts_roll_over),
+    month_end,
     unbacked_gifts: unbacked_gifts(account.gifts, revised.backings),
     remaining_days,
     cheapest: remaining_days.min_by(option => option.cost) else panic("today is in the month"),
@@ -218,11 +137,7 @@ pub fn quote(account: Account, change: Change) -> Quote {
 // The cost can rise and fall more than once in a month, so this tries every day.
 fn price_days(account: Account, change: Change) -> List<SwitchDay> {
   proved require makes_sense(account, change)
-  claim if succeeds {
-    result.size == account.days - account.today + 1
-      and every at, option in result { option.day == account.today + at }
-  }
-
+  claim if succeeds { lists_remaining_days(result, account) }
   claim if succeeds {
     every option in result {
       option.describes(
@@ -357,6 +272,13 @@ internal spec fn Comparison.describes(
     }
 }
 
+// Everyone but `member` has the same statement with the change as without it.
+internal spec fn Comparison.changes_only(self, member: Str) -> Bool {
+  every name, impact in @members {
+    name == member or (impact.after == impact.before and impact.new_excess_charge == 0)
+  }
+}
+
 spec fn Impact.shows_new_charge(self) -> Bool {
   @new_excess_charge.units == @after.excess_charge.units - @before.excess_charge.units
 }
@@ -371,6 +293,15 @@ internal spec fn SwitchDay.describes(
   moved = Change { member: change.member, plan: change.plan, day: @day }
   can_replay(forecast, moved, baseline)
     and @cost.units == Run { account: forecast, change: moved, baseline }.family_cents()
+}
+
+pub spec fn lists_remaining_days(options: [SwitchDay], account: Account) -> Bool {
+  options.size == account.days - account.today + 1
+    and every at, option in options { option.day == account.today + at }
+}
+
+internal spec fn SwitchDay.is_first_of_cheapest(self, options: [SwitchDay]) -> Bool {
+  options.has(self) and every option in options { (@cost, @day) <= (option.cost, option.day) }
 }
 
 // The gifts that aren't wholly backed, in the account's order, each with its own backing.

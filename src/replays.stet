@@ -342,6 +342,25 @@ spec fn Replay.is_settled(self, account: Account, number: Size, baseline: Baseli
     }
 }
 
+// Everyone but `member` has the usage, the bills and the data of their own that they really had.
+internal spec fn Replay.keeps_own_data(self, account: Account, member: Str) -> Bool {
+  account.is_valid() and every name, ledger in @ledgers {
+    name == member
+      or (account.members.has(name)
+        and ledger.book().differs_only_in_gifts(Run.as_recorded(account).final_book(name)))
+  }
+}
+
+// The gifts of everyone but `member` lose only what's cut from them.
+internal spec fn Replay.only_cuts_gifts(
+  self,
+  account: Account,
+  member: Str,
+  baseline: Baseline,
+) -> Bool {
+  every number, gift in account.gifts { gift.from == member or @is_only_cut(number, baseline) }
+}
+
 // Nothing is billed for the gift, and all that's withdrawn from it is what its parts lost.
 internal spec fn Replay.is_only_cut(self, number: Size, baseline: Baseline) -> Bool {
   @backings.get(number) is some(backing)
