@@ -6,7 +6,9 @@ import ./months { Ahead }
 import ./outlooks { PricedChoice, look_ahead }
 import ./projections { Choice }
 import ./quotes { Comparison, UnbackedGift, quote }
-import ./random_cases { Shape, any_size, generous, random_ahead, random_case, rolling, with_spare }
+import ./random_cases {
+  Shape, any_size, generous, random_ahead, random_case, with_gift_rollover, with_spare,
+}
 
 fn expect_agreement(account: Account, change: Change) {
   answer = quote(account, change)
@@ -104,7 +106,7 @@ test "a quote agrees with the model, for a family of any size and a month of any
 
 test "a quote agrees with the model when gifts roll over" {
   seed = each(11_000..12_000)
-  (account, change) = random_case(seed, rolling(seed))
+  (account, change) = random_case(seed, with_gift_rollover(seed))
   expect_agreement(account, change)
 }
 
@@ -145,7 +147,7 @@ test "the months ahead agree with the model, for a family of any size and months
 
 test "the months ahead agree with the model when gifts roll over" {
   seed = each(12_000..12_500)
-  (account, change) = random_case(seed, rolling(seed))
+  (account, change) = random_case(seed, with_gift_rollover(seed))
   expect_same_outlook(account, change, random_ahead(seed, account))
 }
 

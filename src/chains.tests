@@ -2,18 +2,16 @@
 import ./accounts { Account, Change, Gift, Member }
 import ./plans { Plan }
 import ./quotes { Quote, SwitchDay, quote }
-import ./samples { large, small }
+import ./samples { gift, large, small, with_usage }
 import ./units { Day, Mb, Money }
-
-fn gift(day: Day, from: Str, to: Str, mb: Mb) -> Gift { Gift { day, from, to, mb } }
 
 // A family of four on day 11 of 30. Ann gave Ben 2,000 MB on day 1, which is listed last.
 fn after_anns_gift(gifts: List<Gift>, usage: [(Str, Day, Mb)] = []) -> Account {
   idle = Member { plan: large, usage: List.filled(11, 0), expected_daily_mb: 0 }
   var members = Map<Text, Member>()
   for name in ["Ann", "Ben", "Cy", "Di"] { members[name] = idle }
-  for (name, day, mb) in usage { members[name].usage[day - 1] = mb }
-  Account { days: 30, today: 11, members, gifts: gifts + [gift(1, "Ann", "Ben", 2_000)] }
+  all_gifts = gifts + [gift(1, "Ann", "Ben", 2_000)]
+  with_usage(Account { days: 30, today: 11, members, gifts: all_gifts }, usage)
 }
 
 fn switch_on(day: Day, account: Account) -> Quote {

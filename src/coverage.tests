@@ -3,7 +3,9 @@ import ./harms { drawn_from_gifts, without_switch }
 import ./model { History, Kind, run, spent_through }
 import ./outlooks { look_ahead }
 import ./quotes { quote }
-import ./random_cases { Shape, any_size, generous, random_ahead, random_case, rolling, with_spare }
+import ./random_cases {
+  Shape, any_size, generous, random_ahead, random_case, with_gift_rollover, with_spare,
+}
 
 test "the random families reach the cases that matter" {
   is_any_size = each(false, true)
@@ -63,7 +65,7 @@ test "the random months ahead reach the cases that matter" {
 test "the families whose gifts roll over reach the cases that matter" {
   var origins = Map<(Kind, Bool), Int>(), changed_by_switch = 0
   for seed in 11_000..12_000 {
-    (account, change) = random_case(seed, rolling(seed))
+    (account, change) = random_case(seed, with_gift_rollover(seed))
     history = spent_through(account, max(account.today, change.day))
     model = run(account, change, history, account.days)
     for number, _ in account.gifts {

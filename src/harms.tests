@@ -7,7 +7,9 @@ import ./model { History, as_recorded, run, spent_by, spent_through }
 import ./months { Ahead }
 import ./outlooks { look_ahead }
 import ./quotes { quote }
-import ./random_cases { Shape, any_size, generous, random_ahead, random_case, rolling, with_spare }
+import ./random_cases {
+  Shape, any_size, generous, random_ahead, random_case, with_gift_rollover, with_spare,
+}
 import ./replays { Replay, replay }
 import ./spending { Spent }
 import ./units { Mb }
@@ -198,7 +200,7 @@ test "this month's figures are the quote's, and a day later the family is told t
 
 test "the option changes nothing in a quote but the expected rollover, and never lowers that" {
   seed = each(13_000..14_000)
-  (account, change) = random_case(seed, rolling(seed))
+  (account, change) = random_case(seed, with_gift_rollover(seed))
   off = quote(Account { ..account, gifts_roll_over: false }, change)
   var on = quote(account, change)
   for name, edit impact in on.month_end.members {
@@ -214,7 +216,7 @@ test "the option changes nothing in a quote but the expected rollover, and never
 
 test "a family who use nothing roll over just what their plans granted, whatever they give" {
   seed = each(14_000..15_000)
-  (given, change) = random_case(seed, Shape { ..rolling(seed), max_daily_mb: 0 })
+  (given, change) = random_case(seed, Shape { ..with_gift_rollover(seed), max_daily_mb: 0 })
 
   // Nothing is owed or borrowed, and gifts last all month, as far as they can still be made.
   var account = given

@@ -47,16 +47,16 @@ test "a debt is repaid once, and waiting bills what the new plan can't repay" {
   expect project(in_debt(), to_dearer_excess, ahead, :no_switch).total == 120
 }
 
-const to_ben = Ahead {
+const helping_ben = Ahead {
   months: [30, 30],
   gifts: [RegularGift { day: 15, from: "Ann", to: "Ben", mb: 2_000 }],
 }
 
 test "a regular gift is made in every month ahead, and not in this one" {
   account = steady([100, 100])
-  expect project(account, to_modest, to_ben, :no_switch).bills() == [70, 54, 54]
-  expect project(account, to_modest, to_ben, :switch_on(10)).bills() == [56, 36, 50]
-  expect project(account, to_modest, to_ben, :switch_on(21)).bills() == [63.33, 34, 34]
+  expect project(account, to_modest, helping_ben, :no_switch).bills() == [70, 54, 54]
+  expect project(account, to_modest, helping_ben, :switch_on(10)).bills() == [56, 36, 50]
+  expect project(account, to_modest, helping_ben, :switch_on(21)).bills() == [63.33, 34, 34]
 }
 
 fn Projection.out_on(self, name: Str) -> (Int, Int)? {
@@ -79,13 +79,13 @@ test "a debt that's billed counts as running out, even if excess is free" {
 
 test "a giver who has too little gives all that they have" {
   account = steady([100, 100])
-  asked = project(account, to_modest, to_ben, :switch_on(10))
-  expect asked.short_gifts == [ShortGift { month: 2, gift: to_ben.gifts[0], given_mb: 1_600 }]
+  asked = project(account, to_modest, helping_ben, :switch_on(10))
+  expect asked.short_gifts == [ShortGift { month: 2, gift: helping_ben.gifts[0], given_mb: 1_600 }]
   expect asked.out_on("Ann") == (1, 29) and asked.out_on("Ben") == (1, 11)
 
-  unchanged = project(account, to_modest, to_ben, :no_switch)
+  unchanged = project(account, to_modest, helping_ben, :no_switch)
   expect unchanged.out_on("Ann") is none and unchanged.out_on("Ben") == (1, 11)
-  expect project(account, to_modest, to_ben, :switch_on(21)).short_gifts.is_empty()
+  expect project(account, to_modest, helping_ben, :switch_on(21)).short_gifts.is_empty()
 }
 
 test "gifts that fall on a short month's last day are made in the order listed" {

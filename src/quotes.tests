@@ -97,11 +97,11 @@ fn Comparison.rollover(self, name: Str) -> (Int, Int) {
   (@members[name].before.rollover_mb, @members[name].after.rollover_mb)
 }
 
-const to_ben = Gift { day: 5, from: "Ann", to: "Ben", mb: 2_500 }
+const gift_to_ben = Gift { day: 5, from: "Ann", to: "Ben", mb: 2_500 }
 
 test "what's left of a gift rolls over only with the option, and only at the month's end" {
   (gifts_roll_over, mb) = each((true, 2_000), (false, 800))
-  answer = quote(Account { ..rolling([0, 50], [to_ben]), gifts_roll_over }, to_modest)
+  answer = quote(Account { ..rolling([0, 50], [gift_to_ben]), gifts_roll_over }, to_modest)
   expect answer.month_end.rollover("Ben") == (mb, mb)
   expect answer.month_end.rollover("Ann") == (6_500, 2_300)
   expect answer.month_end.cost_before == 50 and answer.month_end.cost_after == 36
@@ -109,25 +109,29 @@ test "what's left of a gift rolls over only with the option, and only at the mon
 }
 
 test "the days so far count no gift, even on the month's last day" {
-  answer = quote(rolling([0, 50], [to_ben]).at_month_end(), to_modest)
+  answer = quote(rolling([0, 50], [gift_to_ben]).at_month_end(), to_modest)
   expect answer.so_far.rollover("Ben") == (800, 800)
   expect answer.month_end.rollover("Ben") == (2_000, 2_000)
 }
 
 test "a gift that expires before the last day doesn't roll over" {
   (expires, mb) = each((29, 750), (30, 2_000))
-  expect quote(rolling([0, 50], [Gift { ..to_ben, expires }]), to_modest).month_end.rollover("Ben")
+  expect quote(rolling([0, 50], [Gift { ..gift_to_ben, expires }]), to_modest).month_end
+      .rollover("Ben")
     == (mb, mb)
 }
 
 test "what's withdrawn from a gift doesn't roll over" {
-  answer = quote(rolling([0, 0], [Gift { ..to_ben, mb: 4_000 }]), to_modest)
+  answer = quote(rolling([0, 0], [Gift { ..gift_to_ben, mb: 4_000 }]), to_modest)
   expect answer.unbacked_gifts[0].backing.withdrawn_mb == 1_300
   expect answer.month_end.rollover("Ben") == (5_000, 3_700)
 }
 
 test "a gift that's passed on rolls over for whoever holds it" {
-  gifts = [Gift { ..to_ben, day: 2, mb: 2_000 }, Gift { day: 3, from: "Ben", to: "Cy", mb: 500 }]
+  gifts = [
+    Gift { ..gift_to_ben, day: 2, mb: 2_000 },
+    Gift { day: 3, from: "Ben", to: "Cy", mb: 500 },
+  ]
   answer = quote(rolling([0, 0, 0], gifts), to_modest)
   expect answer.month_end.rollover("Ben") == (2_500, 2_500)
   expect answer.month_end.rollover("Cy") == (1_500, 1_500)

@@ -34,7 +34,7 @@ pub fn generous(seed: Int) -> Shape {
 }
 
 // Gives families of both kinds, whose gifts roll over.
-pub fn rolling(seed: Int) -> Shape {
+pub fn with_gift_rollover(seed: Int) -> Shape {
   Shape { ..if seed % 5 == 0 { any_size(seed) } else { generous(seed) }, gifts_roll_over: true }
 }
 

@@ -2,9 +2,7 @@ import ./accounts { Change, Gift, Member, Rollover }
 import ./baselines { baseline_for }
 import ./loans { Loan }
 import ./replays { replay }
-import ./samples { downgrade, family, using }
-
-fn gift(day: Day, from: Text, to: Text, mb: Mb) -> Gift { Gift { day, from, to, mb } }
+import ./samples { downgrade, family, gift, using }
 
 // The gift data that Ann, Ben and Cy roll over, if they use no more after today.
 fn rolled(account: Account, gifts: List<Gift>, change: Change? = none) -> List<Int> {

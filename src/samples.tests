@@ -1,8 +1,17 @@
-// Short ways to write a family, for the other tests.
+// Short ways to write a family and to read its ledgers, for the other tests.
 import ./accounts { Account, Change, Gift, Member }
 import ./loans { Loan }
 import ./plans { Plan }
+import ./replays { Replay }
 import ./units { Day, Mb }
+
+pub fn gift(day: Day, from: Str, to: Str, mb: Mb) -> Gift { Gift { day, from, to, mb } }
+
+// Adds usage to an account. Each item has a member, a day, and what they used on it.
+pub fn with_usage(take account: Account, usage: [(Str, Day, Mb)]) -> Account {
+  for (name, day, mb) in usage { account.members[name].usage[day - 1] = mb }
+  account
+}
 
 // In a month of 30 days, these come to 100 MB and 1.00 a day, and to 20 MB and 0.50 a day.
 pub const large = Plan { mb: 3_000, fee: 30, excess_per_gb: 10 }
@@ -23,7 +32,8 @@ pub fn family(ann: Member, ben: Member = using([]), cy: Member = using([])) -> A
 // Ann moves to the small plan.
 pub fn downgrade(day: Day) -> Change { Change { member: "Ann", plan: small, day } }
 
-// The plans in the cases about the months ahead.
+// The plans of the families on day 10, below. In a month of 30 days, the first two come to 300 MB
+// and to 100 MB a day.
 pub const roomy = Plan { mb: 9_000, fee: 40, excess_per_gb: 10 }
 pub const modest = Plan { mb: 3_000, fee: 20, excess_per_gb: 10 }
 pub const tiny = Plan { mb: 1_000, fee: 10, excess_per_gb: 10 }
@@ -40,6 +50,13 @@ pub fn steady(daily_mb: [Mb]) -> Account {
   }
 
   account
+}
+
+// A steady family who have used only what's listed, and expect to use no more.
+pub fn idle_family(usage: [(Str, Day, Mb)] = [], members: Size = 2) -> Account {
+  var account = steady(List.filled(members, 0))
+  for _, edit member in account.members { member.expected_daily_mb = 0 }
+  with_usage(account, usage)
 }
 
 // A steady family whose gifts roll over.
@@ -61,15 +78,11 @@ pub fn in_debt() -> Account {
 
 pub const to_dearer_excess = Change { ..to_modest, plan: Plan { ..modest, excess_per_gb: 12 } }
 
-// Adds usage to an account. Each item has a member, a day, and what they used on it.
-pub fn with_usage(take account: Account, usage: [(Str, Day, Mb)]) -> Account {
-  for (name, day, mb) in usage { account.members[name].usage[day - 1] = mb }
-  account
-}
-
-// A steady family who have used only what's listed, and expect to use no more.
-pub fn idle(usage: [(Str, Day, Mb)] = [], members: Size = 2) -> Account {
-  var account = steady(List.filled(members, 0))
-  for _, edit member in account.members { member.expected_daily_mb = 0 }
-  with_usage(account, usage)
+// A line for each of a member's entries.
+pub fn story(month: Replay, name: Str) -> List<Text> {
+  ledger = month.ledgers[name]
+  ledger.entries.map(entry => {
+    source = if entry.allowance is some(at) { "{ledger.allowances[at].source}" } else { "excess" }
+    "day {entry.need.day}: {entry.mb} of {source} for {entry.need.purpose}"
+  })
 }
