@@ -2,17 +2,18 @@
 # Adds the library to another project, which has to be able to ask for a quote, look ahead, and read
 # a refusal.
 set -eu
+. "$(dirname "$0")/callers.sh"
 
-library=$(cd "$(dirname "$0")/.." && pwd)
-work=$(mktemp -d)
-trap 'rm -rf "$work"' EXIT
-cd "$work"
+# Runs the program on standard input in a fresh project named $1, and expects it to print the other
+# arguments, a line each.
+expect_run() {
+  new_caller "$1"
+  shift
+  stet run src/main.stet > printed
+  printf '%s\n' "$@" | diff - printed
+}
 
-stet new till tool empty
-cd till
-stet add "$library" carrier/allowance
-
-cat > src/main.stet <<'END'
+expect_run quoting "day 19, 100 MB" "Bo isn't a member of the family" <<'END'
 import carrier/allowance { Account, Change, Gift, Loan, Member, Plan, Rollover, quote }
 
 fn main() {
@@ -38,32 +39,10 @@ fn main() {
 }
 END
 
-stet run src/main.stet > printed
-diff - printed <<'END'
-day 19, 100 MB
-Bo isn't a member of the family
-END
-
-cat > src/main.stet <<'END'
-import carrier/allowance { Account, Ahead, Change, Member, Plan, RegularGift, look_ahead }
-
-fn main() {
-  ann = Member { plan: Plan { mb: 9_000, fee: 40, excess_per_gb: 10 }, usage: List.filled(10, 100) }
-  ben = Member { ..ann, plan: Plan { mb: 1_000, fee: 10, excess_per_gb: 10 } }
-  account = Account { days: 30, today: 10, members: Map.of_pairs([("Ann", ann), ("Ben", ben)]) }
-  change = Change { member: "Ann", plan: Plan { mb: 3_000, fee: 20, excess_per_gb: 10 }, day: 10 }
-  gifts = [RegularGift { day: 15, from: "Ann", to: "Ben", mb: 2_000 }]
-
+refusal="there must be 1 to 12 months ahead, but there are 0"
+advising_program <<'END' | expect_run advising "day 21, 131.33" "1600 MB" "$refusal"
   outlook = look_ahead(account, change, Ahead { months: [30, 30], gifts })
   if outlook.advice.choice is :switch_on(day) { Console.print("day {day}, {outlook.advice.total}") }
   Console.print("{outlook.as_asked.short_gifts[0].given_mb} MB")
   _ = look_ahead(account, change, Ahead { months: [] }) catch e { Console.print("{e}") }
-}
-END
-
-stet run src/main.stet > printed
-diff - printed <<'END'
-day 21, 131.33
-1600 MB
-there must be 1 to 12 months ahead, but there are 0
 END
