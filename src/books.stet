@@ -1,5 +1,5 @@
 // For claims only: what a ledger has to hold after each step. Nothing here is built.
-import ./ledger { Allowance, Entry, Need, Source }
+import ./ledger { Allowance, Entry, Need, Origin, Source }
 import ./spending { Part, Spent }
 import ./units { Day, Mb }
 
@@ -152,12 +152,12 @@ pub spec fn Book.held_mb(self, last_day: Day) -> Int {
     })
 }
 
-// What gifts drew from the plans, or else from rollover and loans.
-pub spec fn Book.given_mb(self, from_plan: Bool) -> Int {
+// What the member's gifts drew from their own allowances of this origin.
+pub spec fn Book.drawn_for_gifts(self, origin: Origin) -> Int {
   @entries.sum(
     entry => if entry.need.purpose is :gift(_)
         and @source_of(entry) is some(source)
-        and is_own(source, from_plan) {
+        and origin_of(source) == origin {
       entry.mb
     } else {
       0
@@ -165,12 +165,12 @@ pub spec fn Book.given_mb(self, from_plan: Bool) -> Int {
   )
 }
 
-// The source is a plan, or else it's rollover or a loan.
-pub spec fn is_own(source: Source, from_plan: Bool) -> Bool {
+// A gift has no origin of its own, since its data began in the allowances that backed it.
+pub spec fn origin_of(source: Source) -> Origin? {
   match source {
-    :old_plan | :new_plan => from_plan
-    :rollover | :loan => not from_plan
-    :gift(_) => false
+    :old_plan | :new_plan => :plan
+    :rollover | :loan => :rollover_or_loan
+    :gift(_) => none
   }
 }
 

@@ -1,9 +1,9 @@
 // The statements of a whole family for one month, and the bill that they come to.
 import ./accounts { Account, Change, Refusal }
 import ./baselines { Baseline }
+import ./gift_rollovers { gift_rollover }
 import ./proofs/totals
 import ./replays { Replay, replay }
-import ./rollovers { gift_rollover }
 import ./runs { Run, allows_rollover, can_open, can_replay }
 import ./statements { Statement, bill_cents, statement }
 import ./units { Money, Price }

@@ -6,6 +6,9 @@ import ./units { Day, Mb }
 // A gift is named by its position in the account's list.
 pub type Source = rollover | gift(Size) | old_plan | new_plan | loan
 
+// Where data began, before any gifts. Only a plan's data can roll over.
+pub type Origin = plan | rollover_or_loan
+
 // Data that can be drawn from the start of the day `granted` to the end of the day `expires`.
 pub data Allowance { source: Source, mb: Mb, granted: Day, expires: Day }
 

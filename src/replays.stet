@@ -3,7 +3,7 @@
 import ./accounts { Account, Change }
 import ./baselines { Baseline }
 import ./books { Book }
-import ./ledger { Allowance, Ledger, Need, Source, repayment, usage_on }
+import ./ledger { Allowance, Ledger, Need, Origin, Source, repayment, usage_on }
 import ./loans
 import ./proofs/chains
 import ./proofs/grants
@@ -254,9 +254,9 @@ internal spec fn Replay.follows(self, run: Run, day: Int, next: Int) -> Bool {
     }
 }
 
-// What the family's gifts drew from their plans, or else from their rollover and loans.
-internal spec fn Replay.given_mb(self, from_plan: Bool) -> Int {
-  @ledgers.values().sum(ledger => ledger.book().given_mb(from_plan))
+// What the family's gifts drew from their givers' own allowances of this origin.
+internal spec fn Replay.drawn_for_gifts(self, origin: Origin) -> Int {
+  @ledgers.values().sum(ledger => ledger.book().drawn_for_gifts(origin))
 }
 
 internal spec fn Replay.grants_only_records(self, account: Account, change: Change?) -> Bool {

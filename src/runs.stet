@@ -356,9 +356,9 @@ pub spec fn Run.rolls_over(self, mb: Int) -> Bool {
 // last all month, no more lapses than was given from rollover and loans.
 pub spec fn allows_rollover(books: [Book], days: Day, mb: Int) -> Bool {
   gift_mb = mb - books.sum(book => book.plans_left_mb())
-  gift_mb <= books.sum(book => book.given_mb(from_plan: true))
+  gift_mb <= books.sum(book => book.drawn_for_gifts(:plan))
     and books.sum(book => book.held_mb(days)) - gift_mb
-      <= books.sum(book => book.given_mb(from_plan: false))
+      <= books.sum(book => book.drawn_for_gifts(:rollover_or_loan))
 }
 
 pub spec fn Run.member_cents(self, name: Str) -> Int {

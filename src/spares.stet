@@ -70,16 +70,16 @@ pub fn back_gift(
   spec before = old lots
   spec shortfall = Shortfall { number, day, mb: short_mb }
   claim lots.size == before.size
-  claim result <= short_mb and result == given_mb(before, lots, lots.size)
+  claim result <= short_mb and result == gone_mb(before, lots, lots.size)
 
   // No lot, together with those before it, backs more than had been spent by its last day.
   claim every at, lot in lots {
-    lot.mb == before[at].mb or given_mb(before, lots, at + 1) <= lot.limit_mb(number)
+    lot.mb == before[at].mb or gone_mb(before, lots, at + 1) <= lot.limit_mb(number)
   }
 
   // Nothing is left to bill while a lot could have backed more.
   claim result == short_mb or every at, lot in lots {
-    lot.mb == 0 or given_mb(before, lots, at + 1) >= lot.limit_mb(number)
+    lot.mb == 0 or gone_mb(before, lots, at + 1) >= lot.limit_mb(number)
   }
 
   claim result == shortfall.backed_mb(before, before.size) and lots == shortfall.leaves(before)
@@ -164,7 +164,7 @@ pub spec fn Shortfall.drawn(self, book: Book, lots: [Lot], count: Int) -> Book {
 }
 
 // How much is gone from the first `count` lots.
-pub spec fn given_mb(before: [Lot], after: [Lot], count: Int) -> Int {
+pub spec fn gone_mb(before: [Lot], after: [Lot], count: Int) -> Int {
   require 0 <= count <= before.size and after.size == before.size
 
   range_list(0, count).sum(at => before[at].mb - after[at].mb)
@@ -174,7 +174,7 @@ proof fn adds_up(shortfall: Shortfall, lots: [Lot], count: Int) {
   require 0 <= count <= lots.size
   decreases count
   claim every done in 0..count + 1 {
-    given_mb(lots, shortfall.leaves(lots), done) == shortfall.backed_mb(lots, done)
+    gone_mb(lots, shortfall.leaves(lots), done) == shortfall.backed_mb(lots, done)
       and shortfall.backed_mb(lots, done) <= shortfall.backed_mb(lots, count)
   }
 

@@ -1,7 +1,7 @@
 // Follows each gift through any further gifts, to find how much of it somebody has used.
 import ./accounts { Account }
-import ./books { Book, is_own }
-import ./ledger { Ledger, Source }
+import ./books { Book, origin_of }
+import ./ledger { Ledger, Origin, Source }
 import ./proofs/chains
 import ./proofs/grants
 import ./replays { Replay }
@@ -30,8 +30,8 @@ pub fn follow_gifts(account: Account, month: Replay, through: Day? = none) -> Li
   spec run = Run.as_recorded(account)
   claim if is_as_recorded(month, account) { run.spends_gifts(result, through) }
   claim result.size == account.gifts.size
-  claim every from_plan: Bool {
-    result.sum(each => own_unspent(each.parts, from_plan)) <= month.given_mb(from_plan)
+  claim every origin: Origin {
+    result.sum(each => own_unspent(each.parts, origin)) <= month.drawn_for_gifts(origin)
   }
 
   var unspent = still_held(account, month, through)
@@ -138,17 +138,17 @@ fn parts_of_gifts(account: Account, month: Replay) -> List<List<Part>> {
     every number, parts in result { parts == run.gift_parts(number) }
   }
 
-  claim every from_plan: Bool {
-    result.sum(each => own_mb(each, from_plan)) == month.given_mb(from_plan)
+  claim every origin: Origin {
+    result.sum(each => own_mb(each, origin)) == month.drawn_for_gifts(origin)
   }
 
   var parts = List<List<Part>>.filled(account.gifts.size, [])
   for name, ledger in month.ledgers {
     invariant parts.size == account.gifts.size
-    invariant every from_plan: Bool {
-      parts.sum(each => own_mb(each, from_plan))
+    invariant every origin: Origin {
+      parts.sum(each => own_mb(each, origin))
         == month.ledgers.values()[..month.ledgers.size - _rest.size()]
-          .sum(each => each.book().given_mb(from_plan))
+          .sum(each => each.book().drawn_for_gifts(origin))
     }
 
     invariant if is_as_recorded(month, account) {
@@ -182,16 +182,16 @@ fn parts_of_gifts(account: Account, month: Replay) -> List<List<Part>> {
 fn add_parts(edit parts: List<List<Part>>, ledger: Ledger) {
   claim parts.size == (old parts).size
   claim every number, each in parts { each == (old parts)[number] + ledger.book().parts_of(number) }
-  claim every from_plan: Bool {
-    parts.sum(each => own_mb(each, from_plan))
-      == (old parts).sum(each => own_mb(each, from_plan)) + ledger.book().given_mb(from_plan)
+  claim every origin: Origin {
+    parts.sum(each => own_mb(each, origin))
+      == (old parts).sum(each => own_mb(each, origin)) + ledger.book().drawn_for_gifts(origin)
   }
 
   for done, entry in ledger.entries {
-    invariant every from_plan: Bool {
-      parts.sum(each => own_mb(each, from_plan))
-        == (old parts).sum(each => own_mb(each, from_plan))
-          + Book { ..ledger.book(), entries: ledger.entries[..done] }.given_mb(from_plan)
+    invariant every origin: Origin {
+      parts.sum(each => own_mb(each, origin))
+        == (old parts).sum(each => own_mb(each, origin))
+          + Book { ..ledger.book(), entries: ledger.entries[..done] }.drawn_for_gifts(origin)
     }
 
     if entry.need.purpose is :gift(number) and entry.allowance is some(at) {
@@ -204,9 +204,7 @@ fn add_parts(edit parts: List<List<Part>>, ledger: Ledger) {
 fn spend_in_order(drawn: [Part], mb: Mb, unspent: [Mb]) -> Spent {
   claim result.mb == mb and result.parts.size == drawn.size
   claim every at, part in result.parts { part.is_divided(drawn, at, mb, unspent) }
-  claim every from_plan: Bool {
-    own_unspent(result.parts, from_plan) <= own_mb(drawn, from_plan)
-  }
+  claim every origin: Origin { own_unspent(result.parts, origin) <= own_mb(drawn, origin) }
 
   var parts = List<Part>(), rest = mb
   for done, part in drawn {
@@ -260,21 +258,21 @@ pub spec fn recorded_unspent(parts: [Part], source: Source) -> Int {
   parts.sum(part => if part.source == source { part.unspent_mb } else { 0 })
 }
 
-// What the parts drew from their giver's plans, or else from their rollover and loans.
-spec fn own_mb(parts: [Part], from_plan: Bool) -> Int {
-  parts.sum(part => if is_own(part.source, from_plan) { part.mb } else { 0 })
+// What the parts drew from their giver's own allowances of this origin.
+spec fn own_mb(parts: [Part], origin: Origin) -> Int {
+  parts.sum(part => if origin_of(part.source) == origin { part.mb } else { 0 })
 }
 
 // What's unspent of that.
-pub spec fn own_unspent(parts: [Part], from_plan: Bool) -> Int {
-  parts.sum(part => if is_own(part.source, from_plan) { part.unspent_mb } else { 0 })
+pub spec fn own_unspent(parts: [Part], origin: Origin) -> Int {
+  parts.sum(part => if origin_of(part.source) == origin { part.unspent_mb } else { 0 })
 }
 
 // No gift has more of its giver's own data unspent than it drew.
 spec fn is_within(spent: [Spent], drawn: [List<Part>]) -> Bool {
   spent.size == drawn.size and every number, each in spent {
-    every from_plan: Bool {
-      own_unspent(each.parts, from_plan) <= own_mb(drawn[number], from_plan)
+    every origin: Origin {
+      own_unspent(each.parts, origin) <= own_mb(drawn[number], origin)
     }
   }
 }

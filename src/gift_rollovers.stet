@@ -1,13 +1,13 @@
 // Finds how much of the gifts that each member still holds can roll over. Only a plan's data can,
 // so this traces it through the gifts. Otherwise rollover that's given away would roll over again.
 import ./accounts { Account }
-import ./ledger { Ledger }
+import ./ledger { Ledger, Origin }
 import ./replays { Replay }
 import ./spending { Part, Spent, follow_gifts, own_unspent }
 import ./units { Day, Mb }
 
-// Some of a gift's megabytes in a row, which all began in a plan, or all in rollover and loans.
-data Stretch { mb: Mb, is_from_plan: Bool }
+// Some of a gift's megabytes in a row, which all have the same origin.
+data Stretch { mb: Mb, origin: Origin }
 
 // Returns how much gift data each member rolls over. `month` is a replay through the last day.
 pub fn gift_rollover(account: Account, month: Replay) -> Map<Text, Int> {
@@ -20,20 +20,20 @@ pub fn gift_rollover(account: Account, month: Replay) -> Map<Text, Int> {
   }
 
   // No more rolls over than was given from plans, and no more lapses than was given from the rest.
-  claim result.values().sum() <= month.given_mb(from_plan: true)
+  claim result.values().sum() <= month.drawn_for_gifts(:plan)
   claim month.ledgers.values().sum(ledger => ledger.book().held_mb(account.days))
       - result.values().sum()
-    <= month.given_mb(from_plan: false)
+    <= month.drawn_for_gifts(:rollover_or_loan)
 
   var unspent = trace_unspent(account, month)
   var by_name = Map<Text, Int>()
   for name, ledger in month.ledgers {
     invariant by_name.keys() == month.ledgers.keys()[..month.ledgers.size - _rest.size()]
-    invariant by_name.values().sum() + total_mb(unspent, true) <= month.given_mb(from_plan: true)
+    invariant by_name.values().sum() + total_mb(unspent, :plan) <= month.drawn_for_gifts(:plan)
     invariant month.ledgers.values()[..by_name.size].sum(each => each.book().held_mb(account.days))
         - by_name.values().sum()
-        + total_mb(unspent, false)
-      <= month.given_mb(from_plan: false)
+        + total_mb(unspent, :rollover_or_loan)
+      <= month.drawn_for_gifts(:rollover_or_loan)
 
     by_name[name] = roll_over(edit unspent, ledger, account.days)
   }
@@ -44,27 +44,27 @@ pub fn gift_rollover(account: Account, month: Replay) -> Map<Text, Int> {
 // Returns what's unspent of each gift and wasn't passed on, in the order in which it was drawn.
 fn trace_unspent(account: Account, month: Replay) -> List<List<Stretch>> {
   proved require account.is_valid()
-  claim every from_plan: Bool { total_mb(result, from_plan) <= month.given_mb(from_plan) }
+  claim every origin: Origin { total_mb(result, origin) <= month.drawn_for_gifts(origin) }
 
   spent = follow_gifts(account, month)
   var unspent = List<List<Stretch>>.filled(account.gifts.size, [])
   for day in 1..account.today + 1 {
-    invariant every from_plan: Bool {
-      total_mb(unspent, from_plan) == given_by(account, spent, day, 0, from_plan)
+    invariant every origin: Origin {
+      total_mb(unspent, origin) == unspent_before(account, spent, day, 0, origin)
     }
 
     for number, gift in account.gifts {
-      invariant every from_plan: Bool {
-        total_mb(unspent, from_plan) == given_by(account, spent, day, number, from_plan)
+      invariant every origin: Origin {
+        total_mb(unspent, origin) == unspent_before(account, spent, day, number, origin)
       }
 
-      proof adds_one_gift(account, spent, day, number, true)
-      proof adds_one_gift(account, spent, day, number, false)
+      proof adds_one_gift(account, spent, day, number, :plan)
+      proof adds_one_gift(account, spent, day, number, :rollover_or_loan)
       if gift.day == day { pass_on(edit unspent, number, spent[number].parts) }
     }
 
-    proof ends_day(account, spent, day, true)
-    proof ends_day(account, spent, day, false)
+    proof ends_day(account, spent, day, :plan)
+    proof ends_day(account, spent, day, :rollover_or_loan)
   }
 
   unspent
@@ -72,30 +72,28 @@ fn trace_unspent(account: Account, month: Replay) -> List<List<Stretch>> {
 
 // Gives the gift `number` what's unspent of each of its parts.
 fn pass_on(edit unspent: List<List<Stretch>>, number: Size, parts: [Part]) {
-  claim every from_plan: Bool {
-    total_mb(unspent, from_plan) == total_mb(old unspent, from_plan) + own_unspent(parts, from_plan)
+  claim every origin: Origin {
+    total_mb(unspent, origin) == total_mb(old unspent, origin) + own_unspent(parts, origin)
   }
 
   for at, part in parts {
-    invariant every from_plan: Bool {
-      total_mb(unspent, from_plan)
-        == total_mb(old unspent, from_plan) + own_unspent(parts[..at], from_plan)
+    invariant every origin: Origin {
+      total_mb(unspent, origin) == total_mb(old unspent, origin) + own_unspent(parts[..at], origin)
     }
 
     if part.source is :gift(earlier) {
       passed = take_first(edit unspent[earlier], part.unspent_mb)
       spec before = unspent
       for done, stretch in passed {
-        invariant every from_plan: Bool {
-          total_mb(unspent, from_plan)
-            == total_mb(before, from_plan) + mb_of(passed[..done], from_plan)
+        invariant every origin: Origin {
+          total_mb(unspent, origin) == total_mb(before, origin) + mb_of(passed[..done], origin)
         }
 
         add(edit unspent[number], stretch)
       }
     } else {
-      is_from_plan = part.source is :old_plan | :new_plan
-      add(edit unspent[number], Stretch { mb: part.unspent_mb, is_from_plan })
+      origin: Origin = if part.source is :old_plan | :new_plan { :plan } else { :rollover_or_loan }
+      add(edit unspent[number], Stretch { mb: part.unspent_mb, origin })
     }
   }
 }
@@ -105,14 +103,15 @@ fn pass_on(edit unspent: List<List<Stretch>>, number: Size, parts: [Part]) {
 fn roll_over(edit unspent: List<List<Stretch>>, ledger: Ledger, last_day: Day) -> Int {
   spec held_mb = ledger.book().held_mb(last_day)
   claim 0 <= result <= held_mb
-  claim total_mb(unspent, true) == total_mb(old unspent, true) - result
-  claim total_mb(unspent, false) == total_mb(old unspent, false) - (held_mb - result)
+  claim total_mb(unspent, :plan) == total_mb(old unspent, :plan) - result
+  claim total_mb(unspent, :rollover_or_loan)
+    == total_mb(old unspent, :rollover_or_loan) - (held_mb - result)
 
   var mb = 0
   for at, allowance in ledger.allowances {
     if allowance.source is :gift(number) and allowance.expires == last_day {
       held = take_first(edit unspent[number], ledger.left[at])
-      mb += held.sum(stretch => if stretch.is_from_plan { stretch.mb } else { 0 })
+      mb += held.sum(stretch => if stretch.origin is :plan { stretch.mb } else { 0 })
     }
   }
 
@@ -121,16 +120,16 @@ fn roll_over(edit unspent: List<List<Stretch>>, ledger: Ledger, last_day: Day) -
 
 // Removes the first `mb` megabytes, and returns them.
 fn take_first(edit stretches: List<Stretch>, mb: Mb) -> List<Stretch> {
-  claim mb_of(result, true) + mb_of(result, false) == mb
-  claim every from_plan: Bool {
-    mb_of(result, from_plan) + mb_of(stretches, from_plan) == mb_of(old stretches, from_plan)
+  claim mb_of(result, :plan) + mb_of(result, :rollover_or_loan) == mb
+  claim every origin: Origin {
+    mb_of(result, origin) + mb_of(stretches, origin) == mb_of(old stretches, origin)
   }
 
   var taken = List<Stretch>(), rest = List<Stretch>(), wanted = mb
   for at, stretch in stretches {
-    invariant mb_of(taken, true) + mb_of(taken, false) == mb - wanted
-    invariant every from_plan: Bool {
-      mb_of(taken, from_plan) + mb_of(rest, from_plan) == mb_of(stretches[..at], from_plan)
+    invariant mb_of(taken, :plan) + mb_of(taken, :rollover_or_loan) == mb - wanted
+    invariant every origin: Origin {
+      mb_of(taken, origin) + mb_of(rest, origin) == mb_of(stretches[..at], origin)
     }
 
     part = min(stretch.mb, wanted)
@@ -147,14 +146,14 @@ fn take_first(edit stretches: List<Stretch>, mb: Mb) -> List<Stretch> {
   taken
 }
 
-// Joins stretches of the same kind, so that gifts that are pooled and passed on stay short.
+// Joins stretches of the same origin, so that gifts that are pooled and passed on stay short.
 fn add(edit stretches: List<Stretch>, stretch: Stretch) {
-  claim every from_plan: Bool {
-    mb_of(stretches, from_plan) == mb_of(old stretches, from_plan) + mb_of([stretch], from_plan)
+  claim every origin: Origin {
+    mb_of(stretches, origin) == mb_of(old stretches, origin) + mb_of([stretch], origin)
   }
 
   if stretch.mb == 0 { return }
-  if stretches.last()?.is_from_plan == stretch.is_from_plan {
+  if stretches.last()?.origin == stretch.origin {
     stretches[stretches.size - 1].mb += stretch.mb
   } else {
     stretches.push(stretch)
@@ -163,44 +162,46 @@ fn add(edit stretches: List<Stretch>, stretch: Stretch) {
 
 // The rest of this file defines the terms that the claims use.
 
-spec fn mb_of(stretches: [Stretch], from_plan: Bool) -> Int {
+spec fn mb_of(stretches: [Stretch], origin: Origin) -> Int {
   claim result >= 0
 
-  stretches.sum(stretch => if stretch.is_from_plan == from_plan { stretch.mb } else { 0 })
+  stretches.sum(stretch => if stretch.origin == origin { stretch.mb } else { 0 })
 }
 
-spec fn total_mb(gifts: [List<Stretch>], from_plan: Bool) -> Int {
+spec fn total_mb(gifts: [List<Stretch>], origin: Origin) -> Int {
   claim result >= 0
 
-  gifts.sum(stretches => mb_of(stretches, from_plan))
+  gifts.sum(stretches => mb_of(stretches, origin))
 }
 
 // What the gifts before this point have left unspent of their givers' own data.
-spec fn given_by(account: Account, spent: [Spent], day: Int, next: Int, from_plan: Bool) -> Int {
+spec fn unspent_before(
+  account: Account,
+  spent: [Spent],
+  day: Int,
+  next: Int,
+  origin: Origin,
+) -> Int {
   require spent.size == account.gifts.size
 
   range_list(0, spent.size).sum(number => if (account.gifts[number].day, number) < (day, next) {
-    own_unspent(spent[number].parts, from_plan)
+    own_unspent(spent[number].parts, origin)
   } else {
     0
   })
 }
 
-proof fn adds_one_gift(account: Account, spent: [Spent], day: Int, number: Int, from_plan: Bool) {
+proof fn adds_one_gift(account: Account, spent: [Spent], day: Int, number: Int, origin: Origin) {
   require spent.size == account.gifts.size and 0 <= number < spent.size
-  claim given_by(account, spent, day, number + 1, from_plan)
-    == given_by(account, spent, day, number, from_plan)
-      + if account.gifts[number].day == day {
-        own_unspent(spent[number].parts, from_plan)
-      } else {
-        0
-      }
+  claim unspent_before(account, spent, day, number + 1, origin)
+    == unspent_before(account, spent, day, number, origin)
+      + if account.gifts[number].day == day { own_unspent(spent[number].parts, origin) } else { 0 }
 }
 
-proof fn ends_day(account: Account, spent: [Spent], day: Int, from_plan: Bool) {
+proof fn ends_day(account: Account, spent: [Spent], day: Int, origin: Origin) {
   require spent.size == account.gifts.size
-  claim given_by(account, spent, day, spent.size, from_plan)
-    == given_by(account, spent, day + 1, 0, from_plan)
-  claim given_by(account, spent, day + 1, 0, from_plan)
-    <= spent.sum(each => own_unspent(each.parts, from_plan))
+  claim unspent_before(account, spent, day, spent.size, origin)
+    == unspent_before(account, spent, day + 1, 0, origin)
+  claim unspent_before(account, spent, day + 1, 0, origin)
+    <= spent.sum(each => own_unspent(each.parts, origin))
 }
