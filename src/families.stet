@@ -87,7 +87,7 @@ pub fn ledgers_to_statements(
   if gifts_roll_over {
     from_gifts = gift_rollover(account, month)
     for name, edit each in by_name { each.rollover_mb += from_gifts[name] }
-    proof totals.adds_up(by_name.values(), month.ledgers.values(), from_gifts.values())
+    proof totals.members_add_up(by_name.values(), month.ledgers.values(), from_gifts.values())
     proof totals.books_have_same_totals(month, account.days)
   }
 

@@ -2,6 +2,7 @@
 // so this traces it through the gifts. Otherwise rollover that's given away would roll over again.
 import ./accounts { Account }
 import ./ledger { Ledger, Origin }
+import ./proofs/origins
 import ./replays { Replay }
 import ./spending { Part, Spent, follow_gifts, own_unspent }
 import ./units { Day, Mb }
@@ -58,13 +59,13 @@ fn trace_unspent(account: Account, month: Replay) -> List<List<Stretch>> {
         total_mb(unspent, origin) == unspent_before(account, spent, day, number, origin)
       }
 
-      proof adds_one_gift(account, spent, day, number, :plan)
-      proof adds_one_gift(account, spent, day, number, :rollover_or_loan)
+      proof origins.adds_one_gift(account, spent, day, number, :plan)
+      proof origins.adds_one_gift(account, spent, day, number, :rollover_or_loan)
       if gift.day == day { pass_on(edit unspent, number, spent[number].parts) }
     }
 
-    proof ends_day(account, spent, day, :plan)
-    proof ends_day(account, spent, day, :rollover_or_loan)
+    proof origins.ends_day(account, spent, day, :plan)
+    proof origins.ends_day(account, spent, day, :rollover_or_loan)
   }
 
   unspent
@@ -175,7 +176,7 @@ spec fn total_mb(gifts: [List<Stretch>], origin: Origin) -> Int {
 }
 
 // What the gifts before this point have left unspent of their givers' own data.
-spec fn unspent_before(
+pub spec fn unspent_before(
   account: Account,
   spent: [Spent],
   day: Int,
@@ -189,19 +190,4 @@ spec fn unspent_before(
   } else {
     0
   })
-}
-
-proof fn adds_one_gift(account: Account, spent: [Spent], day: Int, number: Int, origin: Origin) {
-  require spent.size == account.gifts.size and 0 <= number < spent.size
-  claim unspent_before(account, spent, day, number + 1, origin)
-    == unspent_before(account, spent, day, number, origin)
-      + if account.gifts[number].day == day { own_unspent(spent[number].parts, origin) } else { 0 }
-}
-
-proof fn ends_day(account: Account, spent: [Spent], day: Int, origin: Origin) {
-  require spent.size == account.gifts.size
-  claim unspent_before(account, spent, day, spent.size, origin)
-    == unspent_before(account, spent, day + 1, 0, origin)
-  claim unspent_before(account, spent, day + 1, 0, origin)
-    <= spent.sum(each => own_unspent(each.parts, origin))
 }

@@ -2,6 +2,7 @@
 import ./accounts { Account }
 import ./books { Book }
 import ./ledger { Ledger, Need }
+import ./proofs/shares
 import ./replays { Replay }
 import ./runs { Run }
 import ./spending { follow_gifts, is_as_recorded }
@@ -112,7 +113,7 @@ pub fn back_gift(
     backed_mb += mb
   }
 
-  proof adds_up(shortfall, before, before.size)
+  proof shares.lots_lose_their_shares(shortfall, before, before.size)
   backed_mb
 }
 
@@ -168,17 +169,6 @@ pub spec fn gone_mb(before: [Lot], after: [Lot], count: Int) -> Int {
   require 0 <= count <= before.size and after.size == before.size
 
   range_list(0, count).sum(at => before[at].mb - after[at].mb)
-}
-
-proof fn adds_up(shortfall: Shortfall, lots: [Lot], count: Int) {
-  require 0 <= count <= lots.size
-  decreases count
-  claim every done in 0..count + 1 {
-    gone_mb(lots, shortfall.leaves(lots), done) == shortfall.backed_mb(lots, done)
-      and shortfall.backed_mb(lots, done) <= shortfall.backed_mb(lots, count)
-  }
-
-  if count > 0 { adds_up(shortfall, lots, count - 1) }
 }
 
 // The positions of the unused rollover that expires by `day`, with the soonest to expire first.

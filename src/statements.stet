@@ -139,21 +139,6 @@ pub spec fn bill_cents(book: Book, schedule: Schedule) -> Int {
   fee_cents(schedule) + excess_cents(book.entries, schedule)
 }
 
-// Excess depends only on the entries that are billed.
-pub proof fn has_same_excess(book: Book, other: Book, schedule: Schedule) {
-  require book.usage_and_bills() == other.usage_and_bills()
-  claim book.entries.sum(entry => if entry.allowance is none { entry.mb } else { 0 })
-    == other.entries.sum(entry => if entry.allowance is none { entry.mb } else { 0 })
-  claim excess_cents(book.entries, schedule) == excess_cents(other.entries, schedule)
-
-  prove every each in [book, other] {
-    each.entries.sum(entry => millicents(entry, schedule))
-        == each.usage_and_bills().sum(entry => millicents(entry, schedule))
-      and each.entries.sum(entry => if entry.allowance is none { entry.mb } else { 0 })
-        == each.usage_and_bills().sum(entry => if entry.allowance is none { entry.mb } else { 0 })
-  }
-}
-
 spec fn fee_cents(schedule: Schedule) -> Int {
   claim result >= 0
 
@@ -161,14 +146,14 @@ spec fn fee_cents(schedule: Schedule) -> Int {
   rounded(days.sum(day => schedule.in_force(day).fee.units), schedule.days)
 }
 
-spec fn excess_cents(entries: [Entry], schedule: Schedule) -> Int {
+pub spec fn excess_cents(entries: [Entry], schedule: Schedule) -> Int {
   claim result >= 0
 
   rounded(entries.sum(entry => millicents(entry, schedule)), 1_000)
 }
 
 // What an entry costs, in thousandths of a cent.
-spec fn millicents(entry: Entry, schedule: Schedule) -> Int {
+pub spec fn millicents(entry: Entry, schedule: Schedule) -> Int {
   claim result >= 0
 
   if entry.allowance is not none { return 0 }

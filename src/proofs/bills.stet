@@ -8,7 +8,7 @@ import ../spending { Spent }
 import ../units { Day }
 
 // The accounts are the same, except perhaps in whether gifts roll over.
-spec fn are_alike(a: Account, b: Account) -> Bool {
+spec fn are_twins(a: Account, b: Account) -> Bool {
   a.days == b.days
     and a.today == b.today
     and a.gifts == b.gifts
@@ -16,12 +16,12 @@ spec fn are_alike(a: Account, b: Account) -> Bool {
     and every name, member in a.members { b.members.get(name) == member }
 }
 
-spec fn run_alike(a: Run, b: Run) -> Bool {
-  are_alike(a.account, b.account) and a.change == b.change and a.baseline == b.baseline
+spec fn are_twin_runs(a: Run, b: Run) -> Bool {
+  are_twins(a.account, b.account) and a.change == b.change and a.baseline == b.baseline
 }
 
 proof fn has_same_book(a: Run, b: Run, name: Str, day: Int, next: Int) {
-  require run_alike(a, b) and a.account.members.has(name) and a.has_point(day, next)
+  require are_twin_runs(a, b) and a.account.members.has(name) and a.has_point(day, next)
   decreases (day, next, 0, 0)
   claim a.book(name, day, next) == b.book(name, day, next)
   claim a.spare_left(day, next) == b.spare_left(day, next)
@@ -37,7 +37,7 @@ proof fn has_same_book(a: Run, b: Run, name: Str, day: Int, next: Int) {
 }
 
 proof fn has_same_gift(a: Run, b: Run, number: Int) {
-  require run_alike(a, b) and 0 <= number < a.account.gifts.size
+  require are_twin_runs(a, b) and 0 <= number < a.account.gifts.size
   decreases (a.account.gifts[number].day, number, 2, 0)
   claim a.gift_draw(number) == b.gift_draw(number)
   claim a.lasting_mb(number) == b.lasting_mb(number)
@@ -49,7 +49,7 @@ proof fn has_same_gift(a: Run, b: Run, number: Int) {
 }
 
 proof fn has_same_cut(a: Run, b: Run, number: Int, count: Int) {
-  require run_alike(a, b) and 0 <= number < a.account.gifts.size
+  require are_twin_runs(a, b) and 0 <= number < a.account.gifts.size
   require 0 <= count <= a.baseline.spent[number].parts.size
   decreases (a.account.gifts[number].day, number, 1, count)
   claim a.cut_among(number, count) == b.cut_among(number, count)
@@ -62,14 +62,14 @@ proof fn has_same_cut(a: Run, b: Run, number: Int, count: Int) {
 }
 
 proof fn has_same_parts(a: Run, b: Run, number: Int) {
-  require run_alike(a, b) and 0 <= number < a.account.gifts.size
+  require are_twin_runs(a, b) and 0 <= number < a.account.gifts.size
   claim a.gift_parts(number) == b.gift_parts(number)
 
   has_same_book(a, b, a.account.gifts[number].from, a.account.gifts[number].day, number)
 }
 
 proof fn has_same_unspent(a: Run, b: Run, number: Int, day: Int, next: Int, through: Day?) {
-  require run_alike(a, b) and 0 <= number < a.account.gifts.size and a.has_point(day, next)
+  require are_twin_runs(a, b) and 0 <= number < a.account.gifts.size and a.has_point(day, next)
   decreases (a.account.today + 1 - day, a.account.gifts.size - next)
   claim a.unspent_mb(number, day, next, through) == b.unspent_mb(number, day, next, through)
 
@@ -86,8 +86,8 @@ proof fn has_same_unspent(a: Run, b: Run, number: Int, day: Int, next: Int, thro
   }
 }
 
-proof fn spends_gift_alike(a: Run, b: Run, number: Int, one: Spent, other: Spent, through: Day?) {
-  require run_alike(a, b) and 0 <= number < a.account.gifts.size
+proof fn has_same_spent_gift(a: Run, b: Run, number: Int, one: Spent, other: Spent, through: Day?) {
+  require are_twin_runs(a, b) and 0 <= number < a.account.gifts.size
   require a.spends_gift(number, one, through) and b.spends_gift(number, other, through)
   claim one == other
 
@@ -101,17 +101,17 @@ proof fn spends_gift_alike(a: Run, b: Run, number: Int, one: Spent, other: Spent
   }
 }
 
-proof fn spends_alike(a: Run, b: Run, one: [Spent], other: [Spent], through: Day?) {
-  require run_alike(a, b) and a.spends_gifts(one, through) and b.spends_gifts(other, through)
+proof fn has_same_spent_gifts(a: Run, b: Run, one: [Spent], other: [Spent], through: Day?) {
+  require are_twin_runs(a, b) and a.spends_gifts(one, through) and b.spends_gifts(other, through)
   claim one == other
 
   prove every number, each in one { each == other[number] } by {
-    spends_gift_alike(a, b, number, each, other[number], through)
+    has_same_spent_gift(a, b, number, each, other[number], through)
   }
 }
 
-proof fn spares_alike(a: Run, b: Run, name: Str, one: [Lot], other: [Lot]) {
-  require run_alike(a, b) and a.leaves_spare(name, one) and b.leaves_spare(name, other)
+proof fn has_same_lots(a: Run, b: Run, name: Str, one: [Lot], other: [Lot]) {
+  require are_twin_runs(a, b) and a.leaves_spare(name, one) and b.leaves_spare(name, other)
   claim one == other
 
   has_same_book(a, b, name, a.account.today + 1, 0)
@@ -124,8 +124,8 @@ proof fn spares_alike(a: Run, b: Run, name: Str, one: [Lot], other: [Lot]) {
   }
 }
 
-proof fn costs_alike(a: Run, b: Run) {
-  require run_alike(a, b)
+proof fn has_same_cost(a: Run, b: Run) {
+  require are_twin_runs(a, b)
   claim every name, _ in a.account.members { a.final_book(name) == b.final_book(name) }
   claim a.family_cents() == b.family_cents()
 
@@ -134,9 +134,9 @@ proof fn costs_alike(a: Run, b: Run) {
   }
 }
 
-proof fn forecasts_alike(a: Account, b: Account, day: Day) {
-  require are_alike(a, b) and a.is_valid() and a.today <= day <= a.days
-  claim if a.as_of(day) returns one and b.as_of(day) returns other { are_alike(one, other) }
+proof fn has_same_forecast(a: Account, b: Account, day: Day) {
+  require are_twins(a, b) and a.is_valid() and a.today <= day <= a.days
+  claim if a.as_of(day) returns one and b.as_of(day) returns other { are_twins(one, other) }
 
   if a.as_of(day) returns one and b.as_of(day) returns other {
     prove every name, member in a.members { one.members[name] == other.members[name] } by {
@@ -151,23 +151,23 @@ proof fn has_one_forecast(recorded: Member, one: Member, other: Member) {
   claim one == other
 }
 
-proof fn spent_alike(a: Account, b: Account, name: Str, day: Day) {
-  require are_alike(a, b) and a.is_valid() and day <= a.days
+proof fn has_same_baseline(a: Account, b: Account, name: Str, day: Day) {
+  require are_twins(a, b) and a.is_valid() and day <= a.days
   claim if baseline_for(a, name, day) returns one and baseline_for(b, name, day) returns other {
     one == other
   }
 
   last = max(a.today, day)
-  forecasts_alike(a, b, last)
+  has_same_forecast(a, b, last)
   if baseline_for(a, name, day) returns one and baseline_for(b, name, day) returns other {
-    spends_alike(
+    has_same_spent_gifts(
       Run.as_recorded(a.as_of(last)),
       Run.as_recorded(b.as_of(last)),
       one.spent,
       other.spent,
       none,
     )
-    spares_alike(
+    has_same_lots(
       Run.as_recorded(a.as_of(last)),
       Run.as_recorded(b.as_of(last)),
       name,
@@ -178,8 +178,8 @@ proof fn spent_alike(a: Account, b: Account, name: Str, day: Day) {
 }
 
 // With the switch on any day or with none, the family's bill for the month is the same.
-proof fn bills_alike(a: Account, b: Account, change: Change?, name: Str, day: Day) {
-  require are_alike(a, b) and a.is_valid() and day <= a.days
+proof fn has_same_bill(a: Account, b: Account, change: Change?, name: Str, day: Day) {
+  require are_twins(a, b) and a.is_valid() and day <= a.days
   require if change is some(asked) { asked.day <= a.days }
   claim if baseline_for(a, name, day) returns one
       and baseline_for(b, name, day) returns other
@@ -189,13 +189,13 @@ proof fn bills_alike(a: Account, b: Account, change: Change?, name: Str, day: Da
       == Run { account: second, change, baseline: other }.family_cents()
   }
 
-  spent_alike(a, b, name, day)
-  forecasts_alike(a, b, a.days)
+  has_same_baseline(a, b, name, day)
+  has_same_forecast(a, b, a.days)
   if baseline_for(a, name, day) returns one
       and baseline_for(b, name, day) returns other
       and a.at_month_end() returns first
       and b.at_month_end() returns second {
-    costs_alike(
+    has_same_cost(
       Run { account: first, change, baseline: one },
       Run { account: second, change, baseline: other },
     )
@@ -222,15 +222,15 @@ pub proof fn quotes_have_same_bills(account: Account, change: Change) {
   }
 
   if quote(off, change) returns without and quote(on, change) returns answer {
-    bills_alike(off, on, none, change.member, change.day)
-    bills_alike(off, on, change, change.member, change.day)
+    has_same_bill(off, on, none, change.member, change.day)
+    has_same_bill(off, on, change, change.member, change.day)
     prove every at, option in answer.remaining_days {
       if baseline_for(off, change.member, option.day) returns _
           and baseline_for(on, change.member, option.day) returns _ {
         without.remaining_days.get(at) == option
       }
     } by {
-      bills_alike(off, on, Change { ..change, day: option.day }, change.member, option.day)
+      has_same_bill(off, on, Change { ..change, day: option.day }, change.member, option.day)
     }
   }
 }

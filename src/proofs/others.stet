@@ -4,10 +4,11 @@
 import ../accounts { Account }
 import ../books { Book }
 import ../ledger { Allowance, Need, Source }
+import ../plans { Schedule }
 import ../replays { Replay }
 import ../runs { Run, own_allowances }
 import ../spending { Part, recorded_unspent }
-import ../statements { Statement }
+import ../statements { Statement, excess_cents, millicents }
 import ../units { Day, Mb }
 import ./chains
 import ./forecasts
@@ -390,6 +391,21 @@ proof fn has_same_totals(trimmed: Book, whole: Book, source: Source) {
   claim trimmed.left_mb(source) == whole.left_mb(source)
 }
 
+// Excess depends only on the entries that are billed.
+proof fn has_same_excess(book: Book, other: Book, schedule: Schedule) {
+  require book.usage_and_bills() == other.usage_and_bills()
+  claim book.entries.sum(entry => if entry.allowance is none { entry.mb } else { 0 })
+    == other.entries.sum(entry => if entry.allowance is none { entry.mb } else { 0 })
+  claim excess_cents(book.entries, schedule) == excess_cents(other.entries, schedule)
+
+  prove every each in [book, other] {
+    each.entries.sum(entry => millicents(entry, schedule))
+        == each.usage_and_bills().sum(entry => millicents(entry, schedule))
+      and each.entries.sum(entry => if entry.allowance is none { entry.mb } else { 0 })
+        == each.usage_and_bills().sum(entry => if entry.allowance is none { entry.mb } else { 0 })
+  }
+}
+
 // So any statement of theirs is the recorded month's too.
 pub proof fn has_recorded_statement(run: Run, later: Account, name: Str, statement: Statement) {
   require is_bystander(run, later, name)
@@ -402,5 +418,5 @@ pub proof fn has_recorded_statement(run: Run, later: Account, name: Str, stateme
   has_same_totals(trimmed, whole, :old_plan)
   has_same_totals(trimmed, whole, :new_plan)
   has_same_totals(trimmed, whole, :loan)
-  statements.has_same_excess(trimmed, whole, run.account.plans_of(name, none))
+  has_same_excess(trimmed, whole, run.account.plans_of(name, none))
 }

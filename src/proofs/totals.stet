@@ -59,7 +59,7 @@ pub proof fn gives_only_what_it_has(ledger: Ledger) {
 }
 
 // The members' figures, each in the same order, add up to the family's.
-pub proof fn adds_up(statements: [Statement], ledgers: [Ledger], gift_mbs: [Int]) {
+pub proof fn members_add_up(statements: [Statement], ledgers: [Ledger], gift_mbs: [Int]) {
   require statements.size == ledgers.size and gift_mbs.size == ledgers.size
   require every at, statement in statements {
     book = ledgers[at].book()
@@ -76,7 +76,7 @@ pub proof fn adds_up(statements: [Statement], ledgers: [Ledger], gift_mbs: [Int]
 
   if statements.size > 0 {
     gives_only_what_it_has(ledgers[0])
-    adds_up(statements[1..], ledgers[1..], gift_mbs[1..])
+    members_add_up(statements[1..], ledgers[1..], gift_mbs[1..])
   }
 }
 
