@@ -24,17 +24,27 @@ pub spec fn has_known_allowances(book: Book) -> Bool {
   }
 }
 
-// A draw's parts are what's gone from the allowances.
-pub proof fn draw_takes_parts(book: Book, need: Need, mb: Mb, source: Source) {
+// A draw's parts add up to what it drew, and each is from one of the book's allowances.
+pub proof fn draw_has_parts(book: Book, need: Need, mb: Mb) {
   decreases mb
 
   spec parts = book.parts(need, mb)
-  spec drawn = book.draw(need, mb)
-  claim parts.sum(part => part.mb) == mb - drawn.short_mb
-  claim taken_from(parts, source) == book.left_mb(source) - drawn.book.left_mb(source)
+  claim parts.sum(part => part.mb) == mb - book.draw(need, mb).short_mb
   claim every part in parts {
     part.unspent_mb == 0 and any allowance in book.allowances { allowance.source == part.source }
   }
+
+  if mb > 0 and book.first_among(need, book.allowances.size) is some(at) {
+    part = min(mb, book.left[at])
+    draw_has_parts(book.with_entry(need, at, part), need, mb - part)
+  }
+}
+
+// Its parts from one source are what's gone from that source's allowances.
+pub proof fn draw_takes_parts(book: Book, need: Need, mb: Mb, source: Source) {
+  decreases mb
+  claim taken_from(book.parts(need, mb), source)
+    == book.left_mb(source) - book.draw(need, mb).book.left_mb(source)
 
   if mb > 0 and book.first_among(need, book.allowances.size) is some(at) {
     part = min(mb, book.left[at])
@@ -68,7 +78,7 @@ pub proof fn draws_on_earlier_gifts(run: Run, number: Int) {
   }
 
   grants.has_only_recorded_allowances(run, gift.from, gift.day, number)
-  draw_takes_parts(run.book(gift.from, gift.day, number), run.gift_need(number), gift.mb, :loan)
+  draw_has_parts(run.book(gift.from, gift.day, number), run.gift_need(number), gift.mb)
 }
 
 // Whatever will turn out to be unspent of a gift is still in its recipient's hands.
@@ -140,7 +150,7 @@ pub proof fn spent_fits(run: Run, number: Int, spent: Spent) {
   gift = run.account.gifts[number]
   drawn = run.gift_parts(number)
   draws_on_earlier_gifts(run, number)
-  draw_takes_parts(run.book(gift.from, gift.day, number), run.gift_need(number), gift.mb, :loan)
+  draw_has_parts(run.book(gift.from, gift.day, number), run.gift_need(number), gift.mb)
   unspent_comes_last(spent.parts, drawn, spent.mb, drawn.size)
 }
 

@@ -28,13 +28,18 @@ pub proof fn has_only_recorded_allowances(run: Run, name: Str, day: Int, next: I
   }
 }
 
-// A book has no limit on its size, but an entry can name every allowance in one of a run's.
+// The most items that any List can hold. That's the only limit on an account's lists.
+const max_list_size = 1 << 48
+
+// A book has no limit on its size, but an entry can name every allowance in one of a run's. The
+// bound only has to fit in a Size, so it's loose. It allows a full list each for the member's
+// rollover, plans and loans, and one for each earlier day's gifts.
 pub proof fn has_few_allowances(run: Run, name: Str, day: Int, next: Int) {
   require run.account.members.has(name) and run.has_point(day, next)
   decreases (day, next)
 
   spec size = run.book(name, day, next).allowances.size
-  claim size <= (day + 2) * (1 << 48) + next
+  claim size <= (day + 2) * max_list_size + next
   claim Size.of(size) is not none
 
   if next > 0 {

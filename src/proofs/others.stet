@@ -145,6 +145,7 @@ proof fn draws_the_rest(
   prove part.mb == min(mb, whole.left[at]) and part.source == whole.allowances[at].source
   prove are_parts(rest, next.parts(need, rest_mb), need, trim)
   draw_only_takes(next, need, rest_mb)
+  chains.draw_has_parts(next, need, rest_mb)
   chains.draw_takes_parts(next, need, rest_mb, part.source)
   parts_are_bounded(rest, next.parts(need, rest_mb), need, trim, part.source)
 
@@ -330,7 +331,7 @@ proof fn uses_the_same(run: Run, later: Account, name: Str, day: Day) {
   prove later.members[name].usage[day - 1] == mb
   whole_holds_cushions(run, whole, name, day, count)
   whole_holds_cushions(run, whole, name, day + 1, 0)
-  chains.draw_takes_parts(book, need, mb, :loan)
+  chains.draw_has_parts(book, need, mb)
   prove every source: Source { recorded_unspent(parts, source) == 0 }
   prove trim.cut(parts) == 0
   prove is_trimmed(run.book(name, day, count), book, trim, parts)
