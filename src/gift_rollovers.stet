@@ -59,6 +59,7 @@ fn trace_unspent(account: Account, month: Replay) -> List<List<Stretch>> {
         total_mb(unspent, origin) == unspent_before(account, spent, day, number, origin)
       }
 
+      // Each origin's total grows by just what this gift leaves unspent of it.
       proof origins.adds_one_gift(account, spent, day, number, :plan)
       proof origins.adds_one_gift(account, spent, day, number, :rollover_or_loan)
       if gift.day == day { pass_on(edit unspent, number, spent[number].parts) }
@@ -129,6 +130,8 @@ fn take_first(edit stretches: List<Stretch>, mb: Mb) -> List<Stretch> {
   var taken = List<Stretch>(), rest = List<Stretch>(), wanted = mb
   for at, stretch in stretches {
     invariant mb_of(taken, :plan) + mb_of(taken, :rollover_or_loan) == mb - wanted
+
+    // Every megabyte so far is either taken or kept, with its own origin.
     invariant every origin: Origin {
       mb_of(taken, origin) + mb_of(rest, origin) == mb_of(stretches[..at], origin)
     }

@@ -333,7 +333,6 @@ proof fn uses_the_same(run: Run, later: Account, name: Str, day: Day) {
   whole_holds_cushions(run, whole, name, day + 1, 0)
   chains.draw_has_parts(book, need, mb)
   prove every source: Source { recorded_unspent(parts, source) == 0 }
-  prove trim.cut(parts) == 0
   prove is_trimmed(run.book(name, day, count), book, trim, parts)
   draws_the_rest(run.book(name, day, count), book, need, mb, trim, parts, mb)
 }
