@@ -1,5 +1,5 @@
 // For claims only: what a ledger has to hold after each step. Nothing here is built.
-import ./ledger { Allowance, Entry, Need, Origin, Source }
+import ./ledger { Allowance, Entry, Need, Origin, Source, from_plan, from_rollover_or_loan }
 import ./spending { Part, Spent }
 import ./units { Day, Mb }
 
@@ -168,8 +168,8 @@ pub spec fn Book.drawn_for_gifts(self, origin: Origin) -> Int {
 // A gift has no origin of its own, since its data began in the allowances that backed it.
 pub spec fn origin_of(source: Source) -> Origin? {
   match source {
-    :old_plan | :new_plan => :plan
-    :rollover | :loan => :rollover_or_loan
+    :old_plan | :new_plan => from_plan
+    :rollover | :loan => from_rollover_or_loan
     :gift(_) => none
   }
 }

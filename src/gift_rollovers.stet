@@ -1,7 +1,7 @@
 // Finds how much of the gifts that each member still holds can roll over. Only a plan's data can,
 // so this traces it through the gifts. Otherwise rollover that's given away would roll over again.
 import ./accounts { Account }
-import ./ledger { Ledger, Origin }
+import ./ledger { Ledger, Origin, from_plan, from_rollover_or_loan }
 import ./proofs/origins
 import ./replays { Replay }
 import ./spending { Part, Spent, follow_gifts, own_unspent }
@@ -21,20 +21,21 @@ pub fn gift_rollover(account: Account, month: Replay) -> Map<Text, Int> {
   }
 
   // No more rolls over than was given from plans, and no more lapses than was given from the rest.
-  claim result.values().sum() <= month.drawn_for_gifts(:plan)
+  claim result.values().sum() <= month.drawn_for_gifts(from_plan)
   claim month.ledgers.values().sum(ledger => ledger.book().held_mb(account.days))
       - result.values().sum()
-    <= month.drawn_for_gifts(:rollover_or_loan)
+    <= month.drawn_for_gifts(from_rollover_or_loan)
 
   var unspent = trace_unspent(account, month)
   var by_name = Map<Text, Int>()
   for name, ledger in month.ledgers {
     invariant by_name.keys() == month.ledgers.keys()[..month.ledgers.size - _rest.size()]
-    invariant by_name.values().sum() + total_mb(unspent, :plan) <= month.drawn_for_gifts(:plan)
+    invariant by_name.values().sum() + total_mb(unspent, from_plan)
+      <= month.drawn_for_gifts(from_plan)
     invariant month.ledgers.values()[..by_name.size].sum(each => each.book().held_mb(account.days))
         - by_name.values().sum()
-        + total_mb(unspent, :rollover_or_loan)
-      <= month.drawn_for_gifts(:rollover_or_loan)
+        + total_mb(unspent, from_rollover_or_loan)
+      <= month.drawn_for_gifts(from_rollover_or_loan)
 
     by_name[name] = roll_over(edit unspent, ledger, account.days)
   }
@@ -60,13 +61,13 @@ fn trace_unspent(account: Account, month: Replay) -> List<List<Stretch>> {
       }
 
       // Each origin's total grows by just what this gift leaves unspent of it.
-      proof origins.adds_one_gift(account, spent, day, number, :plan)
-      proof origins.adds_one_gift(account, spent, day, number, :rollover_or_loan)
+      proof origins.adds_one_gift(account, spent, day, number, from_plan)
+      proof origins.adds_one_gift(account, spent, day, number, from_rollover_or_loan)
       if gift.day == day { pass_on(edit unspent, number, spent[number].parts) }
     }
 
-    proof origins.ends_day(account, spent, day, :plan)
-    proof origins.ends_day(account, spent, day, :rollover_or_loan)
+    proof origins.ends_day(account, spent, day, from_plan)
+    proof origins.ends_day(account, spent, day, from_rollover_or_loan)
   }
 
   unspent
@@ -94,7 +95,7 @@ fn pass_on(edit unspent: List<List<Stretch>>, number: Size, parts: [Part]) {
         add(edit unspent[number], stretch)
       }
     } else {
-      origin: Origin = if part.source is :old_plan | :new_plan { :plan } else { :rollover_or_loan }
+      origin = if part.source is :old_plan | :new_plan { from_plan } else { from_rollover_or_loan }
       add(edit unspent[number], Stretch { mb: part.unspent_mb, origin })
     }
   }
@@ -105,15 +106,15 @@ fn pass_on(edit unspent: List<List<Stretch>>, number: Size, parts: [Part]) {
 fn roll_over(edit unspent: List<List<Stretch>>, ledger: Ledger, last_day: Day) -> Int {
   spec held_mb = ledger.book().held_mb(last_day)
   claim 0 <= result <= held_mb
-  claim total_mb(unspent, :plan) == total_mb(old unspent, :plan) - result
-  claim total_mb(unspent, :rollover_or_loan)
-    == total_mb(old unspent, :rollover_or_loan) - (held_mb - result)
+  claim total_mb(unspent, from_plan) == total_mb(old unspent, from_plan) - result
+  claim total_mb(unspent, from_rollover_or_loan)
+    == total_mb(old unspent, from_rollover_or_loan) - (held_mb - result)
 
   var mb = 0
   for at, allowance in ledger.allowances {
     if allowance.source is :gift(number) and allowance.expires == last_day {
       held = take_first(edit unspent[number], ledger.left[at])
-      mb += held.sum(stretch => if stretch.origin is :plan { stretch.mb } else { 0 })
+      mb += held.sum(stretch => if stretch.origin.is_plan { stretch.mb } else { 0 })
     }
   }
 
@@ -122,14 +123,14 @@ fn roll_over(edit unspent: List<List<Stretch>>, ledger: Ledger, last_day: Day) -
 
 // Removes the first `mb` megabytes, and returns them.
 fn take_first(edit stretches: List<Stretch>, mb: Mb) -> List<Stretch> {
-  claim mb_of(result, :plan) + mb_of(result, :rollover_or_loan) == mb
+  claim mb_of(result, from_plan) + mb_of(result, from_rollover_or_loan) == mb
   claim every origin: Origin {
     mb_of(result, origin) + mb_of(stretches, origin) == mb_of(old stretches, origin)
   }
 
   var taken = List<Stretch>(), rest = List<Stretch>(), wanted = mb
   for at, stretch in stretches {
-    invariant mb_of(taken, :plan) + mb_of(taken, :rollover_or_loan) == mb - wanted
+    invariant mb_of(taken, from_plan) + mb_of(taken, from_rollover_or_loan) == mb - wanted
 
     // Every megabyte so far is either taken or kept, with its own origin.
     invariant every origin: Origin {

@@ -6,8 +6,12 @@ import ./units { Day, Mb }
 // A gift is named by its position in the account's list.
 pub type Source = rollover | gift(Size) | old_plan | new_plan | loan
 
-// Where data began, before any gifts. Only a plan's data can roll over.
-pub type Origin = plan | rollover_or_loan
+// Where data began, before any gifts. Only a plan's data can roll over. Keep this a record: as a
+// variant, it passes the proofs here but not in a caller of `look_ahead`, which can't be released.
+pub data Origin { is_plan: Bool }
+
+pub const from_plan = Origin { is_plan: true }
+pub const from_rollover_or_loan = Origin { is_plan: false }
 
 // Data that can be drawn from the start of the day `granted` to the end of the day `expires`.
 pub data Allowance { source: Source, mb: Mb, granted: Day, expires: Day }

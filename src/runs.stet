@@ -4,7 +4,7 @@
 import ./accounts { Account, Change, Rollover }
 import ./baselines { Baseline }
 import ./books { Book, Draw }
-import ./ledger { Allowance, Need }
+import ./ledger { Allowance, Need, from_plan, from_rollover_or_loan }
 import ./loans { Loan, cut_to }
 import ./spares { Lot, Shortfall, unused_by }
 import ./spending { Part, Spent, unspent_from, unspent_part }
@@ -356,9 +356,9 @@ pub spec fn Run.rolls_over(self, mb: Int) -> Bool {
 // last all month, no more lapses than was given from rollover and loans.
 pub spec fn allows_rollover(books: [Book], days: Day, mb: Int) -> Bool {
   gift_mb = mb - books.sum(book => book.plans_left_mb())
-  gift_mb <= books.sum(book => book.drawn_for_gifts(:plan))
+  gift_mb <= books.sum(book => book.drawn_for_gifts(from_plan))
     and books.sum(book => book.held_mb(days)) - gift_mb
-      <= books.sum(book => book.drawn_for_gifts(:rollover_or_loan))
+      <= books.sum(book => book.drawn_for_gifts(from_rollover_or_loan))
 }
 
 pub spec fn Run.member_cents(self, name: Str) -> Int {

@@ -1,12 +1,12 @@
 // Why a family rolls over no more than its plans granted, however gifts moved the data about.
 import ../books { Book, origin_of }
-import ../ledger { Entry, Ledger }
+import ../ledger { Entry, Ledger, from_plan, from_rollover_or_loan }
 import ../replays { Replay }
 import ../statements { Statement }
 import ../units { Day }
 
 spec fn is_plan_at(book: Book, at: Int) -> Bool {
-  book.allowances.get(at) is some(allowance) and origin_of(allowance.source) == :plan
+  book.allowances.get(at) is some(allowance) and origin_of(allowance.source) == from_plan
 }
 
 spec fn drawn_at(book: Book, entry: Entry, at: Int) -> Int {
@@ -38,7 +38,7 @@ proof fn adds_up_what_is_gone(book: Book) {
 // What's left of the plans and what was given from them come out of what they granted.
 pub proof fn gives_only_what_it_has(ledger: Ledger) {
   spec book = ledger.book()
-  claim book.plans_left_mb() + book.drawn_for_gifts(:plan)
+  claim book.plans_left_mb() + book.drawn_for_gifts(from_plan)
     <= book.granted_mb(:old_plan) + book.granted_mb(:new_plan)
 
   places = range_list(0, book.left.size)
@@ -71,7 +71,7 @@ pub proof fn members_add_up(statements: [Statement], ledgers: [Ledger], gift_mbs
 
   spec left_mb = ledgers.sum(ledger => ledger.book().plans_left_mb())
   claim statements.sum(each => each.rollover_mb) == left_mb + gift_mbs.sum()
-  claim left_mb + ledgers.sum(ledger => ledger.book().drawn_for_gifts(:plan))
+  claim left_mb + ledgers.sum(ledger => ledger.book().drawn_for_gifts(from_plan))
     <= statements.sum(each => each.plan_mb)
 
   if statements.size > 0 {
@@ -85,8 +85,8 @@ pub proof fn books_have_same_totals(month: Replay, days: Day) {
   spec ledgers = month.ledgers.values()
   spec books = ledgers.map(ledger => ledger.book())
   claim books.sum(book => book.held_mb(days)) == ledgers.sum(ledger => ledger.book().held_mb(days))
-  claim books.sum(book => book.drawn_for_gifts(:rollover_or_loan))
-    == month.drawn_for_gifts(:rollover_or_loan)
+  claim books.sum(book => book.drawn_for_gifts(from_rollover_or_loan))
+    == month.drawn_for_gifts(from_rollover_or_loan)
   claim books.sum(book => book.plans_left_mb())
     == ledgers.sum(ledger => ledger.book().plans_left_mb())
 }
