@@ -37,7 +37,7 @@ README.md explains the terms, and has the main rules for spare rollover and for 
 
 ## Spare rollover
 - Earlier gifts are served first, each from the lot of rollover that expires soonest. On a tie, the gift or the lot that's listed first goes first. Rule 2's limit is on a lot together with those that the gift drew before it in this way.
-- What it covers counts as backed, and lowers only the giver's excess. The ledger shows it on the day of the gift, after the gift's other parts, and in the JSON its `need.until` is the lot's last day. The giver has that much less rollover for the days to come.
+- What it covers counts as backed, and changes only the giver's own bill for this month. The ledger shows it on the day of the gift, after the gift's other parts, and in the JSON its `need.until` is the lot's last day. The giver has that much less rollover for the days to come.
 
 ## Gifts that roll over
 - A loan that was given away lapses, and is still owed.

@@ -5,9 +5,19 @@ const example: Str = embed "../examples/family.json"
 const example_report: Str = embed "../examples/family.txt"
 const example_ahead: Str = embed "../examples/ahead.json"
 const example_ahead_report: Str = embed "../examples/ahead.txt"
+const readme: Str = embed "../README.md"
+const example_small: Str = embed "../examples/small.json"
 
 fn with_tool(scene: fn()) {
   scenarios.run(main, autostart: false, files: [("family.json", example)], scene)
+}
+
+test "README.md shows the small example, and the report that it gets" with scenarios {
+  with_tool(() => {
+    printed = run_command("", input: example_small).stdout
+    expect readme.contains("```json\n{example_small}```")
+    expect readme.contains("```text\n{printed}```")
+  })
 }
 
 test "the report is printed, with the ledger if it's asked for" with scenarios {

@@ -14,19 +14,7 @@ expect_release() {
 }
 
 # This is README.md's example.
-expect_release quoting "day 21" <<'END'
-import carrier/allowance { Account, Change, Member, Plan, quote }
-
-fn main() {
-  large = Plan { mb: 3_000, fee: 30, excess_per_gb: 10 }
-  small = Plan { mb: 600, fee: 15, excess_per_gb: 10 }
-  ann = Member { plan: large, usage: [1_500, 500], expected_daily_mb: 0 }
-  account = Account { days: 30, today: 2, members: Map.of_pairs([("Ann", ann)]) }
-
-  answer = quote(account, Change { member: "Ann", plan: small, day: 3 })
-  Console.print("day {answer.cheapest.day}")
-}
-END
+sed -n '/^```stet$/,/^```$/p' "$library/README.md" | grep -v '^```' | expect_release quoting "day 21"
 
 advising_program <<'END' | expect_release advising "day 21, 131.33"
   advice = look_ahead(account, change, Ahead { months: [30, 30], gifts }).advice
